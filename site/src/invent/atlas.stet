@@ -1,0 +1,75 @@
+// All that's invented for a numbered county. The same number always gives the same county.
+import random { Rng }
+import ../rules/brood { Brood }
+import ../rules/county { County }
+import ../rules/land { Land, Point, middle_of, spots_around }
+import ../rules/species { Species }
+import ../rules/years { Year }
+import ./broods
+import ./terrain { Terrain }
+
+pub type CountyNumber = Int where 1 <= it <= 99, "Choose a county from 1 to 99."
+
+const family_names: List<Text> = [
+  "Alder", "Amity", "Ansel", "Barlow", "Bell", "Calloway", "Corbin", "Dunmore", "Ellery", "Fenn",
+  "Garland", "Harlan", "Hollis", "Ives", "Judd", "Keel", "Larkin", "Marrow", "Merrit", "Noll",
+  "Orrin", "Pruitt", "Quill", "Rudd", "Sayre", "Tolliver", "Vance", "Whitlock", "Wren", "Yarrow",
+]
+
+const kinds_of_wood: List<Text> = ["Hollow", "Ridge", "Woods", "Knob", "Grove", "Bottoms"]
+
+pub type Feature = wood | town | water | burn
+
+// A name on the map, which is printed from the year `since`.
+pub data Place { name: Text, at: Point, feature: Feature, since: Int = 0 }
+
+// A wood where a brood sings, and a year when it did. The listener is only told the decade.
+pub data Rumor { wood: Place, year: Year }
+
+pub data Atlas {
+  name: Text,
+  county: County,
+  river: List<Point>,
+  places: List<Place>,
+  rumors: List<Rumor>,
+}
+
+pub fn Atlas.new(number: CountyNumber) -> Atlas {
+  var rng = random.new(number)
+  terrain = Terrain(edit rng)
+  county = broods.settle(terrain.land(), edit rng)
+  names = rng.sample(family_names, 10)
+  var rumors = List<Rumor>()
+  for i, brood in county.broods {
+    at = stronghold(brood, county.land)
+    wood = Place { name: "{names[i]} {kinds_of_wood[i]}", at, feature: :wood }
+    rumors.push(Rumor { wood, year: brood.rhythm.years()[rng.between(1, 5)] })
+  }
+
+  places = rumors.map(rumor => rumor.wood) + [
+    Place { name: "{names[6]}ville", at: terrain.town, feature: :town },
+    Place { name: "Lake {names[7]}", at: terrain.dam.at, feature: :water, since: terrain.dam.year },
+    Place {
+      name: "{names[8]} Burn",
+      at: terrain.fire.at,
+      feature: :burn,
+      since: terrain.fire.year,
+    },
+  ]
+  Atlas { name: "{names[9]} County", county, river: terrain.river_course(), places, rumors }
+}
+
+pub fn Atlas.rumor(self, species: Species) -> read Rumor { @rumors[Int(species)] }
+
+// A point well inside a brood's home, in woods that are never cleared.
+fn stronghold(brood: Brood, land: Land) -> Point {
+  points = brood.home.map(middle_of)
+  size = F64(points.size)
+  middle = Point { x: points.sum(p => p.x) / size, y: points.sum(p => p.y) / size }
+  safe = brood.home.filter(spot => land[spot].clearing is none)
+  best = safe.map(middle_of).max_by(point => {
+    F64(spots_around(point, 2.5).count(spot => safe.has(spot))) - point.distance_to(middle)
+  })
+
+  best else middle
+}
