@@ -1,0 +1,53 @@
+// Where and when the listener is.
+import extra/gestures { Motion }
+import ../invent/atlas { Atlas, CountyNumber }
+import ../rules/camera { Camera, Frame, Lens }
+import ../rules/land { Point }
+import ../rules/years { Year, nearest_year }
+
+const opening_span = 26.0
+const glide_ms = 450.0
+
+pub var county_number: CountyNumber = 1
+pub live atlas = Atlas(@county_number)
+
+// She starts in the middle of a chorus, so there's something to hear at once.
+pub var year: Year = @atlas.rumor(:pharaoh).year
+pub var camera = Camera { middle: @atlas.rumor(:pharaoh).wood.at, span: opening_span }
+
+var frame = Frame { width: 800.0, height: 600.0 }
+pub live lens = Lens { camera: @camera, frame: @frame }
+
+pub fn turn_to(wanted: Int) { @year = nearest_year(wanted) }
+
+pub fn resize(width: F64, height: F64) {
+  @frame = Frame { width: max(width, 1.0), height: max(height, 1.0) }
+}
+
+pub fn follow(motion: Motion) {
+  glide.stop()
+  @camera = @lens.after(motion)
+}
+
+pub fn walk_to(point: Point) { glide(@camera.moved_to(point)) }
+
+// A factor of 0 shows the whole county.
+pub fn zoom(factor: F64) {
+  glide(if factor == 0.0 { @frame.overview() } else { @camera.zoomed(factor) })
+}
+
+action glide(goal: Camera) {
+  restart if running
+
+  if not Window.matches_media("(prefers-reduced-motion: reduce)") {
+    start = @camera
+    began = await Window.next_frame()
+    loop {
+      share = (await Window.next_frame() - began) / glide_ms
+      if share >= 1.0 { break }
+      @camera = start.toward(goal, 1.0 - (1.0 - share).powi(3))
+    }
+  }
+
+  @camera = goal
+}

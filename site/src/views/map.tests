@@ -1,0 +1,30 @@
+import test_tabs { BrowserTab, css, open_tab, wait }
+
+with test_tabs
+
+// How far a place's name has to go to reach the middle of the map, in whole pixels.
+fn offset_of(tab: BrowserTab, name: Str) -> Int {
+  (map, label) = (tab.bounding_box(css("#map")), tab.bounding_box(css(".place", text: name)))
+  (map.x + map.width / 2.0 - label.x - label.width / 2.0).round().to_int() else never
+}
+
+test "the map follows a drag, and stays put once the pointer is up" {
+  tab = open_tab("/")
+  expect offset_of(tab, "Hollis Hollow") == 0
+  tab.point_at(css("#map"), 300.0, 300.0)
+  tab.pointer_down()
+  tab.point_at(css("#map"), 420.0, 300.0)
+  tab.pointer_up()
+  tab.point_at(css("#map"), 500.0, 300.0)
+  expect offset_of(tab, "Hollis Hollow") == -120
+}
+
+test "a click walks to the ground that was clicked" {
+  tab = open_tab("/")
+  map = tab.bounding_box(css("#map"))
+  tab.point_at(css("#map"), map.width / 2.0 + 150.0, 200.0)
+  tab.pointer_down()
+  tab.pointer_up()
+  wait(1s)
+  expect offset_of(tab, "Hollis Hollow") == 150
+}
