@@ -3,7 +3,7 @@ import extra/gestures { Motion }
 import ../invent/atlas { Atlas, CountyNumber }
 import ../rules/camera { Camera, Frame, Lens }
 import ../rules/land { Point }
-import ../rules/years { Year, nearest_year }
+import ../rules/years { Year, first_year, last_year, nearest_year }
 
 const opening_span = 26.0
 const glide_ms = 450.0
@@ -14,11 +14,33 @@ pub live atlas = Atlas(@county_number)
 // She starts in the middle of a chorus, so there's something to hear at once.
 pub var year: Year = @atlas.rumor(:pharaoh).year
 pub var camera = Camera { middle: @atlas.rumor(:pharaoh).wood.at, span: opening_span }
+pub var are_years_running = false
 
 var frame = Frame { width: 800.0, height: 600.0 }
 pub live lens = Lens { camera: @camera, frame: @frame }
 
-pub fn turn_to(wanted: Int) { @year = nearest_year(wanted) }
+pub fn turn_to(wanted: Int) {
+  @are_years_running = false
+  @year = nearest_year(wanted)
+}
+
+pub fn turn_by(years: Int) { turn_to(@year + years) }
+
+pub fn toggle_running() {
+  @are_years_running = not @are_years_running
+  if @are_years_running and @year == last_year { @year = first_year }
+}
+
+task run_years {
+  run while @are_years_running
+
+  while @year < last_year {
+    await sleep(1s)
+    @year = nearest_year(@year + 1)
+  }
+
+  @are_years_running = false
+}
 
 pub fn resize(width: F64, height: F64) {
   @frame = Frame { width: max(width, 1.0), height: max(height, 1.0) }

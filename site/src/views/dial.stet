@@ -1,0 +1,62 @@
+// The controls for the year: the dial, its buttons, and a scale like a radio's.
+import icons { Icon }
+import ../rules/years { first_year, last_year }
+import ../state/listener
+import ./knob { Knob }
+
+pub view Dial() {
+  <section class="dial" aria-label="Year dial">
+    <Knob/>
+    <div class="steps">
+      <button
+        class="ghost icon"
+        aria-label="A year earlier"
+        disabled={listener.year == first_year}
+        on.click={listener.turn_by(-1)}
+      >
+        <Icon name={icons.chevron_left}/>
+      </button>
+      <button
+        class="ghost icon"
+        aria-label="A year later"
+        disabled={listener.year == last_year}
+        on.click={listener.turn_by(1)}
+      >
+        <Icon name={icons.chevron_right}/>
+      </button>
+      <button class="ghost small" on.click={listener.toggle_running()}>
+        if listener.are_years_running {
+          <Icon name={icons.pause}/>
+          "Stop the years"
+        } else {
+          <Icon name={icons.play}/>
+          "Let the years run"
+        }
+      </button>
+    </div>
+    <Scale/>
+  </section>
+}
+
+view Scale() {
+  <div class="scale">
+    <div class="ruler" aria-hidden="true">
+      for decade in first_year..=last_year by 10 {
+        <span class="decade" style.left="{percent_along(decade)}%">"{decade}"</span>
+      }
+    </div>
+    <div class="cursor" style.left="{percent_along(listener.year)}%"></div>
+    <input
+      type="range"
+      aria-label="Year"
+      min={first_year}
+      max={last_year}
+      value={listener.year}
+      on.input={listener.turn_to(value)}
+    />
+  </div>
+}
+
+fn percent_along(year: Int) -> F64 {
+  (F64(year - first_year) * 100.0 / F64(last_year - first_year)).round_to(2)
+}
