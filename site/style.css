@@ -6,6 +6,7 @@
   --font-heading: "Iowan Old Style", "Palatino Linotype", Palatino, Georgia, "Liberation Serif", serif;
   --night: #0c1513;
   --moonlight: #f4ecd4;
+  --glass: rgb(10 18 16 / 0.84);
   --paper: #f5eedc;
 }
 

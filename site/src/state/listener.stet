@@ -2,6 +2,7 @@
 import extra/gestures { Motion }
 import ../invent/atlas { Atlas, CountyNumber }
 import ../rules/camera { Camera, Frame, Lens }
+import ../rules/hearing { ear_under, hear }
 import ../rules/land { Point }
 import ../rules/years { Year, first_year, last_year, nearest_year }
 
@@ -18,6 +19,9 @@ pub var are_years_running = false
 
 var frame = Frame { width: 800.0, height: 600.0 }
 pub live lens = Lens { camera: @camera, frame: @frame }
+
+pub live ear = ear_under(@camera)
+pub live choruses = hear(@atlas.county, @ear, @year)
 
 pub fn turn_to(wanted: Int) {
   @are_years_running = false
@@ -58,10 +62,12 @@ pub fn zoom(factor: F64) {
   glide(if factor == 0.0 { @frame.overview() } else { @camera.zoomed(factor) })
 }
 
+pub fn prefers_stillness() -> Bool { Window.matches_media("(prefers-reduced-motion: reduce)") }
+
 action glide(goal: Camera) {
   restart if running
 
-  if not Window.matches_media("(prefers-reduced-motion: reduce)") {
+  if not prefers_stillness() {
     start = @camera
     began = await Window.next_frame()
     loop {

@@ -3,11 +3,10 @@ import browser
 import extra/gestures
 import extra/zoomable/buttons { Buttons }
 import ../invent/atlas { Place }
-import ../paint/ground
-import ../paint/pen { pen_for }
-import ../paint/trees { Crowns }
 import ../rules/camera { closest_span, widest_span }
 import ../state/listener
+import ./layers { LandLayer, SongLayer }
+import ./readout { Readout }
 
 var pointers = gestures.Pointers.new()
 
@@ -32,10 +31,12 @@ pub view CountyMap() {
       on.keydown={press_key(event)}
     >
       <LandLayer/>
+      <SongLayer/>
       for place in listener.atlas.places key place.name {
         if place.since <= listener.year { <PlaceName place={place}/> }
       }
     </div>
+    <Readout/>
     <Buttons
       can_zoom_in={listener.camera.span > closest_span}
       can_zoom_out={listener.camera.span < widest_span}
@@ -53,26 +54,10 @@ fn press_key(event: KeyEvent) {
   frame = listener.lens.frame
   motion = gestures.key(event, frame.width, frame.height) else return
   event.prevent_default()
-  if event.key == "0" { listener.zoom(0.0) } else { listener.follow(motion) }
-}
+  if event.key == "0" { return listener.zoom(0.0) }
 
-// The land is only painted again when the listener moves or the year changes.
-view LandLayer() {
-  var crowns = Crowns()
-
-  task paint_land {
-    restart on listener.lens, listener.year, listener.county_number
-
-    await next_draw()
-    canvas = document.element("canvas#land")
-    pen = pen_for(canvas, listener.lens) else return
-    spots = listener.lens.visible_spots()
-    ground.paint(pen, listener.atlas, spots, listener.year)
-    density = listener.lens.scale() * F64(canvas.width) / listener.lens.frame.width
-    @crowns.paint(pen, listener.atlas.county.land, spots, listener.year, density)
-  }
-
-  <canvas id="land" aria-hidden="true"></canvas>
+  // The usual step is long enough to cross a duet without stopping in it.
+  listener.follow(gestures.Motion { ..motion, dx: motion.dx * 0.4, dy: motion.dy * 0.4 })
 }
 
 view PlaceName(place: Place) {

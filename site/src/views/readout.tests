@@ -1,0 +1,13 @@
+import test_tabs { css, open_tab }
+
+with test_tabs
+
+test "the captions follow the year and the place" {
+  tab = open_tab("/")
+  expect tab.texts(css(".readout p")) == ["Old woods", "Pharaoh loud, all around"]
+  tab.click("A year earlier")
+  expect tab.texts(css(".heard")) == ["Only the wind"]
+  tab.click("A year later")
+  for _ in 0..5 { tab.press_in(css("#map"), "right") }
+  expect tab.texts(css(".heard")) == ["Pharaoh faint, to the west"]
+}
