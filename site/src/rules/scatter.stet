@@ -3,9 +3,9 @@ import ./land { Point, Spot, middle_of }
 
 pub const trees_per_plot = 3
 
-// A number from 0 to 1 that looks random, and is always the same for a plot and a purpose.
-pub fn scatter(spot: Spot, purpose: Int) -> F64 {
-  var bits = u32.wrap(spot * 1009 + purpose + 1) *% 0x9e3779b1
+// A number from 0 to 1 that looks random, and is always the same for a thing and a purpose.
+pub fn scatter(thing: Int, purpose: Int) -> F64 {
+  var bits = u32.wrap(thing * 1009 + purpose + 1) *% 0x9e3779b1
   bits = (bits ^ (bits >> 15)) *% 0x85ebca6b
   bits = (bits ^ (bits >> 13)) *% 0xc2b2ae35
   F64(bits >> 8) / 16_777_216.0

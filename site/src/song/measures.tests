@@ -1,0 +1,46 @@
+// Ways for a test to listen to the mixer.
+import math { tau }
+import ./mixer { Mixer }
+import ./voice { Part }
+
+const rate = 16_000
+
+pub data Tape { left: List<F64> = [], right: List<F64> = [] }
+
+pub fn mixer_playing(parts: [Part]) -> Mixer {
+  var mixer = Mixer(F64(rate))
+  mixer.play(parts, 0.0)
+  mixer
+}
+
+pub fn tape(edit mixer: Mixer, seconds: Int) -> Tape {
+  var recorded = Tape {}, block = List.filled(160, F32(0.0))
+  for _ in 0..seconds * rate / 80 {
+    mixer.fill(edit block)
+    for frame in block.chunks(2) {
+      recorded.left.push(F64(frame[0]))
+      recorded.right.push(F64(frame[1]))
+    }
+  }
+
+  recorded
+}
+
+pub fn volume(samples: [F64]) -> F64 { (samples.sum(x => x * x) / F64(samples.size)).sqrt() }
+
+// How much of the sound is within about 50 hertz of a pitch.
+pub fn power_at(samples: [F64], pitch: F64) -> F64 {
+  var power = 0.0
+  for slice in samples.chunks(160) {
+    var real = 0.0, imaginary = 0.0
+    for i, sample in slice {
+      angle = tau * pitch * F64(i) / F64(rate)
+      real += sample * angle.cos()
+      imaginary += sample * angle.sin()
+    }
+
+    power += real * real + imaginary * imaginary
+  }
+
+  power
+}

@@ -1,0 +1,39 @@
+import ../rules/species { Species }
+import ./calls { timbre_of }
+import ./measures { mixer_playing, power_at, tape, volume }
+
+test "each species sounds at its own pitch, alone and in a crowd" {
+  species = each(Species.all)
+  var mixer =
+    mixer_playing([Part { source: each(:insect(species, 3), :crowd(species, 0)), level: 0.3 }])
+  samples = tape(edit mixer, 5).left
+  expect Species.all.max_by(other => power_at(samples, timbre_of(other).pitch)) == species
+}
+
+test "a chorus swells, and then falls wholly silent" {
+  var mixer = mixer_playing([Part { source: :crowd(:kettle, 0), level: 0.3 }])
+  rise = tape(edit mixer, 1).left
+  expect volume(rise[..400]) < 0.2 * volume(rise[8000..])
+  mixer.play([], 1.0)
+  expect volume(tape(edit mixer, 2).left[..1600]) > 0.01
+  expect tape(edit mixer, 1).left.all(sample => sample == 0.0)
+}
+
+test "a part on the left is louder on the left" {
+  var mixer = mixer_playing([Part { source: :crowd(:vesper, 0), level: 0.2, pan: -0.8 }])
+  recorded = tape(edit mixer, 1)
+  expect (volume(recorded.left) / volume(recorded.right)).is_near(3.0, 0.2)
+}
+
+test "a rush past hundreds of insects neither piles up voices nor clips" {
+  var mixer = Mixer(16_000.0)
+  for step in 0..50 {
+    mixer.play(
+      List.filled_by(10, i => Part { source: :insect(:grinder, step * 10 + i), level: 1.0 }),
+      0.0,
+    )
+  }
+
+  expect mixer.voices.size == 64 and mixer.voices.count(voice => voice.part.level == 1.0) == 10
+  expect tape(edit mixer, 1).left.all(sample => sample.abs() <= 1.0)
+}
