@@ -5,7 +5,8 @@ import ../rules/scatter { scatter }
 import ../rules/species { Species }
 
 // - `pitch` is in hertz, and `period` is the seconds from one call to the next.
-// - `rasp` is the share of the sound that's noise, in a band `width` hertz either side of the pitch.
+// - `rasp` is the share of the sound that's noise, in a band `width` hertz either side of the
+//   pitch.
 // - `buzz` is how many times a second the insect's tymbals buckle.
 pub data Timbre { pitch: F64, period: F64, rasp: F64, width: F64, buzz: F64 }
 

@@ -33,7 +33,10 @@ fn Source.sound_at(self, seconds: F64) -> (Timbre, Note) {
     :insect(species, number) => (timbre_of(species), insect_note(species, number, seconds))
     :crowd(species, number) => {
       surge = (seconds * 1.1 + F64(Int(species)) + F64(number) * 0.8).sin()
-      (Timbre { ..timbre_of(species), rasp: 1.0, buzz: 0.0 }, Note { loudness: 0.75 + 0.25 * surge })
+      (
+        Timbre { ..timbre_of(species), rasp: 1.0, buzz: 0.0 },
+        Note { loudness: 0.75 + 0.25 * surge },
+      )
     }
     :wind(number) => {
       gust = (seconds * 0.37 + F64(number)).sin() * (seconds * 0.23).sin()

@@ -3,6 +3,7 @@ import extra/gestures { Motion }
 import ../invent/atlas { Atlas, CountyNumber }
 import ../rules/camera { Camera, Frame, Lens }
 import ../rules/hearing { ear_under, hear }
+import ../rules/insects { insects_near }
 import ../rules/land { Point }
 import ../rules/years { Year, first_year, last_year, nearest_year }
 
@@ -22,6 +23,7 @@ pub live lens = Lens { camera: @camera, frame: @frame }
 
 pub live ear = ear_under(@camera)
 pub live choruses = hear(@atlas.county, @ear, @year)
+pub live insects = insects_near(@atlas.county, @ear, @year)
 
 pub fn turn_to(wanted: Int) {
   @are_years_running = false

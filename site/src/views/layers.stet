@@ -1,5 +1,6 @@
 // The map's canvases. Each is painted only when what it shows has changed.
 import browser
+import ../paint/cicadas
 import ../paint/ground
 import ../paint/pen { pen_for }
 import ../paint/ring
@@ -27,13 +28,13 @@ pub view LandLayer() {
 // This one moves for as long as anything sings.
 pub view SongLayer() {
   task paint_songs {
-    restart on listener.lens, listener.ear, listener.choruses
+    restart on listener.lens, listener.ear, listener.year, listener.county_number
 
     await next_draw()
     loop {
       is_still = listener.prefers_stillness()
       paint_song(if is_still { 0.0 } else { window.performance.now() / 1000.0 })
-      if is_still or listener.choruses.is_empty() { return }
+      if is_still or listener.choruses.is_empty() and listener.insects.is_empty() { return }
       _ = await Window.next_frame()
     }
   }
@@ -43,5 +44,6 @@ pub view SongLayer() {
 
 fn paint_song(seconds: F64) {
   pen = pen_for(document.element("canvas#song"), listener.lens) else return
+  cicadas.paint(pen, listener.insects, listener.ear, seconds)
   ring.paint(pen, listener.ear, listener.choruses, seconds, 1.0 / listener.lens.scale())
 }

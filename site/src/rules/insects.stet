@@ -1,0 +1,43 @@
+// The single insects that can be told apart when the listener zooms in.
+import ./county { County }
+import ./hearing { Ear }
+import ./land { Point, Spot, spots_around }
+import ./scatter { scatter, tree_on, trees_per_plot }
+import ./species { Species }
+import ./years { Year }
+
+// A singing brood has one insect in each tree, and `number` says which tree that is.
+pub data Insect { species: Species, spot: Spot, number: Int, at: Point }
+
+// Those within earshot, nearest first.
+pub fn insects_near(county: County, ear: Ear, year: Year) -> List<Insect> {
+  claim every insect in result { county.sings(insect.species, insect.spot, year) }
+
+  var found = List<Insect>()
+  if ear.closeness == 0.0 { return found }
+  for spot in spots_around(ear.at, ear.reach + 0.5) {
+    for species in Species.all {
+      if not county.sings(species, spot, year) { continue }
+      for tree in 0..trees_per_plot {
+        insect = Insect {
+          species,
+          spot,
+          number: spot * trees_per_plot + tree,
+          at: perch(species, spot, tree),
+        }
+
+        if insect.nearness(ear) > 0.0 { found.push(insect) }
+      }
+    }
+  }
+
+  found.sorted_by(insect => -insect.nearness(ear))
+}
+
+// Each species takes its own side of a tree, so that a duet's insects don't hide each other.
+fn perch(species: Species, spot: Spot, tree: Int) -> Point {
+  tree_on(spot, tree).toward(F64(Int(species)) * 2.4 + scatter(spot, 70 + tree) * 6.3, 0.11)
+}
+
+// This is 1 at the listener's feet, and 0 at the edge of her earshot.
+pub fn Insect.nearness(self, ear: Ear) -> F64 { 1.0 - @at.distance_to(ear.at) / ear.reach }
