@@ -23,3 +23,11 @@ body { background: var(--night) }
   min-width: 0;
   min-height: 0;
 }
+
+.eyebrow {
+  margin: 0;
+  color: var(--muted-foreground);
+  font-size: 0.72rem;
+  letter-spacing: 0.12em;
+  text-transform: uppercase;
+}

@@ -1,5 +1,5 @@
 import ../rules/land { plot_count, spot_at }
-import ../rules/years { first_year, last_year }
+import ../rules/years { Rhythm, first_year, last_year }
 
 test "a county's number always gives the same county, and the next gives another" {
   expect Atlas(7).county.broods == Atlas(7).county.broods
@@ -52,4 +52,20 @@ test "the duets asked for are just those that a search of every plot and year fi
   }
 
   expect county.duets.map(duet => (duet.first, duet.second)) == found
+}
+
+// The page tests' answers are worked out from these. Saved notebooks rely on them too, so a change
+// to how counties are invented needs a new key for those.
+test "county 1 is as the page tests expect" {
+  atlas = Atlas(1)
+  expect atlas.county.broods.map(brood => brood.rhythm) == [
+    Rhythm { cycle: :thirteen, anchor: 1910 },
+    Rhythm { cycle: :thirteen, anchor: 1901 },
+    Rhythm { cycle: :thirteen, anchor: 1900 },
+    Rhythm { cycle: :thirteen, anchor: 1911 },
+    Rhythm { cycle: :seventeen, anchor: 1902 },
+    Rhythm { cycle: :seventeen, anchor: 1912 },
+  ]
+  expect atlas.rumors.map(rumor => (rumor.wood.at.x, rumor.wood.at.y))
+    == [(16.5, 30.5), (48.5, 29.5), (36.5, 18.5), (13.5, 13.5), (35.5, 26.5), (52.5, 16.5)]
 }

@@ -15,8 +15,8 @@ pub table timbre_of(species: Species) -> Timbre {
   :pharaoh    => Timbre { pitch: 1175.0, period: 3.6, rasp: 0.1, width: 60.0, buzz: 147.0 }
   :kettle     => Timbre { pitch: 1760.0, period: 4.2, rasp: 0.2, width: 50.0, buzz: 220.0 }
   :vesper     => Timbre { pitch: 2349.0, period: 4.6, rasp: 0.12, width: 80.0, buzz: 98.0 }
-  :grinder    => Timbre { pitch: 2960.0, period: 4.0, rasp: 0.6, width: 380.0, buzz: 73.0 }
-  :tambourine => Timbre { pitch: 4699.0, period: 3.0, rasp: 0.9, width: 900.0, buzz: 110.0 }
+  :grinder    => Timbre { pitch: 2960.0, period: 4.0, rasp: 0.6, width: 240.0, buzz: 73.0 }
+  :tambourine => Timbre { pitch: 4699.0, period: 3.0, rasp: 0.9, width: 450.0, buzz: 110.0 }
 }
 
 // A moment of a call. `bend` multiplies the species' pitch, and `loudness` is from 0 to 1.

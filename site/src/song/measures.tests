@@ -26,10 +26,18 @@ pub fn tape(edit mixer: Mixer, seconds: Int) -> Tape {
   recorded
 }
 
+pub fn Tape.mono(self) -> List<F64> { List.filled_by(@left.size, i => @left[i] + @right[i]) }
+
 pub fn volume(samples: [F64]) -> F64 { (samples.sum(x => x * x) / F64(samples.size)).sqrt() }
 
-// How much of the sound is within about 50 hertz of a pitch.
-pub fn power_at(samples: [F64], pitch: F64) -> F64 {
+// How much of the sound is within a tenth of a pitch, since a rasping call has no one frequency.
+pub fn power_near(samples: [F64], pitch: F64) -> F64 {
+  reach = (pitch / 1000.0).to_int() else never
+  List.filled_by(reach * 2 + 1, i => power_at(samples, pitch + 100.0 * F64(i - reach))).sum()
+}
+
+// This hears about 50 hertz either side of the pitch.
+fn power_at(samples: [F64], pitch: F64) -> F64 {
   var power = 0.0
   for slice in samples.chunks(160) {
     var real = 0.0, imaginary = 0.0

@@ -1,13 +1,13 @@
 import ../rules/species { Species }
 import ./calls { timbre_of }
-import ./measures { mixer_playing, power_at, tape, volume }
+import ./measures { mixer_playing, power_near, tape, volume }
 
 test "each species sounds at its own pitch, alone and in a crowd" {
   species = each(Species.all)
   var mixer =
     mixer_playing([Part { source: each(:insect(species, 3), :crowd(species, 0)), level: 0.3 }])
   samples = tape(edit mixer, 5).left
-  expect Species.all.max_by(other => power_at(samples, timbre_of(other).pitch)) == species
+  expect Species.all.max_by(other => power_near(samples, timbre_of(other).pitch)) == species
 }
 
 test "a chorus swells, and then falls wholly silent" {

@@ -3,6 +3,7 @@ import icons { Icon }
 import ../rules/years { first_year, last_year }
 import ../state/listener
 import ./knob { Knob }
+import ./volume { Volume }
 
 pub view Dial() {
   <section class="dial" aria-label="Year dial">
@@ -33,6 +34,7 @@ pub view Dial() {
           "Let the years run"
         }
       </button>
+      <Volume/>
     </div>
     <Scale/>
   </section>

@@ -1,15 +1,13 @@
-import test_tabs { BrowserTab, css, open_tab, wait }
+import test_tabs { BrowserTab, css, wait }
+import ./visits { arrive, year_shown }
 
 with test_tabs
 
 fn open_in(year: Str) -> BrowserTab {
-  tab = open_tab("/")
-  tab.set_frame_rate(4)
+  tab = arrive()
   tab.type("Year", year)
   tab
 }
-
-fn year_shown(tab: BrowserTab) -> Text { tab.texts(css(".knob .year")).join("") }
 
 // Moves the pointer to a place on the dial's rim, given as on a clock's face.
 fn point_at_hour(tab: BrowserTab, hour: F64) {

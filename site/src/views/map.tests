@@ -1,4 +1,5 @@
-import test_tabs { BrowserTab, css, open_tab, wait }
+import test_tabs { BrowserTab, css, wait }
+import ./visits { arrive }
 
 with test_tabs
 
@@ -9,7 +10,7 @@ fn offset_of(tab: BrowserTab, name: Str) -> Int {
 }
 
 test "the map follows a drag, and stays put once the pointer is up" {
-  tab = open_tab("/")
+  tab = arrive()
   expect offset_of(tab, "Hollis Hollow") == 0
   tab.point_at(css("#map"), 300.0, 300.0)
   tab.pointer_down()
@@ -20,7 +21,7 @@ test "the map follows a drag, and stays put once the pointer is up" {
 }
 
 test "a click walks to the ground that was clicked" {
-  tab = open_tab("/")
+  tab = arrive()
   map = tab.bounding_box(css("#map"))
   tab.point_at(css("#map"), map.width / 2.0 + 150.0, 200.0)
   tab.pointer_down()

@@ -1,9 +1,10 @@
-import test_tabs { css, open_tab }
+import test_tabs { css }
+import ./visits { arrive }
 
 with test_tabs
 
 test "the captions follow the year and the place" {
-  tab = open_tab("/")
+  tab = arrive()
   expect tab.texts(css(".readout p")) == ["Old woods", "Pharaoh loud, all around"]
   tab.click("A year earlier")
   expect tab.texts(css(".heard")) == ["Only the wind"]

@@ -1,0 +1,54 @@
+// Turns what's within earshot into parts for the mixer.
+import ../rules/hearing { Chorus, Ear }
+import ../rules/insects { Insect }
+import ./voice { Part }
+
+// A crowd alone is only a band of noise, so a few distant calls are mixed in to give it its tune.
+const choir_size = 5
+const most_soloists = 8
+
+// `volume` is from 0 to 1. The wind is always there, so that a silent year isn't taken for a fault.
+pub fn score(choruses: [Chorus], insects: [Insect], ear: Ear, volume: F64) -> List<Part> {
+  var parts: List<Part> = [
+    Part { source: :wind(0), level: 0.03, pan: -0.7 },
+    Part { source: :wind(1), level: 0.03, pan: 0.7 },
+  ]
+  for chorus in choruses { parts.append(roar(chorus, 1.0 - 0.93 * ear.closeness)) }
+  for insect in insects[..min(insects.size, most_soloists)] { parts.push(solo(insect, ear)) }
+  parts.map(part => Part { ..part, level: part.level * volume })
+}
+
+fn roar(chorus: Chorus, share: F64) -> List<Part> {
+  level = chorus.loudness().pow(0.65) * share
+  (east, _) = chorus.lean()
+  crowd = List.filled_by(2, side => Part {
+    source: :crowd(chorus.species, side),
+    level: 0.14 * level,
+    pan: spread(east, F64(side)),
+  })
+
+  // The choir's numbers are below 0, so that they aren't those of any insect on the map. The one in
+  // the middle leads, so that the call can be recognized from afar.
+  choir = List.filled_by(choir_size, seat => Part {
+    source: :insect(chorus.species, -1 - seat),
+    level: if seat == choir_size / 2 { 0.34 * level } else { 0.16 * level },
+    pan: spread(east, F64(seat) / F64(choir_size - 1)),
+  })
+
+  crowd + choir
+}
+
+// A chorus that's all around is wide, and it narrows as it moves to one side. `seat` is from 0 on
+// its left to 1 on its right.
+fn spread(east: F64, seat: F64) -> F64 {
+  middle = (east * 1.3).clamp(-0.9, 0.9)
+  middle + (seat * 2.0 - 1.0) * (0.9 - middle.abs())
+}
+
+fn solo(insect: Insect, ear: Ear) -> Part {
+  Part {
+    source: :insect(insect.species, insect.number),
+    level: 0.7 * ear.closeness * insect.nearness(ear).powi(2),
+    pan: ((insect.at.x - ear.at.x) / ear.reach * 1.5).clamp(-0.9, 0.9),
+  }
+}

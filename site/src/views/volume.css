@@ -1,0 +1,2 @@
+.volume { display: flex; align-items: center; gap: 0.4rem; margin-left: auto }
+input { width: 6rem }
