@@ -27,6 +27,7 @@ pub data Place { name: Text, at: Point, feature: Feature, since: Int = 0 }
 pub data Rumor { wood: Place, year: Year }
 
 pub data Atlas {
+  number: CountyNumber,
   name: Text,
   county: County,
   river: List<Point>,
@@ -56,7 +57,7 @@ pub fn Atlas.new(number: CountyNumber) -> Atlas {
       since: terrain.fire.year,
     },
   ]
-  Atlas { name: "{names[9]} County", county, river: terrain.river_course(), places, rumors }
+  Atlas { number, name: "{names[9]} County", county, river: terrain.river_course(), places, rumors }
 }
 
 pub fn Atlas.rumor(self, species: Species) -> read Rumor { @rumors[Int(species)] }

@@ -37,7 +37,7 @@ pub fn paint(pen: Pen, atlas: Atlas, spots: [Spot], year: Int) {
   paint_water(pen, atlas.river, flooded, 0.0, "#3f7485")
 }
 
-fn is_beside_lake(land: Land, spot: Spot, year: Int) -> Bool {
+pub fn is_beside_lake(land: Land, spot: Spot, year: Int) -> Bool {
   spots_around(middle_of(spot), 1.0).any(beside => {
     land[beside].clearing?.cause == :reservoir and not land[beside].is_wooded(year)
   })

@@ -12,12 +12,12 @@ const tints = [(166, 17), (156, 18), (146, 19), (136, 20), (126, 22), (112, 24),
 const old_tints = 6
 const years_to_grow = 17
 
-data Sheet { picture: OffscreenCanvas, side: Int }
+data Sheet { picture: ImageBitmap, side: Int }
 
 // Shrinking a picture far makes it grainy, so there's a sheet for each of several sizes.
 pub type Crowns { sheets: List<Sheet> }
 
-pub fn Crowns.new() -> Crowns { Crowns { sheets: [24, 48, 128, 384].map(make_sheet) } }
+pub fn Crowns.new() -> Crowns { Crowns { sheets: [32, 64, 128, 384].map(make_sheet) } }
 
 fn make_sheet(side: Int) -> Sheet {
   picture = OffscreenCanvas(side * tints.size, side)
@@ -29,7 +29,7 @@ fn make_sheet(side: Int) -> Sheet {
     paint_crown(pen, hue, lightness, edit rng)
   }
 
-  Sheet { picture, side }
+  Sheet { picture: picture.transfer_to_image_bitmap(), side }
 }
 
 // A shadow, and then layers of leaves that get smaller and brighter toward the low western sun.

@@ -42,6 +42,8 @@ pub fn middle_of(spot: Spot) -> Point {
   Point { x: F64(spot % columns) + 0.5, y: F64(spot / columns) + 0.5 }
 }
 
+pub fn every_spot() -> List<Spot> { List.filled_by(plot_count, spot => Spot(spot)) }
+
 // The plots that a box touches, in order.
 pub fn spots_in(corner: Point, far_corner: Point) -> List<Spot> {
   left = corner.x.floor().to_int_clamped(0, columns)

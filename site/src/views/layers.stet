@@ -1,25 +1,20 @@
 // The map's canvases. Each is painted only when what it shows has changed.
 import browser
 import ../paint/cicadas
-import ../paint/ground
+import ../paint/landscape { Landscape }
 import ../paint/pen { pen_for }
 import ../paint/ring
-import ../paint/trees { Crowns }
 import ../state/listener
 
 pub view LandLayer() {
-  var crowns = Crowns()
+  var landscape = Landscape()
 
   task paint_land {
     restart on listener.lens, listener.year, listener.county_number
 
     await next_draw()
     canvas = document.element("canvas#land")
-    pen = pen_for(canvas, listener.lens) else return
-    spots = listener.lens.visible_spots()
-    ground.paint(pen, listener.atlas, spots, listener.year)
-    density = listener.lens.scale() * F64(canvas.width) / listener.lens.frame.width
-    @crowns.paint(pen, listener.atlas.county.land, spots, listener.year, density)
+    @landscape.paint(canvas, listener.lens, listener.atlas, listener.year)
   }
 
   <canvas id="land" aria-hidden="true"></canvas>

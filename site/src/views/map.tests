@@ -1,4 +1,4 @@
-import test_tabs { BrowserTab, css, wait }
+import test_tabs { BrowserTab, TestColor, css, wait }
 import ./visits { arrive }
 
 with test_tabs
@@ -28,4 +28,17 @@ test "a click walks to the ground that was clicked" {
   tab.pointer_up()
   wait(1s)
   expect offset_of(tab, "Hollis Hollow") == 150
+}
+
+test "the valley is painted as woods before the dam, and as water after it" {
+  tab = arrive()
+  tab.click("Show all")
+  wait(1s)
+  tab.type("Year", "1990")
+  (map, name) = (tab.bounding_box(css("#map")), tab.bounding_box(css(".place", text: "Lake Sayre")))
+  (x, y) = (name.x + name.width / 2.0 - map.x - 25.0, name.y + 30.0 - map.y)
+  expect tab.color_at(css("#land"), x, y) == TestColor { r: 0x3f, g: 0x74, b: 0x85, a: 255 }
+  tab.type("Year", "1900")
+  woods = tab.color_at(css("#land"), x, y)
+  expect woods.g > woods.b and woods.g > woods.r
 }
