@@ -8,12 +8,15 @@
   --moonlight: #f4ecd4;
   --glass: rgb(10 18 16 / 0.84);
   --paper: #f5eedc;
+  --rule: #ddd1b2;
+  --notebook-width: 23.5rem;
 }
 
 body { background: var(--night) }
 
 .page {
   display: grid;
+  grid-template: minmax(0, 1fr) / minmax(0, 1fr) var(--notebook-width);
   height: 100dvh;
 }
 
@@ -31,3 +34,10 @@ body { background: var(--night) }
   letter-spacing: 0.12em;
   text-transform: uppercase;
 }
+
+/* A labeled line of a notebook entry. */
+.line { display: grid; grid-template-columns: 4.2rem 1fr; gap: 0.8rem; align-items: baseline }
+.detail { display: grid; justify-items: start; gap: 0.4rem }
+.detail p { margin: 0; font-size: 0.85rem; line-height: 1.35 }
+
+.toasts { --toasts-inset: 0.75rem calc(var(--notebook-width) + 0.75rem) auto auto }

@@ -1,16 +1,19 @@
 // The Year They Sing: find a county's cicada broods by ear, and predict their duets.
+import widgets/toasts
+import ./state/listener
 import ./views/dial { Dial }
 import ./views/map { CountyMap }
+import ./views/notebook { NotebookPanel }
 import ./views/welcome { Welcome }
 
 view Page() {
-  var is_welcoming = true
-
   <div class="page light">
     <main class="field dark">
       <CountyMap/>
       <Dial/>
     </main>
-    if @is_welcoming { <Welcome on.close={@is_welcoming = false}/> }
+    <NotebookPanel/>
+    if not listener.has_begun { <Welcome on.close={listener.begin()}/> }
+    <toasts.ToastList/>
   </div>
 }

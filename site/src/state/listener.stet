@@ -13,6 +13,8 @@ const glide_ms = 450.0
 pub var county_number: CountyNumber = 1
 pub live atlas = Atlas(@county_number)
 
+pub var has_begun = false
+
 // She starts in the middle of a chorus, so there's something to hear at once.
 pub var year: Year = @atlas.rumor(:pharaoh).year
 pub var camera = Camera { middle: @atlas.rumor(:pharaoh).wood.at, span: opening_span }
@@ -24,6 +26,8 @@ pub live lens = Lens { camera: @camera, frame: @frame }
 pub live ear = ear_under(@camera)
 pub live choruses = hear(@atlas.county, @ear, @year)
 pub live insects = insects_near(@atlas.county, @ear, @year)
+
+pub fn begin() { @has_begun = true }
 
 pub fn turn_to(wanted: Int) {
   @are_years_running = false

@@ -42,3 +42,11 @@ test "the valley is painted as woods before the dam, and as water after it" {
   woods = tab.color_at(css("#land"), x, y)
   expect woods.g > woods.b and woods.g > woods.r
 }
+
+test "the arrow keys walk, and plus zooms in" {
+  tab = arrive()
+  tab.press_in(css("#map"), "right")
+  step = offset_of(tab, "Hollis Hollow")
+  tab.press("+")
+  expect step > 0 and offset_of(tab, "Hollis Hollow") > step
+}

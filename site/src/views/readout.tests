@@ -1,5 +1,5 @@
 import test_tabs { css }
-import ./visits { arrive }
+import ./visits { arrive, stand_at }
 
 with test_tabs
 
@@ -9,6 +9,6 @@ test "the captions follow the year and the place" {
   tab.click("A year earlier")
   expect tab.texts(css(".heard")) == ["Only the wind"]
   tab.click("A year later")
-  for _ in 0..5 { tab.press_in(css("#map"), "right") }
+  stand_at(tab, 26.8, 30.5)
   expect tab.texts(css(".heard")) == ["Pharaoh faint, to the west"]
 }

@@ -1,5 +1,5 @@
 // Steps that the page tests share. They visit county 1, whose broods are in atlas.tests.
-import test_tabs { BrowserTab, css, open_tab }
+import test_tabs { BrowserTab, css, open_tab, wait }
 
 // Opens the page, where the listener is in Hollis Hollow in 1962.
 pub fn arrive(address: Str = "/") -> BrowserTab {
@@ -10,3 +10,31 @@ pub fn arrive(address: Str = "/") -> BrowserTab {
 }
 
 pub fn year_shown(tab: BrowserTab) -> Text { tab.texts(css(".knob .year")).join("") }
+
+pub fn listen_in(tab: BrowserTab, year: Int) {
+  tab.type("Year", "{year}")
+  wait(2s)
+}
+
+// Where a point of the county is on the map, in pixels. This goes by two names that are printed 32
+// plots apart, and so doesn't rely on the page's own sums.
+pub fn pixel_of(tab: BrowserTab, x: F64, y: F64) -> (F64, F64) {
+  map = tab.bounding_box(css("#map"))
+  hollow = tab.bounding_box(css(".place", text: "Hollis Hollow"))
+  ridge = tab.bounding_box(css(".place", text: "Judd Ridge"))
+  scale = (ridge.x + ridge.width / 2.0 - hollow.x - hollow.width / 2.0) / 32.0
+  (
+    hollow.x + hollow.width / 2.0 - map.x + (x - 16.5) * scale,
+    hollow.y + 30.4 - map.y + (y - 30.5) * scale,
+  )
+}
+
+// Drags the map until the listener stands at a point of the county.
+pub fn stand_at(tab: BrowserTab, x: F64, y: F64) {
+  map = tab.bounding_box(css("#map"))
+  (left, top) = pixel_of(tab, x, y)
+  tab.point_at(css("#map"), map.width / 2.0, map.height / 2.0)
+  tab.pointer_down()
+  tab.point_at(css("#map"), map.width - left, map.height - top)
+  tab.pointer_up()
+}

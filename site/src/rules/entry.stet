@@ -1,0 +1,47 @@
+// What the listener has written down about one brood. An entry can't see the brood itself, so all
+// that it concludes comes from her own notes.
+import json { Json }
+import ./years { Cycle, Rhythm, Year }
+
+pub data Entry { heard: List<Year> = [], guess: Cycle? = none }
+
+Entry is Json
+
+// How her guess at the cycle stands. A contradiction has two years that the guess doesn't fit.
+pub type Reckoning = unheard | unguessed | untested | contradicted(Year, Year) | confirmed
+
+pub fn Entry.note(edit self, year: Year) {
+  claim every other: Year {
+    @heard.has(other) == (other == year or (old @heard).has(other))
+  }
+
+  if not @heard.has(year) { @heard.insert(@heard.count(other => other < year), year) }
+}
+
+// The years that she expects it in, if she has made a guess.
+pub fn Entry.rhythm(self) -> Rhythm? { Rhythm { cycle: try @guess, anchor: try @heard.first() } }
+
+pub fn Entry.reckoning(self) -> Reckoning {
+  if @heard.is_empty() { return :unheard }
+  rhythm = @rhythm() else return :unguessed
+  if @heard.first_where(year => not rhythm.is_due(year)) is some(misfit) {
+    return :contradicted(rhythm.anchor, misfit)
+  }
+
+  if @heard.any(year => year != rhythm.anchor) { :confirmed } else { :untested }
+}
+
+// If her notes are true, a confirmed cycle predicts exactly the years that the brood keeps.
+pub proof fn a_confirmed_cycle_is_right(entry: Entry, truth: Rhythm, year: Year) {
+  require every heard in entry.heard { truth.is_due(heard) }
+  require entry.reckoning() == :confirmed
+  claim entry.guess == truth.cycle
+  claim entry.rhythm() is some(expected) and expected.is_due(year) == truth.is_due(year)
+}
+
+// And the right guess is confirmed as soon as she has heard two different years.
+pub proof fn the_right_cycle_is_confirmed(entry: Entry, truth: Rhythm, a: Year, b: Year) {
+  require every heard in entry.heard { truth.is_due(heard) }
+  require entry.guess == truth.cycle and a != b and entry.heard.has(a) and entry.heard.has(b)
+  claim entry.reckoning() == :confirmed
+}

@@ -1,0 +1,17 @@
+// All that the listener has found in one county.
+import json { Json }
+import ./entry { Entry }
+import ./species { Species }
+
+// One entry for each species, in the species' order.
+type Entries = List<Entry> where it.size == Species.all.size
+
+pub data Notebook { entries: Entries = List.filled(Species.all.size, Entry {}) }
+
+Notebook is Json
+
+pub fn Notebook.entry(self, species: Species) -> edit Entry { @entries[Int(species)] }
+
+pub fn Notebook.knows_cycle(self, species: Species) -> Bool {
+  @entry(species).reckoning() == :confirmed
+}

@@ -1,0 +1,66 @@
+// The listener's notebooks, which the browser keeps for her.
+import json { Json }
+import storage
+import widgets/toasts
+import ../rules/notebook { Notebook }
+import ../rules/species { Species }
+import ../rules/years { Cycle }
+import ./listener
+
+// A year that's only spun past isn't written down.
+const time_to_notice = 600ms
+
+// There's a notebook for each county's number.
+data Shelf { notebooks: Map<Int, Notebook> = Map() }
+
+Shelf is Json
+
+live shelf = storage.slot("notebooks", Shelf {})
+pub live notebook = @shelf.value.notebooks.get(listener.county_number) else Notebook {}
+
+// The brood whose entry is unfolded.
+pub var unfolded: Species? = none
+
+pub fn toggle_entry(species: Species) {
+  @unfolded = if @unfolded == species { none } else { species }
+}
+
+pub fn write(change: pure fn(edit Notebook)) {
+  county = listener.county_number
+  @shelf.change(it => change(edit it.notebooks.get_or_insert(county, Notebook {})))
+}
+
+live in_earshot = listener.choruses.map(chorus => chorus.species)
+
+task take_notes {
+  run while listener.has_begun
+  restart on listener.county_number, listener.year, @in_earshot
+
+  await sleep(time_to_notice)
+  for species in @in_earshot { note(species) }
+}
+
+fn note(species: Species) {
+  year = listener.year
+  if @notebook.entry(species).heard.has(year) { return }
+  is_new = @notebook.entry(species).heard.is_empty()
+  knew_cycle = @notebook.knows_cycle(species)
+  write(it => it.entry(species).note(year))
+  if is_new {
+    @unfolded = species
+    toasts.show("A new voice: the {species.title}.")
+  }
+
+  if not knew_cycle { announce_cycle(species) }
+}
+
+pub fn guess(species: Species, cycle: Cycle) {
+  write(it => it.entry(species).guess = cycle)
+  announce_cycle(species)
+}
+
+fn announce_cycle(species: Species) {
+  if @notebook.knows_cycle(species) and @notebook.entry(species).guess is some(cycle) {
+    toasts.show("The {species.title} returns every {cycle.years} years.", kind: :success)
+  }
+}

@@ -1,0 +1,85 @@
+// The notebook's list of broods.
+import icons { Icon }
+import ../paint/colors
+import ../rules/entry { Entry }
+import ../rules/species { Species }
+import ../song/calls { note_at, timbre_of }
+import ../state/journal
+import ../state/listener
+import ./cycle { CycleNotes }
+
+pub view Broods() {
+  <ul class="broods">
+    for species in Species.all {
+      entry = journal.notebook.entry(species)
+      <li
+        id="brood-{species.name}"
+        style.--ink={colors.ink(species)}
+        style.--glow={colors.glow(species)}
+      >
+        if entry.heard.is_empty() {
+          <Rumor species={species}/>
+        } else {
+          <Heading species={species} entry={entry}/>
+          if journal.unfolded == species { <Notes species={species} entry={entry}/> }
+        }
+      </li>
+    }
+  </ul>
+}
+
+view Rumor(species: Species) {
+  rumor = listener.atlas.rumor(species)
+
+  <div class="rumor">
+    <span class="emblem" aria-hidden="true">"?"</span>
+    <p>
+      "Old diaries tell of a din at "
+      <button class="link" on.click={listener.walk_to(rumor.wood.at)}>{rumor.wood.name}</button>
+      " in the {rumor.year / 10 * 10}s."
+    </p>
+  </div>
+}
+
+view Heading(species: Species, entry: Entry) {
+  <button
+    class="plain heading"
+    aria-expanded={journal.unfolded == species}
+    on.click={journal.toggle_entry(species)}
+  >
+    <svg class="emblem" viewBox="-4 0 68 36" aria-hidden="true"><path d={sonogram(species)}/></svg>
+    <span class="title">
+      <b>{species.title}</b>
+      <small>{summary(entry)}</small>
+    </span>
+    <Icon name={if journal.unfolded == species { icons.chevron_up } else { icons.chevron_down }}/>
+  </button>
+}
+
+fn summary(entry: Entry) -> Text {
+  match (entry.reckoning(), entry.guess) {
+    (:confirmed, some(cycle)) => "Every {cycle.years} years"
+    else => "Cycle unknown"
+  }
+}
+
+view Notes(species: Species, entry: Entry) {
+  <div class="notes">
+    <p class="call">"{species.sounds_like}."</p>
+    <CycleNotes species={species} entry={entry}/>
+  </div>
+}
+
+// The call as a field guide would draw it, with its pitch upward and its loudness as thickness.
+fn sonogram(species: Species) -> Text {
+  var path = ""
+  for x in 0..=60 {
+    note = note_at(species, timbre_of(species).period * F64(x) / 66.0)
+    (middle, half) = (14.0 + (1.0 - note.bend) * 44.0, note.loudness * 7.0)
+    if half > 0.1 {
+      path.add("M{x} {(middle - half).to_fixed(1)}v{(half * 2.0).to_fixed(1)}")
+    }
+  }
+
+  path
+}

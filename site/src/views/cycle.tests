@@ -1,0 +1,56 @@
+import test_tabs { css, wait }
+import ./visits { arrive, listen_in, year_shown }
+
+with test_tabs
+
+const heard_years = ".years:not(.leaps) button"
+
+test "a year is noted once she stops to listen, and is still there after a reload" {
+  tab = arrive()
+  wait(1s)
+  expect tab.is_visible("A new voice: the Pharaoh.")
+  tab.type("Year", "1975")
+  listen_in(tab, 1974)
+  listen_in(tab, 1936)
+  listen_in(tab, 1962)
+  expect tab.texts(css(heard_years)) == ["1936", "1962"]
+  tab.reload()
+  tab.click("Play without sound")
+  tab.click(css("#brood-pharaoh .heading"))
+  expect tab.texts(css(heard_years)) == ["1936", "1962"]
+}
+
+test "a wrong guess leads to a silent year, and the right one is confirmed by listening" {
+  tab = arrive()
+  wait(1s)
+  tab.click("17 years")
+  expect tab.texts(css(".leaps button")) == ["Back to 1945", "On to 1979"]
+  tab.click("On to 1979")
+  wait(1s)
+  expect year_shown(tab) == "1979" and tab.is_visible("Only the wind")
+  tab.click("13 years")
+  expect tab.texts(css("#brood-pharaoh small")) == ["Cycle unknown"]
+  tab.click("Back to 1975")
+  wait(1s)
+  expect tab.is_visible("The Pharaoh returns every 13 years.")
+  expect tab.texts(css("#brood-pharaoh small")) == ["Every 13 years"]
+  expect not tab.is_visible("17 years")
+}
+
+test "a guess that doesn't fit her notes is told why" {
+  tab = arrive()
+  wait(1s)
+  listen_in(tab, 1936)
+  tab.click("17 years")
+  expect tab.texts(css(".reckoning")) == ["1936 to 1962 is 26 years, and 17 doesn't go into that."]
+  expect tab.count(css(".leaps")) == 0
+}
+
+test "a rumor leads to its brood" {
+  tab = arrive()
+  expect tab.texts(css("#brood-tambourine p"))
+    == ["Old diaries tell of a din at Judd Ridge in the 1920s."]
+  tab.click(css("button", text: "Judd Ridge"))
+  listen_in(tab, 1927)
+  expect tab.texts(css("#brood-tambourine b")) == ["Tambourine"]
+}
