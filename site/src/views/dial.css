@@ -1,17 +1,18 @@
 .dial {
   --knob-size: 8.5rem;
+  --lane-height: 13px;
   display: grid;
   grid-template: "knob scale" 1fr "knob steps" auto / auto minmax(0, 1fr);
-  gap: 0.1rem 2rem;
-  padding: 0.6rem 2rem 0.5rem 1rem;
+  gap: 0.1rem 1rem;
+  padding: 0.6rem 1.6rem 0.5rem 1rem;
   border-top: 1px solid #2c382f;
   background: #131c18;
   color: var(--moonlight);
 }
 
 .dial > :global(.knob) { grid-area: knob; align-self: center }
-.steps { grid-area: steps; display: flex; align-items: center; gap: 0.25rem; margin-left: -0.6rem }
-.scale { grid-area: scale; position: relative; display: grid; align-content: end }
+.steps { grid-area: steps; display: flex; align-items: center; gap: 0.25rem; margin-left: 3.6rem }
+.scale { grid-area: scale; position: relative; display: grid; align-content: end; margin-left: 4.2rem }
 
 /* There's a short tick for each of the 140 years, and each decade adds a long one. */
 .ruler {

@@ -3,6 +3,7 @@ import icons { Icon }
 import ../rules/years { first_year, last_year }
 import ../state/listener
 import ./knob { Knob }
+import ./lanes { Lanes, percent_along }
 import ./volume { Volume }
 
 pub view Dial() {
@@ -42,6 +43,7 @@ pub view Dial() {
 
 view Scale() {
   <div class="scale">
+    <Lanes/>
     <div class="ruler" aria-hidden="true">
       for decade in first_year..=last_year by 10 {
         <span class="decade" style.left="{percent_along(decade)}%">"{decade}"</span>
@@ -57,8 +59,4 @@ view Scale() {
       on.input={listener.turn_to(value)}
     />
   </div>
-}
-
-fn percent_along(year: Int) -> F64 {
-  (F64(year - first_year) * 100.0 / F64(last_year - first_year)).round_to(2)
 }

@@ -1,0 +1,27 @@
+import test_tabs { BrowserTab, css, wait }
+import ./visits { arrive, listen_in }
+
+with test_tabs
+
+// The years that some marks are over, read off the scale between its first and last labels.
+fn years_marked(tab: BrowserTab, marks: Str) -> List<Int> {
+  labels = tab.bounding_boxes(css(".decade")).map(box => box.x + box.width / 2.0)
+  tab.bounding_boxes(css(marks)).map(box => {
+    share = (box.x + box.width / 2.0 - labels[0]) / (labels[14] - labels[0])
+    1900 + ((share * 140.0).round().to_int() else never)
+  })
+}
+
+test "the dial marks the years that she has heard, and those that her guess predicts" {
+  tab = arrive()
+  wait(1s)
+  expect years_marked(tab, ".noted") == [1962] and tab.count(css(".expected")) == 0
+  tab.click("17 years")
+  expect years_marked(tab, ".expected") == [1911, 1928, 1945, 1979, 1996, 2013, 2030]
+  tab.click("13 years")
+  listen_in(tab, 2040)
+  expect years_marked(tab, "#lane-pharaoh .noted") == [1962, 2040]
+  expect years_marked(tab, ".lane-sure .expected")
+    == [1910, 1923, 1936, 1949, 1975, 1988, 2001, 2014, 2027]
+  expect years_marked(tab, ".cursor") == [2040]
+}
