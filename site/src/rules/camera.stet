@@ -76,10 +76,6 @@ pub fn Camera.moved_to(self, point: Point) -> Camera {
 
 // The camera that's `share` of the way to another.
 pub fn Camera.toward(self, goal: Camera, share: F64) -> Camera {
-  middle = Point {
-    x: @middle.x + (goal.middle.x - @middle.x) * share,
-    y: @middle.y + (goal.middle.y - @middle.y) * share,
-  }
-
+  middle = @middle.part_way_to(goal.middle, share)
   Camera { middle, span: @span * (goal.span / @span).pow(share) }
 }

@@ -1,9 +1,15 @@
 // What the listener has written down about one brood. An entry can't see the brood itself, so all
 // that it concludes comes from her own notes.
 import json { Json }
+import ./land { Spot }
 import ./years { Cycle, Rhythm, Year }
 
-pub data Entry { heard: List<Year> = [], guess: Cycle? = none }
+pub data Entry {
+  heard: List<Year> = [],
+  guess: Cycle? = none,
+  sketch: List<Spot> = [],
+  is_charted: Bool = false,
+}
 
 Entry is Json
 

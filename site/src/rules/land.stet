@@ -26,6 +26,10 @@ pub type Land = List<Plot> where it.size == plot_count
 
 pub fn Point.distance_to(self, other: Point) -> F64 { (@x - other.x).hypot(@y - other.y) }
 
+pub fn Point.part_way_to(self, other: Point, share: F64) -> Point {
+  Point { x: @x + (other.x - @x) * share, y: @y + (other.y - @y) * share }
+}
+
 // The point that's `distance` away, at an angle in radians clockwise from east.
 pub fn Point.toward(self, angle: F64, distance: F64) -> Point {
   Point { x: @x + angle.cos() * distance, y: @y + angle.sin() * distance }

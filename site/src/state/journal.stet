@@ -6,6 +6,7 @@ import ../rules/notebook { Notebook }
 import ../rules/species { Species }
 import ../rules/years { Cycle }
 import ./listener
+import ./pencil
 
 // A year that's only spun past isn't written down.
 const time_to_notice = 600ms
@@ -15,7 +16,7 @@ data Shelf { notebooks: Map<Int, Notebook> = Map() }
 
 Shelf is Json
 
-live shelf = storage.slot("notebooks", Shelf {})
+live shelf = storage.slot("notebooks", Shelf {}, on.outside_change: pencil.forget_history())
 pub live notebook = @shelf.value.notebooks.get(listener.county_number) else Notebook {}
 
 // The brood whose entry is unfolded.

@@ -2,10 +2,11 @@
 import extra/gestures { Motion }
 import ../invent/atlas { Atlas, CountyNumber }
 import ../rules/camera { Camera, Frame, Lens }
-import ../rules/hearing { ear_under, hear }
+import ../rules/hearing { Ear, ear_under, hear }
 import ../rules/insects { insects_near }
 import ../rules/land { Point }
 import ../rules/years { Year, first_year, last_year, nearest_year }
+import ./pencil
 
 const opening_span = 26.0
 const glide_ms = 450.0
@@ -23,7 +24,16 @@ pub var are_years_running = false
 var frame = Frame { width: 800.0, height: 600.0 }
 pub live lens = Lens { camera: @camera, frame: @frame }
 
-pub live ear = ear_under(@camera)
+var pointer: (F64, F64)? = none
+
+// While she sketches, she listens through the pencil, and so can feel for a chorus's edge.
+pub live ear = if pencil.is_drawing {
+  at = @pointer.map(((x, y)) => @lens.point_under(x, y)) else @camera.middle
+  Ear { ..ear_under(@camera), at, reach: pencil.radius }
+} else {
+  ear_under(@camera)
+}
+
 pub live choruses = hear(@atlas.county, @ear, @year)
 pub live insects = insects_near(@atlas.county, @ear, @year)
 
@@ -55,6 +65,9 @@ task run_years {
 pub fn resize(width: F64, height: F64) {
   @frame = Frame { width: max(width, 1.0), height: max(height, 1.0) }
 }
+
+// The pointer's place on the map in pixels, or none once it has left.
+pub fn point_at(pixel: (F64, F64)?) { @pointer = pixel }
 
 pub fn follow(motion: Motion) {
   glide.stop()

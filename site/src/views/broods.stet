@@ -6,6 +6,7 @@ import ../rules/species { Species }
 import ../song/calls { note_at, timbre_of }
 import ../state/journal
 import ../state/listener
+import ../state/pencil
 import ./cycle { CycleNotes }
 
 pub view Broods() {
@@ -57,17 +58,51 @@ view Heading(species: Species, entry: Entry) {
 }
 
 fn summary(entry: Entry) -> Text {
-  match (entry.reckoning(), entry.guess) {
-    (:confirmed, some(cycle)) => "Every {cycle.years} years"
+  cycle = match (entry.reckoning(), entry.guess) {
+    (:confirmed, some(known)) => "Every {known.years} years"
     else => "Cycle unknown"
   }
+
+  "{cycle}, {if entry.is_charted { "charted" } else { "uncharted" }}"
 }
 
 view Notes(species: Species, entry: Entry) {
   <div class="notes">
     <p class="call">"{species.sounds_like}."</p>
     <CycleNotes species={species} entry={entry}/>
+    <GroundNotes species={species} entry={entry}/>
   </div>
+}
+
+view GroundNotes(species: Species, entry: Entry) {
+  wood = listener.atlas.rumor(species).wood
+
+  <div class="line">
+    <span class="eyebrow">"Ground"</span>
+    <div class="detail">
+      <p>
+        if entry.is_charted { "Charted, round " } else { "Somewhere round " }
+        <button class="link" on.click={listener.walk_to(wood.at)}>{wood.name}</button>
+        "."
+      </p>
+      if not entry.is_charted {
+        <button
+          class="small"
+          aria-pressed={pencil.subject == species}
+          on.click={toggle_pencil(species)}
+        >
+          <Icon name={icons.pencil}/>
+          "Sketch its territory"
+        </button>
+      }
+    </div>
+  </div>
+}
+
+fn toggle_pencil(species: Species) {
+  if pencil.subject == species { return pencil.put_down() }
+  pencil.pick_up(species)
+  Window.focus("map")
 }
 
 // The call as a field guide would draw it, with its pitch upward and its loudness as thickness.

@@ -29,11 +29,11 @@ test "a wrong guess leads to a silent year, and the right one is confirmed by li
   wait(1s)
   expect year_shown(tab) == "1979" and tab.is_visible("Only the wind")
   tab.click("13 years")
-  expect tab.texts(css("#brood-pharaoh small")) == ["Cycle unknown"]
+  expect tab.texts(css("#brood-pharaoh small")) == ["Cycle unknown, uncharted"]
   tab.click("Back to 1975")
   wait(1s)
   expect tab.is_visible("The Pharaoh returns every 13 years.")
-  expect tab.texts(css("#brood-pharaoh small")) == ["Every 13 years"]
+  expect tab.texts(css("#brood-pharaoh small")) == ["Every 13 years, uncharted"]
   expect not tab.is_visible("17 years")
 }
 

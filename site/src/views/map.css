@@ -16,6 +16,7 @@
 }
 
 .surface:active { cursor: grabbing }
+.surface.drawing { cursor: crosshair }
 
 /* The dusk gathers at the edges, which draws the eye to where the listener stands. */
 .surface::after {

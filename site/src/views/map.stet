@@ -5,8 +5,10 @@ import extra/zoomable/buttons { Buttons }
 import ../invent/atlas { Place }
 import ../rules/camera { closest_span, widest_span }
 import ../state/listener
-import ./layers { LandLayer, SongLayer }
+import ../state/pencil
+import ./layers { InkLayer, LandLayer, SongLayer }
 import ./readout { Readout }
+import ./toolbar { Toolbar }
 
 var pointers = gestures.Pointers.new()
 
@@ -15,28 +17,28 @@ pub view CountyMap() {
     <div
       id="map"
       class="surface"
+      class.drawing={pencil.is_drawing}
       role="application"
       aria-label="Map of {listener.atlas.name}. The arrow keys walk, and plus and minus zoom."
       tabindex="0"
       on.mount={measure(element)}
-      on.pointerdown={if event.button == 0 { @pointers.press(event) }}
-      on.pointermove={if @pointers.move(event) is some(motion) { listener.follow(motion) }}
-      on.pointerup={
-        if @pointers.lift(event) {
-          listener.walk_to(listener.lens.point_under(event.x, event.y))
-        }
-      }
-      on.pointercancel={@pointers.cancel(event)}
+      on.pointerdown={press(event)}
+      on.pointermove={move(event)}
+      on.pointerup={lift(event)}
+      on.pointercancel={cancel(event)}
+      on.pointerleave={listener.point_at(none)}
       on.wheel.prevent={listener.follow(gestures.wheel(event, always_zooms: true))}
       on.keydown={press_key(event)}
     >
       <LandLayer/>
+      <InkLayer/>
       <SongLayer/>
       for place in listener.atlas.places key place.name {
         if place.since <= listener.year { <PlaceName place={place}/> }
       }
     </div>
     <Readout/>
+    if pencil.subject is some(species) { <Toolbar species={species}/> }
     <Buttons
       can_zoom_in={listener.camera.span > closest_span}
       can_zoom_out={listener.camera.span < widest_span}
@@ -50,10 +52,53 @@ fn measure(element: HTMLElement) {
     .observe(element)
 }
 
+// One pointer draws if the pencil is out. A second finger turns the stroke into a pinch.
+fn press(event: PointerEvent) {
+  if event.button != 0 { return }
+  @pointers.press(event)
+  if pencil.is_drawing and @pointers.count() == 1 {
+    listener.point_at((event.x, event.y))
+    pencil.start_stroke(listener.ear.at)
+  } else {
+    listener.point_at(none)
+    pencil.abandon_stroke()
+  }
+}
+
+fn move(event: PointerEvent) {
+  motion = @pointers.move(event)
+  if pencil.is_drawing and @pointers.count() <= 1 {
+    listener.point_at((event.x, event.y))
+    pencil.extend_stroke(listener.ear.at)
+  } else if motion is some(step) {
+    listener.follow(step)
+  }
+}
+
+fn lift(event: PointerEvent) {
+  is_tap = @pointers.lift(event)
+  if pencil.is_drawing {
+    pencil.finish_stroke()
+  } else if is_tap {
+    listener.walk_to(listener.lens.point_under(event.x, event.y))
+  }
+}
+
+fn cancel(event: PointerEvent) {
+  @pointers.cancel(event)
+  pencil.abandon_stroke()
+}
+
 fn press_key(event: KeyEvent) {
+  if event.key == " " and pencil.is_drawing {
+    event.prevent_default()
+    return pencil.dab(listener.ear.at)
+  }
+
   frame = listener.lens.frame
   motion = gestures.key(event, frame.width, frame.height) else return
   event.prevent_default()
+  listener.point_at(none)
   if event.key == "0" { return listener.zoom(0.0) }
 
   // The usual step is long enough to cross a duet without stopping in it.

@@ -1,0 +1,31 @@
+// What the listener's notes add to the map.
+import ../paint/outline { outline_of }
+import ../paint/washes { Wash }
+import ../rules/species { Species }
+import ./journal
+import ./listener
+import ./pencil
+
+live charted = Species.all.filter(species => journal.notebook.entry(species).is_charted)
+
+// Once a sketch has passed, the true territory is drawn in its place.
+live charts = @charted.map(species => {
+  territory = listener.atlas.county.brood(species).territory(listener.atlas.county.land)
+  Wash { species, outline: outline_of(territory), is_charted: true }
+})
+
+live sketches = Species.all.filter(species => not @charted.has(species)).map(species => Wash {
+  species,
+  outline: outline_of(pencil.sketch_of(species)),
+  is_charted: false,
+})
+
+pub live washes = @charts + @sketches
+
+// The charted broods that are out this year, each with the plots where it sings.
+pub live in_song = @charted
+  .map(species => {
+    county = listener.atlas.county
+    (species, county.brood(species).chorus(county.land, listener.year))
+  })
+  .filter(((_, spots)) => not spots.is_empty())

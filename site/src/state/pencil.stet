@@ -1,0 +1,112 @@
+// Sketching a brood's territory.
+import extra/undo { History }
+import widgets/toasts
+import ../rules/land { Point, Spot }
+import ../rules/sketch { Grade, grade, swept }
+import ../rules/species { Species }
+import ./journal
+import ./listener
+
+pub table Tool | label: Str {
+  pencil       | "Pencil"
+  eraser       | "Eraser"
+  hand         | "Move"
+}
+
+// A stroke only goes in the notebook when it ends, so that one that's interrupted leaves no mark.
+data Stroke { last: Point, spots: Set<Spot> }
+
+pub var subject: Species? = none
+pub var tool = Tool.pencil
+pub var verdict: Grade? = none
+var stroke: Stroke? = none
+var history = History<List<Spot>>.new(50)
+
+pub live is_drawing = @subject is not none and @tool != :hand
+pub live can_undo = @history.can_undo()
+
+// The brush is about the same size on the screen at any zoom, and always covers a plot's middle.
+pub live radius = max(listener.camera.span * 0.075, 0.75)
+
+// A brood's sketch, with the stroke that's under way.
+pub fn sketch_of(species: Species) -> List<Spot> {
+  saved = journal.notebook.entry(species).sketch
+  if @subject != species { return saved }
+  drawn = @stroke else return saved
+  if @tool == :eraser { return saved.filter(spot => not drawn.spots.has(spot)) }
+  Set.of(saved).union(drawn.spots).keys()
+}
+
+// There'd be nothing to trace in a silent year, so this turns to one in which she has heard it.
+pub fn pick_up(species: Species) {
+  put_down()
+  @subject = species
+  @tool = :pencil
+  heard = journal.notebook.entry(species).heard
+  listener.turn_to(heard.min_by(year => (year - listener.year).abs()) else listener.year)
+}
+
+pub fn put_down() {
+  @subject = none
+  @stroke = none
+  listener.point_at(none)
+  forget_history()
+}
+
+pub fn choose(chosen: Tool) {
+  @stroke = none
+  @tool = chosen
+}
+
+pub fn start_stroke(at: Point) { @stroke = Stroke { last: at, spots: swept(at, at, @radius) } }
+
+pub fn extend_stroke(to: Point) {
+  drawn = @stroke else return
+  @stroke = Stroke { last: to, spots: swept(drawn.last, to, @radius).union(drawn.spots) }
+}
+
+pub fn abandon_stroke() { @stroke = none }
+
+pub fn finish_stroke() {
+  species = @subject else return
+  (before, after) = (journal.notebook.entry(species).sketch, sketch_of(species))
+  @stroke = none
+  if after == before { return }
+  @history.record(before)
+  save(species, after)
+}
+
+// A single touch of the brush, for the keyboard.
+pub fn dab(at: Point) {
+  if @stroke is not none { return }
+  start_stroke(at)
+  finish_stroke()
+}
+
+pub fn undo() {
+  species = @subject else return
+  var spots = copy journal.notebook.entry(species).sketch
+  if @history.undo(edit spots) { save(species, spots) }
+}
+
+// After another tab's change, Undo would erase that tab's work.
+pub fn forget_history() {
+  @history.clear()
+  @verdict = none
+}
+
+fn save(species: Species, spots: List<Spot>) {
+  @verdict = none
+  journal.write(it => it.entry(species).sketch = spots)
+}
+
+pub fn check() {
+  species = @subject else return
+  county = listener.atlas.county
+  given = grade(Set.of(sketch_of(species)), county.brood(species), county.land)
+  @verdict = given
+  if not given.passes() { return }
+  journal.write(it => it.entry(species).is_charted = true)
+  toasts.show("The {species.title}'s territory is inked in.", kind: :success)
+  put_down()
+}

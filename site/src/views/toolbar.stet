@@ -1,0 +1,57 @@
+// The tools that lie on the map while the listener is sketching.
+import icons { Icon }
+import ../paint/colors
+import ../rules/sketch { Grade, least_covered, most_astray }
+import ../rules/species { Species }
+import ../state/journal
+import ../state/pencil { Tool }
+
+pub view Toolbar(species: Species) {
+  <section class="toolbar" aria-label="Sketching" style.--glow={colors.glow(species)}>
+    <p role="status">
+      if pencil.verdict is some(grade) {
+        {advice(grade)}
+      } else {
+        "Shade the woods where the "
+        <b>{species.title}</b>
+        " sings. You now hear what's under the pencil."
+      }
+    </p>
+    <div class="tools">
+      <div class="segmented" role="group" aria-label="Tool">
+        for tool in Tool.all {
+          <button class="small" aria-pressed={pencil.tool == tool} on.click={pencil.choose(tool)}>
+            {tool.label}
+          </button>
+        }
+      </div>
+      <button
+        class="ghost small icon"
+        aria-label="Undo"
+        disabled={not pencil.can_undo}
+        on.click={pencil.undo()}
+      >
+        <Icon name={icons.undo_2}/>
+      </button>
+      <button
+        class="primary small"
+        disabled={journal.notebook.entry(species).sketch.is_empty()}
+        on.click={pencil.check()}
+      >
+        "Check"
+      </button>
+      <button class="ghost small" on.click={pencil.put_down()}>"Done"</button>
+    </div>
+  </section>
+}
+
+fn advice(grade: Grade) -> Text {
+  covered = if grade.covered < least_covered {
+    "You have {grade.covered}% of its ground, and need {least_covered}%."
+  } else {
+    "You have {grade.covered}% of its ground, which is enough."
+  }
+
+  if grade.astray <= most_astray { return covered }
+  "{covered} But {grade.astray}% of your sketch is astray, so erase until that's {most_astray}% or less."
+}

@@ -1,0 +1,116 @@
+// The percentages here were counted apart from the page, on a printout of the Pharaoh's 383 plots.
+import test_tabs { BrowserTab, css, wait }
+import ./visits { arrive, listen_in, pixel_of, year_shown }
+
+with test_tabs
+
+fn start_sketching() -> BrowserTab {
+  tab = arrive()
+  wait(1s)
+  tab.click("Sketch its territory")
+  tab
+}
+
+fn point_at_ground(tab: BrowserTab, x: F64, y: F64) {
+  (left, top) = pixel_of(tab, x, y)
+  tab.point_at(css("#map"), left, top)
+}
+
+fn stroke(tab: BrowserTab, west: F64, east: F64, y: F64) {
+  point_at_ground(tab, west, y)
+  tab.pointer_down()
+  point_at_ground(tab, east, y)
+  tab.pointer_up()
+}
+
+fn is_shaded(tab: BrowserTab, x: F64, y: F64) -> Bool {
+  (left, top) = pixel_of(tab, x, y)
+  tab.color_at(css("#ink"), left, top).a > 0
+}
+
+fn advice_after_check(tab: BrowserTab) -> Text {
+  tab.click("Check")
+  tab.texts(css(".toolbar p")).join("")
+}
+
+test "a stroke shades the ground under it, and can be erased and undone" {
+  tab = start_sketching()
+  expect tab.is_disabled("Check") and tab.is_disabled("Undo")
+  stroke(tab, 10.5, 20.5, 30.5)
+  expect is_shaded(tab, 15.0, 30.5) and not is_shaded(tab, 15.0, 34.0)
+  tab.click("Eraser")
+  stroke(tab, 14.5, 15.5, 30.5)
+  expect not is_shaded(tab, 15.0, 30.5) and is_shaded(tab, 19.5, 30.5)
+  tab.click("Undo")
+  expect is_shaded(tab, 15.0, 30.5)
+  tab.click("Undo")
+  expect not is_shaded(tab, 19.5, 30.5) and tab.is_disabled("Check")
+}
+
+test "a poor sketch is told what's missing and what's astray" {
+  tab = start_sketching()
+  stroke(tab, 10.5, 20.5, 30.5)
+  expect advice_after_check(tab) == "You have 9% of its ground, and need 70%."
+  stroke(tab, 27.5, 32.5, 20.5)
+  expect not tab.has_text(css(".toolbar p"), "9%")
+  expect advice_after_check(tab)
+    .ends_with("But 39% of your sketch is astray, so erase until that's 20% or less.")
+}
+
+test "a good sketch is replaced by the true territory" {
+  set_time_limit(2m)
+  tab = start_sketching()
+  for y in [22.5, 25.5, 28.5, 31.5, 34.5, 37.5] { stroke(tab, 23.5, 8.5, y) }
+  expect is_shaded(tab, 23.5, 29.0) and not is_shaded(tab, 4.5, 31.0)
+  tab.click("Check")
+  expect tab.texts(css("#brood-pharaoh small")) == ["Cycle unknown, charted"]
+  expect tab.count(css(".toolbar")) == 0
+  expect not is_shaded(tab, 23.5, 29.0) and is_shaded(tab, 4.5, 31.0)
+}
+
+test "she listens through the pencil, in a year when she has heard the brood" {
+  tab = arrive()
+  wait(1s)
+  listen_in(tab, 1961)
+  tab.click("Sketch its territory")
+  expect year_shown(tab) == "1962"
+  point_at_ground(tab, 30.5, 22.5)
+  expect tab.texts(css(".heard")) == ["Only the wind"]
+  tab.click("Done")
+  expect tab.texts(css(".heard")) == ["Pharaoh loud, all around"]
+}
+
+test "a stroke that's interrupted, or that becomes a pinch, leaves no mark" {
+  tab = start_sketching()
+  tab.finger_down(css("#map"), 400.0, 200.0)
+  tab.finger_move(css("#map"), 450.0, 200.0)
+  expect tab.color_at(css("#ink"), 430.0, 200.0).a > 0
+  tab.cancel_touch()
+  expect tab.color_at(css("#ink"), 430.0, 200.0).a == 0
+  tab.finger_down(css("#map"), 400.0, 200.0)
+  tab.finger_down(css("#map"), 500.0, 200.0, finger: 2)
+  tab.finger_move(css("#map"), 480.0, 200.0, finger: 2)
+  tab.finger_up(finger: 2)
+  tab.finger_up()
+  expect tab.is_disabled("Check")
+}
+
+test "the space bar shades where she stands, and the Move tool shades nothing" {
+  tab = start_sketching()
+  tab.press("space")
+  expect is_shaded(tab, 16.5, 30.5)
+  tab.click("Move")
+  stroke(tab, 10.5, 12.5, 24.5)
+  expect not is_shaded(tab, 10.5, 24.5) and is_shaded(tab, 16.5, 30.5)
+}
+
+test "two tabs share a sketch, and one's Undo can't erase the other's work" {
+  set_time_limit(2m)
+  (first, second) = (start_sketching(), arrive())
+  stroke(first, 10.5, 20.5, 30.5)
+  second.click(css("#brood-pharaoh .heading"))
+  second.click("Sketch its territory")
+  stroke(second, 10.5, 20.5, 24.5)
+  expect is_shaded(first, 15.0, 24.5) and is_shaded(second, 15.0, 30.5)
+  expect first.is_disabled("Undo")
+}
