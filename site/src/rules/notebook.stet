@@ -1,12 +1,16 @@
 // All that the listener has found in one county.
 import json { Json }
 import ./entry { Entry }
+import ./requests { Recording }
 import ./species { Species }
 
 // One entry for each species, in the species' order.
 type Entries = List<Entry> where it.size == Species.all.size
 
-pub data Notebook { entries: Entries = List.filled(Species.all.size, Entry {}) }
+pub data Notebook {
+  entries: Entries = List.filled(Species.all.size, Entry {}),
+  recordings: List<Recording> = [],
+}
 
 Notebook is Json
 

@@ -3,6 +3,7 @@ import json { Json }
 import storage
 import widgets/toasts
 import ../rules/notebook { Notebook }
+import ../rules/requests { requests }
 import ../rules/species { Species }
 import ../rules/years { Cycle }
 import ./listener
@@ -61,7 +62,12 @@ pub fn guess(species: Species, cycle: Cycle) {
 }
 
 fn announce_cycle(species: Species) {
-  if @notebook.knows_cycle(species) and @notebook.entry(species).guess is some(cycle) {
-    toasts.show("The {species.title} returns every {cycle.years} years.", kind: :success)
+  if not @notebook.knows_cycle(species) { return }
+  cycle = @notebook.entry(species).guess else panic("a known cycle was guessed")
+  toasts.show("The {species.title} returns every {cycle.years} years.", kind: :success)
+  for pair in requests(listener.atlas.county, @notebook) {
+    if species == pair.first or species == pair.second {
+      toasts.show("A letter asks for the {pair.first.title} and the {pair.second.title} together.")
+    }
   }
 }

@@ -76,6 +76,8 @@ pub fn follow(motion: Motion) {
 
 pub fn walk_to(point: Point) { glide(@camera.moved_to(point)) }
 
+pub fn go_close_to(point: Point, span: F64) { glide(Camera { ..@camera.moved_to(point), span }) }
+
 // A factor of 0 shows the whole county.
 pub fn zoom(factor: F64) {
   glide(if factor == 0.0 { @frame.overview() } else { @camera.zoomed(factor) })

@@ -48,3 +48,15 @@
 .place-town { font-size: 0.85rem; font-style: normal; letter-spacing: 0.16em; text-transform: uppercase }
 .place-water { color: #d3eef5 }
 .place-burn { color: #f0c3a4 }
+
+.pin {
+  position: absolute;
+  translate: -50% 0.6rem;
+  padding: 0.05rem 0.45rem;
+  border-radius: 1rem;
+  background: var(--moonlight);
+  color: var(--night);
+  font: 600 0.8rem var(--font-heading);
+  white-space: nowrap;
+  pointer-events: none;
+}

@@ -4,8 +4,11 @@ import extra/gestures
 import extra/zoomable/buttons { Buttons }
 import ../invent/atlas { Place }
 import ../rules/camera { closest_span, widest_span }
+import ../rules/land { middle_of }
+import ../rules/requests { Recording }
 import ../state/listener
 import ../state/pencil
+import ../state/recorder
 import ./layers { InkLayer, LandLayer, SongLayer }
 import ./readout { Readout }
 import ./toolbar { Toolbar }
@@ -36,6 +39,7 @@ pub view CountyMap() {
       for place in listener.atlas.places key place.name {
         if place.since <= listener.year { <PlaceName place={place}/> }
       }
+      for i, recording in recorder.successes key i { <Pin recording={recording}/> }
     </div>
     <Readout/>
     if pencil.subject is some(species) { <Toolbar species={species}/> }
@@ -111,4 +115,9 @@ view PlaceName(place: Place) {
   <span class="place place-{place.feature.name}" style.left="{x}px" style.top="{y}px">
     {place.name}
   </span>
+}
+
+view Pin(recording: Recording) {
+  (x, y) = listener.lens.pixel_of(middle_of(recording.spot))
+  <span class="pin" style.left="{x}px" style.top="{y}px">"♫ {recording.year}"</span>
 }
