@@ -26,6 +26,8 @@ pub data Place { name: Text, at: Point, feature: Feature, since: Int = 0 }
 // A wood where a brood sings, and a year when it did. The listener is only told the decade.
 pub data Rumor { wood: Place, year: Year }
 
+pub fn Rumor.decade(self) -> Int { @year / 10 * 10 }
+
 pub data Atlas {
   number: CountyNumber,
   name: Text,

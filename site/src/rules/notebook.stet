@@ -16,6 +16,8 @@ Notebook is Json
 
 pub fn Notebook.entry(self, species: Species) -> edit Entry { @entries[Int(species)] }
 
+pub fn Notebook.has_heard(self, species: Species) -> Bool { not @entry(species).heard.is_empty() }
+
 pub fn Notebook.knows_cycle(self, species: Species) -> Bool {
   @entry(species).reckoning() == :confirmed
 }

@@ -45,7 +45,7 @@ task take_notes {
 fn note(species: Species) {
   year = listener.year
   if @notebook.entry(species).heard.has(year) { return }
-  is_new = @notebook.entry(species).heard.is_empty()
+  is_new = not @notebook.has_heard(species)
   knew_cycle = @notebook.knows_cycle(species)
   write(it => it.entry(species).note(year))
   if is_new {

@@ -51,6 +51,12 @@ pub fn toggle_running() {
   if @are_years_running and @year == last_year { @year = first_year }
 }
 
+pub fn watch_all_years() {
+  zoom(0.0)
+  @year = first_year
+  @are_years_running = true
+}
+
 task run_years {
   run while @are_years_running
 

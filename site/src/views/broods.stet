@@ -37,7 +37,7 @@ view Rumor(species: Species) {
     <p>
       "Old diaries tell of a din at "
       <button class="link" on.click={listener.walk_to(rumor.wood.at)}>{rumor.wood.name}</button>
-      " in the {rumor.year / 10 * 10}s."
+      " in the {rumor.decade()}s."
     </p>
   </div>
 }

@@ -4,6 +4,7 @@ import ../state/listener
 import ../state/recorder
 import ./broods { Broods }
 import ./duets { Duets }
+import ./guide { Guide }
 
 table Section | title: Str {
   broods | "Broods"
@@ -20,6 +21,7 @@ pub view NotebookPanel() {
         <p class="eyebrow">"Field notes from {listener.atlas.name}"</p>
       </hgroup>
     </header>
+    <Guide/>
     <tabs.Tabs id="sections" aria-label="Sections" items={Section.all} selected={@section} on.select={@section = value}>
       view label(item) {
         {item.title}

@@ -1,0 +1,58 @@
+// The top of the notebook: how far the survey has come, and what to do next.
+import icons { Icon }
+import ../rules/progress { Step, nearest_miss, next_step }
+import ../rules/species { Species }
+import ../state/journal
+import ../state/listener
+import ../state/recorder
+
+pub view Guide() {
+  live step = next_step(listener.atlas.county, journal.notebook)
+  live cycles = Species.all.count(species => journal.notebook.knows_cycle(species))
+  live charts = journal.notebook.entries.count(entry => entry.is_charted)
+
+  <div class="tally">
+    <Count done={@cycles} total={Species.all.size} noun="cycles"/>
+    <Count done={@charts} total={Species.all.size} noun="charts"/>
+    <Count done={recorder.successes.size} total={listener.atlas.county.duets.size} noun="duets"/>
+  </div>
+  if @step == :finished { <Ending/> } else { <p class="next">{suggest(@step)}</p> }
+}
+
+view Count(done: Int, total: Int, noun: Str) {
+  <p style.--share="{done * 100 / total}%"><b>"{done}"</b>" of {total} {noun}"</p>
+}
+
+fn suggest(step: Step) -> Text {
+  match step {
+    :work_out(species) =>
+      "Does the {species.title} return every 13 years, or 17? Hear it in a second year to be sure."
+    :sketch(species) =>
+      "Sketch where the {species.title} sings. Duets are found where territories overlap."
+    :record(pair) => "Find when and where the {pair.first.title} and the {pair.second.title} meet, and record them under Duets."
+    :follow_rumor(species) => {
+      rumor = listener.atlas.rumor(species)
+      "Go to {rumor.wood.name}, and turn the dial slowly through the {rumor.decade()}s."
+    }
+    :finished => ""
+  }
+}
+
+view Ending() {
+  live miss = nearest_miss(listener.atlas.county)
+
+  <section class="ending" on.mount={Window.scroll_into_view("ending")} id="ending">
+    <h2>"The survey is complete"</h2>
+    <p>
+      "Every brood in {listener.atlas.name} is on your map, and every letter is answered."
+      if @miss is some(next) {
+        " The {next.pair.first.title} and the {next.pair.second.title} share woods too, but aren't "
+        "due together until {next.year}. Someone else will have to listen for that."
+      }
+    </p>
+    <button class="primary small" on.click={listener.watch_all_years()}>
+      <Icon name={icons.play}/>
+      "Play it all from 1900"
+    </button>
+  </section>
+}
