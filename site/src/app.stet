@@ -1,5 +1,6 @@
 // The Year They Sing: find a county's cicada broods by ear, and predict their duets.
 import widgets/toasts
+import widgets/tooltips
 import ./state/listener
 import ./views/dial { Dial }
 import ./views/map { CountyMap }
@@ -15,5 +16,6 @@ view Page() {
     <NotebookPanel/>
     if not listener.has_begun { <Welcome on.close={listener.begin()}/> }
     <toasts.ToastList/>
+    <tooltips.Tooltips/>
   </div>
 }

@@ -8,7 +8,9 @@ import ../rules/years { Year }
 import ./broods
 import ./terrain { Terrain }
 
-pub type CountyNumber = Int where 1 <= it <= 99, "Choose a county from 1 to 99."
+pub const last_county = 99
+
+pub type CountyNumber = Int where 1 <= it <= last_county, "Choose a county from 1 to 99."
 
 const family_names: List<Text> = [
   "Alder", "Amity", "Ansel", "Barlow", "Bell", "Calloway", "Corbin", "Dunmore", "Ellery", "Fenn",

@@ -8,7 +8,7 @@ test "a county's number always gives the same county, and the next gives another
 
 test "every county has duets to find, and rumors that are true" {
   set_time_limit(5m)
-  for number in 1..=99 {
+  for number in 1..=last_county {
     atlas = Atlas(number)
     duets = atlas.county.duets
     expect duets.size >= 4 and Set.of(duets.map(duet => duet.year)).size == duets.size

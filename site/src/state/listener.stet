@@ -1,5 +1,6 @@
 // Where and when the listener is.
 import extra/gestures { Motion }
+import router
 import ../invent/atlas { Atlas, CountyNumber }
 import ../rules/camera { Camera, Frame, Lens }
 import ../rules/hearing { Ear, ear_under, hear }
@@ -11,14 +12,16 @@ import ./pencil
 const opening_span = 26.0
 const glide_ms = 450.0
 
-pub var county_number: CountyNumber = 1
+pub var county_number: CountyNumber = county_named(router.query("county"))
+  else county_named(Storage.get(:local, "county"))
+  else 1
 pub live atlas = Atlas(@county_number)
 
 pub var has_begun = false
 
 // She starts in the middle of a chorus, so there's something to hear at once.
 pub var year: Year = @atlas.rumor(:pharaoh).year
-pub var camera = Camera { middle: @atlas.rumor(:pharaoh).wood.at, span: opening_span }
+pub var camera = opening_camera()
 pub var are_years_running = false
 
 var frame = Frame { width: 800.0, height: 600.0 }
@@ -36,6 +39,22 @@ pub live ear = if pencil.is_drawing {
 
 pub live choruses = hear(@atlas.county, @ear, @year)
 pub live insects = insects_near(@atlas.county, @ear, @year)
+
+fn county_named(text: Str?) -> CountyNumber? { CountyNumber.of(try (try text).to_int()) }
+
+fn opening_camera() -> Camera { Camera { middle: @atlas.rumor(:pharaoh).wood.at, span: opening_span } }
+
+pub fn travel_to(number: CountyNumber) {
+  pencil.put_down()
+  glide.stop()
+  @county_number = number
+  @camera = opening_camera()
+  turn_to(@atlas.rumor(:pharaoh).year)
+  router.replace("?county={number}")
+
+  // If this can't be saved, the address still says where she is.
+  _ = Storage.set(:local, "county", "{number}")
+}
 
 pub fn begin() { @has_begun = true }
 

@@ -6,7 +6,7 @@ import ../state/journal
 import ../state/listener
 import ../state/recorder
 
-pub view Guide() {
+pub view Guide(on.travel) {
   live step = next_step(listener.atlas.county, journal.notebook)
   live cycles = Species.all.count(species => journal.notebook.knows_cycle(species))
   live charts = journal.notebook.entries.count(entry => entry.is_charted)
@@ -16,7 +16,7 @@ pub view Guide() {
     <Count done={@charts} total={Species.all.size} noun="charts"/>
     <Count done={recorder.successes.size} total={listener.atlas.county.duets.size} noun="duets"/>
   </div>
-  if @step == :finished { <Ending/> } else { <p class="next">{suggest(@step)}</p> }
+  if @step == :finished { <Ending on.travel={on.travel()}/> } else { <p class="next">{suggest(@step)}</p> }
 }
 
 view Count(done: Int, total: Int, noun: Str) {
@@ -38,7 +38,7 @@ fn suggest(step: Step) -> Text {
   }
 }
 
-view Ending() {
+view Ending(on.travel) {
   live miss = nearest_miss(listener.atlas.county)
 
   <section class="ending" on.mount={Window.scroll_into_view("ending")} id="ending">
@@ -50,9 +50,12 @@ view Ending() {
         "due together until {next.year}. Someone else will have to listen for that."
       }
     </p>
-    <button class="primary small" on.click={listener.watch_all_years()}>
-      <Icon name={icons.play}/>
-      "Play it all from 1900"
-    </button>
+    <div class="row">
+      <button class="primary small" on.click={listener.watch_all_years()}>
+        <Icon name={icons.play}/>
+        "Play it all from 1900"
+      </button>
+      <button class="ghost small" on.click={on.travel()}>"Move on"</button>
+    </div>
   </section>
 }

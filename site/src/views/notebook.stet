@@ -1,8 +1,10 @@
 // The panel beside the map.
+import icons { Icon }
 import widgets/tabs
 import ../state/listener
 import ../state/recorder
 import ./broods { Broods }
+import ./counties { Counties }
 import ./duets { Duets }
 import ./guide { Guide }
 
@@ -13,6 +15,7 @@ table Section | title: Str {
 
 pub view NotebookPanel() {
   var section = Section.broods
+  var is_traveling = false
 
   <aside class="notebook" aria-label="Notebook">
     <header>
@@ -20,8 +23,11 @@ pub view NotebookPanel() {
         <h1>"The Year They Sing"</h1>
         <p class="eyebrow">"Field notes from {listener.atlas.name}"</p>
       </hgroup>
+      <button class="ghost icon" aria-label="Another county" data-tip="Another county" on.click={@is_traveling = true}>
+        <Icon name={icons.map}/>
+      </button>
     </header>
-    <Guide/>
+    <Guide on.travel={@is_traveling = true}/>
     <tabs.Tabs id="sections" aria-label="Sections" items={Section.all} selected={@section} on.select={@section = value}>
       view label(item) {
         {item.title}
@@ -36,5 +42,6 @@ pub view NotebookPanel() {
         :duets => <Duets/>
       }
     </tabs.Panel>
+    if @is_traveling { <Counties on.close={@is_traveling = false}/> }
   </aside>
 }

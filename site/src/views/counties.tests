@@ -1,0 +1,44 @@
+import test_tabs { BrowserTab, css, wait }
+import ./visits { arrive }
+
+with test_tabs
+
+fn travel(tab: BrowserTab, number: Str) {
+  tab.click("Another county")
+  tab.type("County number", number)
+  tab.click("Go there")
+}
+
+fn is_in_bell_county(tab: BrowserTab) -> Bool { tab.is_visible("Field notes from Bell County") }
+
+test "each county has its own notebook, and the last one visited is remembered" {
+  set_time_limit(2m)
+  tab = arrive()
+  wait(1s)
+  tab.click("13 years")
+  tab.click("Sketch its territory")
+  travel(tab, "2")
+  expect tab.address() == "/?county=2" and not is_in_bell_county(tab)
+  expect tab.count(css(".toolbar")) == 0 and tab.count(css(".noted, .expected")) == 0
+  expect tab.has_text(css(".readout"), "Pharaoh")
+  tab.visit("/")
+  tab.click("Play without sound")
+  expect not is_in_bell_county(tab)
+  travel(tab, "1")
+  expect is_in_bell_county(tab) and tab.count(css("#lane-pharaoh .expected")) == 10
+}
+
+test "a link names a county, and one that names none goes to the first" {
+  expect not is_in_bell_county(arrive("/?county=37"))
+  expect is_in_bell_county(arrive(each("/?county=100", "/?county=oak")))
+}
+
+test "there's no going to a county that doesn't exist" {
+  tab = arrive()
+  tab.click("Another county")
+  expect tab.value("County number") == "2"
+  tab.type("County number", each("", "0", "100"))
+  expect tab.is_disabled("Go there")
+  tab.click("Stay here")
+  expect is_in_bell_county(tab)
+}
