@@ -1,21 +1,29 @@
 // The Year They Sing: find a county's cicada broods by ear, and predict their duets.
 import widgets/toasts
 import widgets/tooltips
+import ./state/keys
 import ./state/listener
 import ./views/dial { Dial }
+import ./views/help { Help }
 import ./views/map { CountyMap }
 import ./views/notebook { NotebookPanel }
 import ./views/welcome { Welcome }
 
 view Page() {
-  <div class="page light">
+  <div class="page light" on.keydown={keys.press(event)}>
     <main class="field dark">
       <CountyMap/>
       <Dial/>
     </main>
     <NotebookPanel/>
-    if not listener.has_begun { <Welcome on.close={listener.begin()}/> }
+    if not listener.has_begun { <Welcome on.close={begin()}/> }
+    if keys.shows_help { <Help on.close={keys.show_help(false)}/> }
     <toasts.ToastList/>
     <tooltips.Tooltips/>
   </div>
+}
+
+fn begin() {
+  listener.begin()
+  Window.focus("map")
 }

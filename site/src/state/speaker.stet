@@ -26,7 +26,13 @@ pub fn switch_on() {
   wake()
 }
 
-pub fn switch_off() { @status = :off }
+pub fn toggle() {
+  match @status {
+    :on => @status = :off
+    :off => switch_on()
+    :unavailable => return
+  }
+}
 
 pub fn set_volume(percent: Int) { @volume = percent }
 

@@ -1,6 +1,7 @@
 // The panel beside the map.
 import icons { Icon }
 import widgets/tabs
+import ../state/keys
 import ../state/listener
 import ../state/recorder
 import ./broods { Broods }
@@ -25,6 +26,9 @@ pub view NotebookPanel() {
       </hgroup>
       <button class="ghost icon" aria-label="Another county" data-tip="Another county" on.click={@is_traveling = true}>
         <Icon name={icons.map}/>
+      </button>
+      <button class="ghost icon" aria-label="How to play" data-tip="How to play" on.click={keys.show_help(true)}>
+        <Icon name={icons.circle_question_mark}/>
       </button>
     </header>
     <Guide on.travel={@is_traveling = true}/>

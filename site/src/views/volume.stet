@@ -12,7 +12,7 @@ pub view Volume() {
         class="ghost icon"
         aria-label="Sound"
         aria-pressed={is_on}
-        on.click={if is_on { speaker.switch_off() } else { speaker.switch_on() }}
+        on.click={speaker.toggle()}
       >
         <Icon name={if is_on { icons.volume_2 } else { icons.volume_x }}/>
       </button>

@@ -45,15 +45,7 @@ pub view Welcome(on.close) {
         <Icon name={icons.headphones}/>
         "Start listening"
       </button>
-      <button
-        class="ghost"
-        on.click={
-          speaker.switch_off()
-          on.close()
-        }
-      >
-        "Play without sound"
-      </button>
+      <button class="ghost" on.click={on.close()}>"Play without sound"</button>
     </footer>
   </Dialog>
 }

@@ -1,0 +1,33 @@
+import test_tabs { css, role, wait }
+import ./visits { arrive, year_shown }
+
+with test_tabs
+
+test "the keys do what the help says" {
+  tab = arrive()
+  wait(1s)
+  expect tab.is_focused(css("#map"))
+  for key in [".", ".", ","] { tab.press(key) }
+  expect year_shown(tab) == "1963"
+  tab.press("p")
+  expect tab.is_visible("Stop the years")
+  tab.press("m")
+  expect tab.attribute("Sound", "aria-pressed") == "true"
+  tab.click("Sketch its territory")
+  tab.press("space")
+  expect tab.is_enabled("Check")
+  tab.press("ctrl+z")
+  expect tab.is_disabled("Check")
+  tab.press("escape")
+  expect tab.count(css(".toolbar")) == 0
+  tab.press("?")
+  expect tab.is_visible(role(:dialog, "How to play"))
+}
+
+test "the help opens from its button, and closes again" {
+  tab = arrive()
+  tab.click("How to play")
+  expect tab.is_visible("Undo a stroke")
+  tab.click("Close")
+  expect not tab.is_visible("Undo a stroke")
+}
