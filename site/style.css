@@ -41,3 +41,14 @@ body { background: var(--night) }
 .detail p { margin: 0; font-size: 0.85rem; line-height: 1.35 }
 
 .toasts { --toasts-inset: 0.75rem calc(var(--notebook-width) + 0.75rem) auto auto }
+
+@media (max-width: 60rem) {
+  :root { --notebook-width: 19.5rem }
+}
+
+/* On a tall screen the notebook goes below, and scrolls by itself so that the map stays in view. */
+@media (max-width: 60rem) and (orientation: portrait) {
+  :root { --notebook-width: 0rem }
+  .page { grid-template: minmax(0, 62fr) minmax(0, 38fr) / minmax(0, 1fr) }
+  .toasts { --toasts-inset: auto 0.5rem 0.5rem auto }
+}

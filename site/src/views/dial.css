@@ -58,3 +58,19 @@ input {
 input::-webkit-slider-thumb { appearance: none; width: 16px; height: 5rem; border: 0 }
 input::-moz-range-thumb { width: 16px; height: 5rem; border: 0 }
 .scale:has(:focus-visible) { outline: 2px solid var(--ring); outline-offset: 4px; border-radius: 2px }
+
+@media (max-width: 72rem) {
+  .decade:nth-child(even) { color: transparent }
+}
+
+@media (max-width: 60rem), (max-height: 32rem) {
+  .dial { --knob-size: 5.6rem; --lane-height: 8px; padding: 0.4rem 1.1rem 0.2rem 0.5rem }
+  .scale { margin-left: 0 }
+  .steps { gap: 0; margin-left: -0.6rem }
+  .steps button { height: 2rem; min-height: 0 }
+  .decade { font-size: 0.62rem }
+}
+
+@media (max-width: 30rem) {
+  .words { position: absolute; width: 1px; height: 1px; overflow: hidden; clip-path: inset(50%) }
+}

@@ -29,10 +29,10 @@ pub view Dial() {
       <button class="ghost small" on.click={listener.toggle_running()}>
         if listener.are_years_running {
           <Icon name={icons.pause}/>
-          "Stop the years"
+          <span class="words">"Stop the years"</span>
         } else {
           <Icon name={icons.play}/>
-          "Let the years run"
+          <span class="words">"Let the years run"</span>
         }
       </button>
       <Volume/>

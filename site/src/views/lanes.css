@@ -21,3 +21,8 @@ i {
 
 .noted { background: currentColor; box-shadow: 0 0 6px }
 .lane-unsure .expected { border-style: dotted; opacity: 0.75 }
+
+@media (max-width: 60rem), (max-height: 32rem) {
+  .name { display: none }
+  i { border-width: 1px }
+}

@@ -19,7 +19,7 @@ view Lane(species: Species, entry: Entry) {
     class="lane lane-{if entry.reckoning() == :confirmed { "sure" } else { "unsure" }}"
     style.color={colors.glow(species)}
   >
-    if not entry.heard.is_empty() { <span class="name wide-only">{species.title}</span> }
+    if not entry.heard.is_empty() { <span class="name">{species.title}</span> }
     if entry.rhythm() is some(rhythm) {
       for year in rhythm.years() {
         if not entry.heard.has(year) {

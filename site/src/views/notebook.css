@@ -11,3 +11,9 @@ h1 { margin: 0 0 0.15rem; font: italic 1.75rem / 1.1 var(--font-heading) }
 
 .notebook :global([role="tabpanel"]) { padding: 0; margin: 0 }
 .badge { margin-left: 0.4rem; background: #ac3517; color: white }
+
+@media (max-width: 60rem) {
+  .notebook { padding: 0.6rem 0.9rem }
+  header { align-items: center; margin-bottom: 0.3rem }
+  h1 { font-size: 1.25rem }
+}
