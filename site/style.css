@@ -20,6 +20,17 @@ body { background: var(--night) }
   height: 100dvh;
 }
 
+/* Controls on the notebook's paper take its warmth. */
+.notebook, dialog, .toasts {
+  --popover: var(--paper);
+  --secondary: #e8dec2;
+  --muted: #e8dec2;
+  --muted-foreground: #5f594c;
+  --border: var(--rule);
+}
+
+dialog, .toast { background: var(--paper) }
+
 .field {
   display: grid;
   grid-template-rows: minmax(0, 1fr) auto;

@@ -9,14 +9,15 @@ import ./pen { Pen, add_circle }
 
 pub data Wash { species: Species, outline: Outline, is_charted: Bool }
 
-// A sketch has a dashed edge, and a chart a solid one. `pixel` is the size of a pixel, in plots.
-pub fn paint(pen: Pen, wash: Wash, is_foremost: Bool, pixel: F64) {
+// A sketch has a dashed edge, and a chart a solid one. Close up, only the foremost keeps its
+// color, so as not to fog the insects. `pixel` is the size of a pixel, in plots.
+pub fn paint(pen: Pen, wash: Wash, is_foremost: Bool, closeness: F64, pixel: F64) {
   pen.save()
   pen.begin_path()
   for points in wash.outline { add_loop(pen, points) }
   pen.fill_style = colors.glow(wash.species)
   pen.stroke_style = colors.glow(wash.species)
-  pen.global_alpha = if is_foremost { 0.26 } else { 0.13 }
+  pen.global_alpha = if is_foremost { 0.26 } else { 0.13 * (1.0 - closeness) }
   pen.fill()
   pen.global_alpha = if is_foremost { 1.0 } else { 0.75 }
   pen.line_width = pixel * if is_foremost { 2.0 } else { 1.4 }

@@ -1,12 +1,12 @@
 // The single insects that can be told apart when the listener zooms in.
 import ./county { County }
 import ./hearing { Ear }
-import ./land { Point, Spot, spots_around }
-import ./scatter { scatter, tree_on, trees_per_plot }
+import ./land { Point, Spot, middle_of, spots_around }
+import ./scatter { scatter, trees_per_plot }
 import ./species { Species }
 import ./years { Year }
 
-// A singing brood has one insect in each tree, and `number` says which tree that is.
+// A singing brood has an insect for each tree. `number` tells it from the others of its species.
 pub data Insect { species: Species, spot: Spot, number: Int, at: Point }
 
 // Those within earshot, nearest first.
@@ -34,9 +34,10 @@ pub fn insects_near(county: County, ear: Ear, year: Year) -> List<Insect> {
   found.sorted_by(insect => -insect.nearness(ear))
 }
 
-// Each species takes its own side of a tree, so that a duet's insects don't hide each other.
+// Each species has its own perches, so that a duet's insects seldom hide each other.
 fn perch(species: Species, spot: Spot, tree: Int) -> Point {
-  tree_on(spot, tree).toward(F64(Int(species)) * 2.4 + scatter(spot, 70 + tree) * 6.3, 0.11)
+  angle = scatter(spot, 70 + Int(species)) * 6.3 + F64(tree) * 2.1
+  middle_of(spot).toward(angle, 0.2 + 0.28 * scatter(spot, 100 + Int(species) * 3 + tree))
 }
 
 // This is 1 at the listener's feet, and 0 at the edge of her earshot.

@@ -17,14 +17,23 @@ data Shelf { notebooks: Map<Int, Notebook> = Map() }
 
 Shelf is Json
 
-live shelf = storage.slot("notebooks", Shelf {}, on.outside_change: pencil.forget_history())
+live shelf = storage.slot("notebooks", Shelf {}, on.outside_change: pencil.catch_up())
 pub live notebook = @shelf.value.notebooks.get(listener.county_number) else Notebook {}
 
 // The brood whose entry is unfolded.
 pub var unfolded: Species? = none
 
+// A new voice doesn't take her away from an entry that she's still working on.
+live is_busy = pencil.subject is not none
+  or (@unfolded is some(species) and @notebook.has_heard(species) and not @notebook.knows_cycle(species))
+
 pub fn toggle_entry(species: Species) {
-  @unfolded = if @unfolded == species { none } else { species }
+  if @unfolded == species { @unfolded = none } else { unfold(species) }
+}
+
+fn unfold(species: Species) {
+  @unfolded = species
+  Window.scroll_into_view("brood-{species.name}")
 }
 
 pub fn write(change: pure fn(edit Notebook)) {
@@ -49,7 +58,7 @@ fn note(species: Species) {
   knew_cycle = @notebook.knows_cycle(species)
   write(it => it.entry(species).note(year))
   if is_new {
-    @unfolded = species
+    if not @is_busy { unfold(species) }
     toasts.show("A new voice: the {species.title}.")
   }
 

@@ -1,6 +1,6 @@
 // Where and when the listener is.
-import extra/gestures { Motion }
 import router
+import extra/gestures { Motion }
 import ../invent/atlas { Atlas, CountyNumber }
 import ../rules/camera { Camera, Frame, Lens }
 import ../rules/hearing { Ear, ear_under, hear }
@@ -12,9 +12,9 @@ import ./pencil
 const opening_span = 26.0
 const glide_ms = 450.0
 
-pub var county_number: CountyNumber = county_named(router.query("county"))
-  else county_named(Storage.get(:local, "county"))
-  else 1
+pub var county_number: CountyNumber =
+  county_named(router.query("county")) else county_named(Storage.get(:local, "county")) else 1
+
 pub live atlas = Atlas(@county_number)
 
 pub var has_begun = false
@@ -24,6 +24,7 @@ pub var year: Year = @atlas.rumor(:pharaoh).year
 pub var camera = opening_camera()
 pub var are_years_running = false
 
+var last_goal = opening_camera()
 var frame = Frame { width: 800.0, height: 600.0 }
 pub live lens = Lens { camera: @camera, frame: @frame }
 
@@ -42,7 +43,9 @@ pub live insects = insects_near(@atlas.county, @ear, @year)
 
 fn county_named(text: Str?) -> CountyNumber? { CountyNumber.of(try (try text).to_int()) }
 
-fn opening_camera() -> Camera { Camera { middle: @atlas.rumor(:pharaoh).wood.at, span: opening_span } }
+fn opening_camera() -> Camera {
+  Camera { middle: @atlas.rumor(:pharaoh).wood.at, span: opening_span }
+}
 
 pub fn travel_to(number: CountyNumber) {
   pencil.put_down()
@@ -99,20 +102,24 @@ pub fn follow(motion: Motion) {
   @camera = @lens.after(motion)
 }
 
-pub fn walk_to(point: Point) { glide(@camera.moved_to(point)) }
+pub fn walk_to(point: Point) { glide(destination().moved_to(point)) }
 
 pub fn go_close_to(point: Point, span: F64) { glide(Camera { ..@camera.moved_to(point), span }) }
 
 // A factor of 0 shows the whole county.
 pub fn zoom(factor: F64) {
-  glide(if factor == 0.0 { @frame.overview() } else { @camera.zoomed(factor) })
+  glide(if factor == 0.0 { @frame.overview() } else { destination().zoomed(factor) })
 }
 
 pub fn prefers_stillness() -> Bool { Window.matches_media("(prefers-reduced-motion: reduce)") }
 
+// A second press during a glide builds on where the first was going.
+fn destination() -> Camera { if glide.running { @last_goal } else { @camera } }
+
 action glide(goal: Camera) {
   restart if running
 
+  @last_goal = goal
   if not prefers_stillness() {
     start = @camera
     began = await Window.next_frame()

@@ -89,8 +89,13 @@ pub fn undo() {
   if @history.undo(edit spots) { save(species, spots) }
 }
 
-// After another tab's change, Undo would erase that tab's work.
-pub fn forget_history() {
+// After another tab's change, Undo would erase that tab's work, and there may be nothing to sketch.
+pub fn catch_up() {
+  forget_history()
+  if @subject is some(species) and journal.notebook.entry(species).is_charted { put_down() }
+}
+
+fn forget_history() {
   @history.clear()
   @verdict = none
 }

@@ -11,7 +11,10 @@ import ./pencil
 const duet_span = 5.5
 
 pub live letters = requests(listener.atlas.county, journal.notebook)
-pub live successes = @letters.filter_map(pair => success(listener.atlas.county, journal.notebook, pair))
+
+pub live successes =
+  @letters.filter_map(pair => success(listener.atlas.county, journal.notebook, pair))
+
 pub live unanswered = @letters.filter(pair => not @successes.any(found => found.pair == pair))
 
 pub fn takes_of(pair: Pair) -> List<Recording> {

@@ -13,7 +13,7 @@ p { margin: 0 }
 }
 
 .emblem { width: 4.2rem; height: 2.3rem; border-radius: 0.4rem }
-.heading .emblem { background: #16221d; stroke: var(--glow); stroke-width: 1.05 }
+.heading .emblem { background: #16221d; stroke: var(--glow); stroke-width: 0.75 }
 
 .rumor { color: var(--muted-foreground); font: italic 0.98rem / 1.25 var(--font-heading) }
 .rumor .emblem { display: grid; place-items: center; border: 1px dashed #b5a886 }

@@ -110,7 +110,7 @@ fn sonogram(species: Species) -> Text {
   var path = ""
   for x in 0..=60 {
     note = note_at(species, timbre_of(species).period * F64(x) / 66.0)
-    (middle, half) = (14.0 + (1.0 - note.bend) * 44.0, note.loudness * 7.0)
+    (middle, half) = (14.0 + (1.0 - note.bend) * 44.0, note.loudness * 5.0)
     if half > 0.1 {
       path.add("M{x} {(middle - half).to_fixed(1)}v{(half * 2.0).to_fixed(1)}")
     }

@@ -19,7 +19,7 @@ pub view Counties(on.close) {
         "territories and cycles. Your notes on this one are kept for when you come back."
       </p>
       <label>
-        "County number"
+        "County, from 1 to {last_county}"
         <input inputmode="numeric" autofocus value={edit @wanted}/>
       </label>
       <footer>

@@ -5,7 +5,7 @@ with test_tabs
 
 fn travel(tab: BrowserTab, number: Str) {
   tab.click("Another county")
-  tab.type("County number", number)
+  tab.type("County, from 1 to 99", number)
   tab.click("Go there")
 }
 
@@ -36,8 +36,8 @@ test "a link names a county, and one that names none goes to the first" {
 test "there's no going to a county that doesn't exist" {
   tab = arrive()
   tab.click("Another county")
-  expect tab.value("County number") == "2"
-  tab.type("County number", each("", "0", "100"))
+  expect tab.value("County, from 1 to 99") == "2"
+  tab.type("County, from 1 to 99", each("", "0", "100"))
   expect tab.is_disabled("Go there")
   tab.click("Stay here")
   expect is_in_bell_county(tab)

@@ -54,3 +54,20 @@ test "a rumor leads to its brood" {
   listen_in(tab, 1927)
   expect tab.texts(css("#brood-tambourine b")) == ["Tambourine"]
 }
+
+test "a new voice waits its turn while she's working out another's cycle" {
+  tab = arrive()
+  wait(1s)
+  listen_in(tab, 1963)
+  expect tab.is_visible("A new voice: the Vesper.")
+  expect tab.texts(css("[aria-expanded=true] b")) == ["Pharaoh"]
+}
+
+test "she can go on when the browser won't save, and is told so" {
+  tab = arrive()
+  tab.set_storage_full(true)
+  wait(1s)
+  listen_in(tab, 1975)
+  expect tab.texts(css(heard_years)) == ["1962", "1975"]
+  expect tab.is_visible("Your changes couldn't be saved on this device.")
+}

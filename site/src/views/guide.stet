@@ -16,7 +16,11 @@ pub view Guide(on.travel) {
     <Count done={@charts} total={Species.all.size} noun="charts"/>
     <Count done={recorder.successes.size} total={listener.atlas.county.duets.size} noun="duets"/>
   </div>
-  if @step == :finished { <Ending on.travel={on.travel()}/> } else { <p class="next">{suggest(@step)}</p> }
+  if @step == :finished {
+    <Ending on.travel={on.travel()}/>
+  } else {
+    <p class="next">{suggest(@step)}</p>
+  }
 }
 
 view Count(done: Int, total: Int, noun: Str) {

@@ -33,7 +33,13 @@ pub view InkLayer() {
     await next_draw()
     pen = pen_for(document.element("canvas#ink"), listener.lens) else return
     for wash in charts.washes {
-      washes.paint(pen, wash, @foremost == wash.species, 1.0 / listener.lens.scale())
+      washes.paint(
+        pen,
+        wash,
+        @foremost == wash.species,
+        listener.ear.closeness,
+        1.0 / listener.lens.scale(),
+      )
     }
   }
 

@@ -119,5 +119,6 @@ view PlaceName(place: Place) {
 
 view Pin(recording: Recording) {
   (x, y) = listener.lens.pixel_of(middle_of(recording.spot))
+
   <span class="pin" style.left="{x}px" style.top="{y}px">"♫ {recording.year}"</span>
 }

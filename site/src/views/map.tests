@@ -50,3 +50,18 @@ test "the arrow keys walk, and plus zooms in" {
   tab.press("+")
   expect step > 0 and offset_of(tab, "Hollis Hollow") > step
 }
+
+test "zooming in while she's still walking doesn't stop her short" {
+  tab = arrive()
+  tab.click(css("button", text: "Judd Ridge"))
+  tab.click("Zoom in")
+  wait(1s)
+  expect offset_of(tab, "Judd Ridge") == 0
+}
+
+test "with reduced motion, she arrives at once" {
+  tab = arrive()
+  tab.set_reduced_motion(true)
+  tab.click(css("button", text: "Judd Ridge"))
+  expect offset_of(tab, "Judd Ridge") == 0
+}

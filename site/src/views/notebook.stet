@@ -10,8 +10,8 @@ import ./duets { Duets }
 import ./guide { Guide }
 
 table Section | title: Str {
-  broods | "Broods"
-  duets | "Duets"
+  broods      | "Broods"
+  duets       | "Duets"
 }
 
 pub view NotebookPanel() {
@@ -24,15 +24,31 @@ pub view NotebookPanel() {
         <h1>"The Year They Sing"</h1>
         <p class="eyebrow">"Field notes from {listener.atlas.name}"</p>
       </hgroup>
-      <button class="ghost icon" aria-label="Another county" data-tip="Another county" on.click={@is_traveling = true}>
+      <button
+        class="ghost icon"
+        aria-label="Another county"
+        data-tip="Another county"
+        on.click={@is_traveling = true}
+      >
         <Icon name={icons.map}/>
       </button>
-      <button class="ghost icon" aria-label="How to play" data-tip="How to play" on.click={keys.show_help(true)}>
+      <button
+        class="ghost icon"
+        aria-label="How to play"
+        data-tip="How to play"
+        on.click={keys.show_help(true)}
+      >
         <Icon name={icons.circle_question_mark}/>
       </button>
     </header>
     <Guide on.travel={@is_traveling = true}/>
-    <tabs.Tabs id="sections" aria-label="Sections" items={Section.all} selected={@section} on.select={@section = value}>
+    <tabs.Tabs
+      id="sections"
+      aria-label="Sections"
+      items={Section.all}
+      selected={@section}
+      on.select={@section = value}
+    >
       view label(item) {
         {item.title}
         if item == :duets and not recorder.unanswered.is_empty() {

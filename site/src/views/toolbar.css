@@ -4,9 +4,8 @@
   left: 0.75rem;
   display: grid;
   gap: 0.5rem;
-  width: min(22.5rem, 100% - 1.5rem);
+  width: min(24.5rem, 100% - 1.5rem);
   padding: 0.6rem 0.7rem;
-  border-left: 3px solid var(--glow);
   border-radius: 0.6rem;
   background: var(--glass);
   color: var(--moonlight);

@@ -114,3 +114,11 @@ test "two tabs share a sketch, and one's Undo can't erase the other's work" {
   expect is_shaded(first, 15.0, 24.5) and is_shaded(second, 15.0, 30.5)
   expect first.is_disabled("Undo")
 }
+
+test "the pencil is put down when another tab charts the brood" {
+  tab = start_sketching()
+  expect tab.count(css(".toolbar")) == 1
+  saved = tab.stored(:local, "notebooks") else never
+  tab.store(:local, "notebooks", saved.replace(`"is_charted":false`, `"is_charted":true`))
+  expect tab.count(css(".toolbar")) == 0
+}
