@@ -25,7 +25,9 @@ pub var unfolded: Species? = none
 
 // A new voice doesn't take her away from an entry that she's still working on.
 live is_busy = pencil.subject is not none
-  or (@unfolded is some(species) and @notebook.has_heard(species) and not @notebook.knows_cycle(species))
+  or (@unfolded is some(species)
+    and @notebook.has_heard(species)
+    and not @notebook.knows_cycle(species))
 
 pub fn toggle_entry(species: Species) {
   if @unfolded == species { @unfolded = none } else { unfold(species) }

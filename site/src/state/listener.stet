@@ -114,7 +114,9 @@ pub fn zoom(factor: F64) {
 pub fn prefers_stillness() -> Bool { Window.matches_media("(prefers-reduced-motion: reduce)") }
 
 // A second press during a glide builds on where the first was going.
-fn destination() -> Camera { if glide.running { @last_goal } else { @camera } }
+fn destination() -> Camera {
+  if glide.running { @last_goal } else { @camera }
+}
 
 action glide(goal: Camera) {
   restart if running
