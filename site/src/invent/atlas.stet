@@ -18,6 +18,7 @@ const family_names: List<Text> = [
   "Orrin", "Pruitt", "Quill", "Rudd", "Sayre", "Tolliver", "Vance", "Whitlock", "Wren", "Yarrow",
 ]
 
+const county_prefixes: List<Text> = ["", "North ", "New ", "Upper "]
 const kinds_of_wood: List<Text> = ["Hollow", "Ridge", "Woods", "Knob", "Grove", "Bottoms"]
 
 pub type Feature = wood | town | water | burn
@@ -51,17 +52,37 @@ pub fn Atlas.new(number: CountyNumber) -> Atlas {
     rumors.push(Rumor { wood, year: brood.rhythm.years()[rng.between(1, 5)] })
   }
 
-  places = rumors.map(rumor => rumor.wood) + [
-    Place { name: "{names[6]}ville", at: terrain.town, feature: :town },
-    Place { name: "Lake {names[7]}", at: terrain.dam.at, feature: :water, since: terrain.dam.year },
-    Place {
-      name: "{names[8]} Burn",
-      at: terrain.fire.at,
-      feature: :burn,
-      since: terrain.fire.year,
-    },
+  var places = rumors.map(rumor => rumor.wood)
+  for landmark in landmarks(terrain, names[6..]) { places.push(moved_clear_of(places, landmark)) }
+  Atlas { number, name: county_name(number), county, river: terrain.river_course(), places, rumors }
+}
+
+// No two counties have the same name.
+fn county_name(number: CountyNumber) -> Text {
+  family = family_names[(number * 7 + 27) % family_names.size]
+  "{county_prefixes[number / family_names.size]}{family} County"
+}
+
+fn landmarks(terrain: Terrain, names: [Text]) -> List<Place> {
+  (dam, fire, river) = (terrain.dam, terrain.fire, terrain.river_course())
+  [
+    Place { name: "{names[0]}ville", at: terrain.town, feature: :town },
+    Place { name: "Lake {names[1]}", at: dam.at, feature: :water, since: dam.year },
+    Place { name: "{names[2]} Burn", at: fire.at, feature: :burn, since: fire.year },
+    Place { name: "{names[3]} River", at: river[river.size - 3], feature: :water },
   ]
-  Atlas { number, name: "{names[9]} County", county, river: terrain.river_course(), places, rumors }
+}
+
+// A name is moved up or down a little if it would be printed over another.
+fn moved_clear_of(others: [Place], place: Place) -> Place {
+  for south in [0.0, 1.0, -1.0, 2.0, -2.0, 3.0, -3.0] {
+    at = Point { x: place.at.x, y: place.at.y + south }
+    if others.all(other => (other.at.x - at.x).abs() > 9.0 or (other.at.y - at.y).abs() > 1.6) {
+      return Place { ..place, at }
+    }
+  }
+
+  place
 }
 
 pub fn Atlas.rumor(self, species: Species) -> read Rumor { @rumors[Int(species)] }

@@ -69,3 +69,11 @@ test "county 1 is as the page tests expect" {
   expect atlas.rumors.map(rumor => (rumor.wood.at.x, rumor.wood.at.y))
     == [(16.5, 30.5), (48.5, 29.5), (36.5, 18.5), (13.5, 13.5), (35.5, 26.5), (52.5, 16.5)]
 }
+
+expect Set.of(List.filled_by(last_county, i => county_name(i + 1))).size == last_county
+
+test "a lake's name moves off a wood's" {
+  wood = Place { name: "Judd Ridge", at: Point { x: 36.5, y: 8.5 }, feature: :wood }
+  lake = Place { name: "Lake Quill", at: Point { x: 32.0, y: 9.0 }, feature: :water }
+  expect moved_clear_of([wood], lake).at == Point { x: 32.0, y: 11.0 }
+}
