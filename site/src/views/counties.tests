@@ -1,5 +1,5 @@
 import test_tabs { BrowserTab, css, wait }
-import ./visits { arrive }
+import ./visits { arrive, land_along }
 
 with test_tabs
 
@@ -41,4 +41,11 @@ test "there's no going to a county that doesn't exist" {
   expect tab.is_disabled("Go there")
   tab.click("Stay here")
   expect is_in_bell_county(tab)
+}
+
+test "a county's land is the same whether she travels there or follows a link" {
+  set_time_limit(2m)
+  tab = arrive()
+  travel(tab, "2")
+  expect land_along(tab, 300.0) == land_along(arrive("/?county=2"), 300.0)
 }

@@ -1,5 +1,5 @@
 import test_tabs { BrowserTab, css, wait }
-import ./visits { arrive, listen_in, stand_at, year_shown }
+import ./visits { arrive, listen_in, pixel_of, stand_at, year_shown }
 
 with test_tabs
 
@@ -45,6 +45,9 @@ test "a letter comes, each miss is explained, and the right place and year answe
   expect record_in(tab, 1949).starts_with("Take 3: only the Pharaoh")
   expect record_in(tab, 1936) == "Recorded in 1936, on take 4."
   expect tab.texts(css(".pin")) == ["♫ 1936"]
+  wait(1s)
+  (pin, (x, y)) = (tab.bounding_box(css(".pin")), pixel_of(tab, 24.5, 27.5))
+  expect (pin.x + pin.width / 2.0).is_near(x, 2.0) and (pin.y - 9.6).is_near(y, 2.0)
 
   tab.reload()
   tab.click("Play without sound")

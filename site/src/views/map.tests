@@ -1,5 +1,5 @@
 import test_tabs { BrowserTab, TestColor, css, wait }
-import ./visits { arrive }
+import ./visits { arrive, land_along, pixel_of }
 
 with test_tabs
 
@@ -64,4 +64,16 @@ test "with reduced motion, she arrives at once" {
   tab.set_reduced_motion(true)
   tab.click(css("button", text: "Judd Ridge"))
   expect offset_of(tab, "Judd Ridge") == 0
+}
+
+test "the land in a year looks the same, whichever years she came through" {
+  set_time_limit(2m)
+  tab = arrive()
+  (_, young_woods) = pixel_of(tab, 12.0, 23.0)
+  at_first = land_along(tab, young_woods)
+  tab.type("Year", "1900")
+  expect land_along(tab, young_woods) != at_first
+  tab.type("Year", "2040")
+  tab.type("Year", "1962")
+  expect land_along(tab, young_woods) == at_first
 }

@@ -1,5 +1,5 @@
 // Steps that the page tests share. They visit county 1, whose broods are in atlas.tests.
-import test_tabs { BrowserTab, css, open_tab, wait }
+import test_tabs { BrowserTab, TestColor, css, open_tab, wait }
 
 // Opens the page, where the listener is in Hollis Hollow in 1962.
 pub fn arrive(address: Str = "/") -> BrowserTab {
@@ -37,4 +37,9 @@ pub fn stand_at(tab: BrowserTab, x: F64, y: F64) {
   tab.pointer_down()
   tab.point_at(css("#map"), map.width - left, map.height - top)
   tab.pointer_up()
+}
+
+// The land's colors along a row of pixels.
+pub fn land_along(tab: BrowserTab, y: F64) -> List<TestColor> {
+  List.filled_by(40, step => tab.color_at(css("#land"), 60.0 + 20.0 * F64(step), y))
 }
