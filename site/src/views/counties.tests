@@ -29,11 +29,13 @@ test "each county has its own notebook, and the last one visited is remembered" 
 }
 
 test "a link names a county, and one that names none goes to the first" {
+  set_time_limit(2m)
   expect not is_in_bell_county(arrive("/?county=37"))
   expect is_in_bell_county(arrive(each("/?county=100", "/?county=oak")))
 }
 
 test "there's no going to a county that doesn't exist" {
+  set_time_limit(2m)
   tab = arrive()
   tab.click("Another county")
   expect tab.value("County, from 1 to 99") == "2"

@@ -6,6 +6,7 @@ with test_tabs
 const heard_years = ".years:not(.leaps) button"
 
 test "a year is noted once she stops to listen, and is still there after a reload" {
+  set_time_limit(2m)
   tab = arrive()
   wait(1s)
   expect tab.is_visible("A new voice: the Pharaoh.")

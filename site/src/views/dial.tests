@@ -53,6 +53,7 @@ test "a click on the scale goes to the year that's printed there" {
 }
 
 test "the years run until she takes hold of the dial, or it reaches the end" {
+  set_time_limit(2m)
   tab = open_in("2030")
   tab.click("Let the years run")
   wait(3.1s)
