@@ -54,8 +54,7 @@ test "the duets asked for are just those that a search of every plot and year fi
   expect county.duets.map(duet => (duet.first, duet.second)) == found
 }
 
-// The page tests' answers are worked out from these. Saved notebooks rely on them too, so a change
-// to how counties are invented needs a new key for those.
+// The page tests' answers are worked out from these.
 test "county 1 is as the page tests expect" {
   atlas = Atlas(1)
   expect atlas.county.broods.map(brood => brood.rhythm) == [
