@@ -4,9 +4,11 @@ import math { tau }
 import ./brood { Brood }
 import ./camera { Camera }
 import ./county { County }
-import ./land { Land, Point, Spot, spot_at }
+import ./land { Land, Point, Spot, nearest_on, spot_at }
 import ./species { Species }
 import ./years { Year }
+
+part earshot_proofs
 
 // She listens along this many bearings, clockwise from east, and at several steps along each.
 pub const bearings = 24
@@ -23,30 +25,70 @@ const solo_span = 4.5
 pub data Ear { at: Point, reach: F64, closeness: F64 = 0.0 }
 
 // One brood, and how strongly it's heard along each bearing.
-pub data Chorus { species: Species, strengths: List<Int> }
+pub type Chorus { pub readonly species: Species, pub readonly strengths: List<Int> }
+  claim @strengths.size == bearings
+  claim every strength in @strengths { 0 <= strength <= full_strength }
+  // What's heard is never silent, so it always has a loudness and a direction.
+  claim @strengths.sum() > 0
 
 pub fn ear_under(camera: Camera) -> Ear {
   closeness = ((roar_span - camera.span) / (roar_span - solo_span)).clamp(0.0, 1.0)
   Ear { at: camera.middle, reach: 0.4 + camera.span * 0.18, closeness }
 }
 
+pub fn Ear.encloses(self, point: Point) -> Bool {
+  (east, south) = (point.x - @at.x, point.y - @at.y)
+  east * east + south * south <= @reach * @reach
+}
+
+// Whether any part of a plot is inside the ring.
+pub fn Ear.reaches(self, spot: Spot) -> Bool { @encloses(nearest_on(spot, @at)) }
+
+pub spec fn is_in_earshot(county: County, species: Species, ear: Ear, year: Year) -> Bool {
+  any spot: Spot { ear.reaches(spot) and county.sings(species, spot, year) }
+}
+
 pub fn hear(county: County, ear: Ear, year: Year) -> List<Chorus> {
-  claim every chorus in result {
-    any spot: Spot { county.sings(chorus.species, spot, year) }
+  // She hears a brood exactly when it sings inside the ring, and never hears it twice.
+  claim every species: Species {
+    result.any(chorus => chorus.species == species) == is_in_earshot(county, species, ear, year)
+  }
+
+  claim every later in 0..result.size {
+    every earlier in 0..later { result[earlier].species != result[later].species }
   }
 
   var heard = List<Chorus>()
   for species in Species.all {
-    brood = county.brood(species)
-    strengths =
-      List.filled_by(bearings, bearing => strength_along(brood, county.land, ear, bearing, year))
-    if strengths.any(strength => strength > 0) { heard.push(Chorus { species, strengths }) }
+    if listen_for(county, species, ear, year) is some(chorus) { heard.push(chorus) }
   }
 
   heard
 }
 
+fn listen_for(county: County, species: Species, ear: Ear, year: Year) -> Chorus? {
+  claim (result is not none) == is_in_earshot(county, species, ear, year)
+  claim if result is some(chorus) { chorus.species == species }
+
+  brood = county.brood(species)
+  land = county.land
+  if not brood.rhythm.is_due(year) { return none }
+  singing = brood.home.filter(spot => ear.reaches(spot) and brood.sings(land, spot, year))
+  if singing.is_empty() { return none }
+  var strengths =
+    List.filled_by(bearings, bearing => strength_along(brood, land, ear, bearing, year))
+
+  // A wide ring has whole plots between its steps, and those are heard faintly.
+  for spot in singing {
+    bearing = bearing_of(ear, spot)
+    strengths[bearing] = max(strengths[bearing], 1)
+  }
+
+  Chorus { species, strengths }
+}
+
 fn strength_along(brood: Brood, land: Land, ear: Ear, bearing: Int, year: Year) -> Int {
+  claim 0 <= result <= full_strength
   claim if result > 0 {
     any spot: Spot { brood.sings(land, spot, year) }
   }
@@ -58,6 +100,12 @@ fn strength_along(brood: Brood, land: Land, ear: Ear, bearing: Int, year: Year) 
   }
 
   strength
+}
+
+fn bearing_of(ear: Ear, spot: Spot) -> Int {
+  point = nearest_on(spot, ear.at)
+  angle = (point.y - ear.at.y).atan2(point.x - ear.at.x)
+  (angle / tau * F64(bearings)).round().to_int_clamped(-bearings, bearings).floor_mod(bearings)
 }
 
 fn angle_of(bearing: Int) -> F64 { F64(bearing) * tau / F64(bearings) }

@@ -37,13 +37,32 @@ pub fn Point.toward(self, angle: F64, distance: F64) -> Point {
 
 // This is none beyond the county line.
 pub fn spot_at(point: Point) -> Spot? {
+  claim if result is some(spot) {
+    F64(spot % columns) <= point.x < F64(spot % columns) + 1.0
+      and F64(spot / columns) <= point.y < F64(spot / columns) + 1.0
+  }
+
   column = try point.x.floor().to_int(0, columns - 1)
   row = try point.y.floor().to_int(0, rows - 1)
+  proof floors_to(point.x, column)
+  proof floors_to(point.y, row)
+  prove (row * columns + column) % columns == column and (row * columns + column) / columns == row
   row * columns + column
+}
+
+proof fn floors_to(x: F64, whole: Int) {
+  require 0 <= whole < 64 and x.floor().to_int() == whole
+  claim F64(whole) <= x < F64(whole) + 1.0
 }
 
 pub fn middle_of(spot: Spot) -> Point {
   Point { x: F64(spot % columns) + 0.5, y: F64(spot / columns) + 0.5 }
+}
+
+// The point of a plot, or of its edge, that's nearest to another.
+pub fn nearest_on(spot: Spot, point: Point) -> Point {
+  (west, north) = (F64(spot % columns), F64(spot / columns))
+  Point { x: point.x.clamp(west, west + 1.0), y: point.y.clamp(north, north + 1.0) }
 }
 
 pub fn every_spot() -> List<Spot> { List.filled_by(plot_count, spot => Spot(spot)) }
