@@ -1,5 +1,6 @@
 import ./duet
 import ./samples { sample_county }
+import ./years { Rhythm }
 
 test "a duet needs shared ground, a shared year on the dial, and woods that have stood" {
   expect sample_county().duets
@@ -19,4 +20,18 @@ test take_at {
   9, 1983  => :only(:tambourine)
   9, 1971  => :neither
   55, 1970 => :neither
+}
+
+test "six broods that all meet make fifteen duets, even in the dial's first or last year" {
+  year = Year(each(1900, 2040))
+  county = County(sample_county().land, Species.all.map(species => Brood {
+    species,
+    rhythm: Rhythm {
+      cycle: if Int(species) % 2 == 0 { :thirteen } else { :seventeen },
+      anchor: year,
+    },
+    home: Set.of([2815]),
+  }))
+
+  expect Set.of(county.duets.map(it => it.pair())).size == 15 and county.duets.size == 15
 }

@@ -15,10 +15,21 @@ Pair is Json
 // What a recording of two broods has on it.
 pub type Take = both | only(Species) | neither
 
-pub fn Duet.pair(self) -> Pair { Pair { first: @first, second: @second } }
+pub fn Duet.pair(self) -> Pair {
+  claim result.first == @first and result.second == @second
+
+  Pair { first: @first, second: @second }
+}
 
 pub fn sing_together(a: Brood, b: Brood, land: Land, spot: Spot, year: Year) -> Bool {
   a.sings(land, spot, year) and b.sings(land, spot, year)
+}
+
+// Whether they share both a plot and a year on the dial.
+pub spec fn ever_meet(a: Brood, b: Brood, land: Land) -> Bool {
+  any year: Year {
+    any spot: Spot { a.sings(land, spot, year) and b.sings(land, spot, year) }
+  }
 }
 
 // The plots where both sing in a year.
@@ -51,7 +62,13 @@ pub fn find_duet(a: Brood, b: Brood, land: Land) -> Duet? {
 }
 
 pub fn record(a: Brood, b: Brood, land: Land, spot: Spot, year: Year) -> Take {
+  spec has_a = a.sings(land, spot, year)
+  spec has_b = b.sings(land, spot, year)
   claim (result == :both) == sing_together(a, b, land, spot, year)
+  claim (result == :neither) == (not has_a and not has_b)
+  claim if result is :only(species) {
+    species == if has_a { a.species } else { b.species }
+  }
 
   match (a.sings(land, spot, year), b.sings(land, spot, year)) {
     (true, true) => :both

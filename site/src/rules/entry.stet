@@ -25,7 +25,12 @@ pub fn Entry.note(edit self, year: Year) {
 }
 
 // The years that she expects it in, if she has made a guess.
-pub fn Entry.rhythm(self) -> Rhythm? { Rhythm { cycle: try @guess, anchor: try @heard.first() } }
+pub fn Entry.rhythm(self) -> Rhythm? {
+  claim (result is none) == (@guess is none or @heard.is_empty())
+  claim if result is some(rhythm) { @guess == rhythm.cycle and @heard.has(rhythm.anchor) }
+
+  Rhythm { cycle: try @guess, anchor: try @heard.first() }
+}
 
 pub fn Entry.reckoning(self) -> Reckoning {
   if @heard.is_empty() { return :unheard }

@@ -19,5 +19,7 @@ pub fn Notebook.entry(self, species: Species) -> edit Entry { @entries[Int(speci
 pub fn Notebook.has_heard(self, species: Species) -> Bool { not @entry(species).heard.is_empty() }
 
 pub fn Notebook.knows_cycle(self, species: Species) -> Bool {
+  claim result == (@entries[Int(species)].reckoning() == :confirmed)
+
   @entry(species).reckoning() == :confirmed
 }

@@ -3,7 +3,7 @@ import ./brood { Brood }
 import ./county { County }
 import ./duet { Pair }
 import ./notebook { Notebook }
-import ./requests { success }
+import ./requests { is_duet, requests, success }
 import ./species { Species }
 import ./years { last_year }
 
@@ -20,6 +20,22 @@ pub fn next_step(county: County, notebook: Notebook) -> Step {
     every species in Species.all {
       notebook.knows_cycle(species) and notebook.entry(species).is_charted
     } and every duet in county.duets { success(county, notebook, duet.pair()) is not none }
+  }
+
+  // It's complete exactly when nothing is left, going by the broods and not by the list of duets.
+  spec knows_every_brood = every species: Species {
+    notebook.knows_cycle(species) and notebook.entry(species).is_charted
+  }
+
+  spec has_every_duet = every pair: Pair {
+    if is_duet(county, pair) { success(county, notebook, pair) is not none }
+  }
+
+  claim (result == :finished) == (knows_every_brood and has_every_duet)
+
+  // She's never sent to record a pair that no letter asks for, or that she has already.
+  claim if result is :record(pair) {
+    requests(county, notebook).has(pair) and success(county, notebook, pair) is none
   }
 
   for species in Species.all {

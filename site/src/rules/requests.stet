@@ -1,7 +1,7 @@
 // The duets that the listener is asked for, and her attempts to record them.
 import json { Json }
 import ./county { County }
-import ./duet { Pair, Take, record }
+import ./duet { Pair, Take, ever_meet, record }
 import ./land { Spot }
 import ./notebook { Notebook }
 import ./years { Year }
@@ -9,6 +9,12 @@ import ./years { Year }
 pub data Recording { pair: Pair, spot: Spot, year: Year }
 
 Recording is Json
+
+// Whether two broods, named in the species' order, share ground and a year.
+pub spec fn is_duet(county: County, pair: Pair) -> Bool {
+  Int(pair.first) < Int(pair.second)
+    and ever_meet(county.brood(pair.first), county.brood(pair.second), county.land)
+}
 
 // A duet is asked for once she knows both of its broods' cycles.
 pub fn requests(county: County, notebook: Notebook) -> List<Pair> {
@@ -23,6 +29,23 @@ pub fn requests(county: County, notebook: Notebook) -> List<Pair> {
   claim every duet in county.duets {
     result.has(duet.pair())
       == (notebook.knows_cycle(duet.first) and notebook.knows_cycle(duet.second))
+  }
+
+  // Every two broods that meet bring a letter once she knows both cycles, and no sooner.
+  claim every pair: Pair {
+    result.has(pair)
+      == (is_duet(county, pair)
+        and notebook.knows_cycle(pair.first)
+        and notebook.knows_cycle(pair.second))
+  }
+
+  claim every later in 0..result.size {
+    every earlier in 0..later { result[earlier] != result[later] }
+  }
+
+  prove every duet in county.duets {
+    county.sings(duet.first, duet.spot, duet.year)
+      and county.sings(duet.second, duet.spot, duet.year)
   }
 
   county.duets
@@ -42,6 +65,7 @@ pub fn Recording.take_in(self, county: County) -> Take {
 pub fn success(county: County, notebook: Notebook, pair: Pair) -> Recording? {
   claim if result is some(found) {
     notebook.recordings.has(found)
+      and found.pair == pair
       and county.sings(pair.first, found.spot, found.year)
       and county.sings(pair.second, found.spot, found.year)
   }
