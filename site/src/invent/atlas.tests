@@ -1,4 +1,5 @@
-import ../rules/land { plot_count, spot_at }
+import ../rules/land { every_spot, plot_count, spot_at }
+import ../rules/sketch { grade }
 import ../rules/years { Rhythm, first_year, last_year }
 
 test "a county's number always gives the same county, and the next gives another" {
@@ -15,6 +16,18 @@ test "every county has duets to find, and rumors that are true" {
     for species in Species.all {
       rumor = atlas.rumor(species)
       expect atlas.county.sings(species, spot_at(rumor.wood.at) else never, rumor.year)
+    }
+  }
+}
+
+test "every brood can be charted, but not by shading the whole county" {
+  set_time_limit(5m)
+  everything = Set.of(every_spot())
+  for number in 1..=last_county {
+    county = Atlas(number).county
+    for brood in county.broods {
+      expect grade(Set.of(brood.territory(county.land)), brood, county.land).passes()
+      expect not grade(everything, brood, county.land).passes()
     }
   }
 }

@@ -29,6 +29,10 @@ pub fn Brood.territory(self, land: Land) -> List<Spot> {
     result.has(spot) == any year: Year { @sings(land, spot, year) }
   }
 
+  claim every later in 0..result.size {
+    every earlier in 0..later { result[earlier] != result[later] }
+  }
+
   due = @rhythm.years()
   @home.keys().filter(spot => due.any(year => @sings(land, spot, year)))
 }

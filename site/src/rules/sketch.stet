@@ -1,6 +1,7 @@
 // Judges a sketch of a brood's territory.
 import ./brood { Brood }
 import ./land { Land, Point, Spot, spots_around }
+import ./years { Year }
 
 // These are in percent.
 pub const least_covered = 70
@@ -11,7 +12,29 @@ pub const most_astray = 20
 // of its woods costs nothing.
 pub data Grade { covered: Int, astray: Int }
 
+// It has seven tenths of the plots where the brood ever sings, and at most a fifth of it is astray.
+pub spec fn is_good_sketch(sketch: Set<Spot>, brood: Brood, land: Land) -> Bool {
+  ground = brood.territory(land)
+  ground.size > 0
+    and 10 * ground.count(spot => sketch.has(spot)) >= 7 * ground.size
+    and 5 * sketch.count(spot => not brood.home.has(spot)) <= sketch.size
+}
+
 pub fn grade(sketch: Set<Spot>, brood: Brood, land: Land) -> Grade {
+  spec ground = brood.territory(land).size
+  spec found = brood.territory(land).count(spot => sketch.has(spot))
+  spec strays = sketch.count(spot => not brood.home.has(spot))
+  claim if ground > 0 {
+    result.covered * ground <= found * 100 < (result.covered + 1) * ground
+  }
+
+  claim if ground > 0 and sketch.size > 0 {
+    (result.astray - 1) * sketch.size < strays * 100 <= result.astray * sketch.size
+  }
+
+  // Rounding never passes a sketch that falls short, nor fails one that doesn't.
+  claim result.passes() == is_good_sketch(sketch, brood, land)
+
   territory = brood.territory(land)
   if territory.is_empty() or sketch.is_empty() { return Grade { covered: 0, astray: 0 } }
   Grade {
@@ -21,6 +44,28 @@ pub fn grade(sketch: Set<Spot>, brood: Brood, land: Land) -> Grade {
 }
 
 pub fn Grade.passes(self) -> Bool { @covered >= least_covered and @astray <= most_astray }
+
+// Someone who traces a territory exactly is never turned away.
+pub proof fn the_true_territory_passes(sketch: Set<Spot>, brood: Brood, land: Land) {
+  require sketch.size > 0
+  require every spot: Spot { sketch.has(spot) == brood.territory(land).has(spot) }
+  claim grade(sketch, brood, land).passes()
+}
+
+// No chart is given for shading far more than its home, or only ground where it never sings.
+pub proof fn a_blind_sketch_fails(sketch: Set<Spot>, brood: Brood, land: Land) {
+  require grade(sketch, brood, land).passes()
+  claim 4 * sketch.size <= 5 * brood.home.size
+  claim any spot in sketch {
+    any year: Year { brood.sings(land, spot, year) }
+  }
+
+  at_home = sketch.keys().filter(spot => brood.home.has(spot))
+  pigeonhole(at_home, spot => spot, brood.home.keys())
+  if brood.territory(land).first_where(spot => sketch.has(spot)) is some(found) {
+    prove any year: Year { brood.sings(land, found, year) }
+  }
+}
 
 // The plots that a round brush touches on its way from one point to another.
 pub fn swept(from: Point, to: Point, radius: F64) -> Set<Spot> {

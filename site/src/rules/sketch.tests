@@ -1,4 +1,4 @@
-import ./land { every_spot }
+import ./land { Clearing, every_spot, long_ago }
 import ./samples { band, sample_county }
 
 // The Pharaoh has columns 0 to 9, of ten plots each.
@@ -16,6 +16,20 @@ test grade_of {
   band(2, 12) + [40] => (80, 21, false)
   every_spot()       => (100, 97, false)
   []                 => (0, 0, false)
+}
+
+// The Drover has columns 16 to 25, and here the last five of those were never wooded.
+test "ground that never sings needn't be shaded, and isn't astray if it's in the brood's home" {
+  county = sample_county()
+  var land = copy county.land
+  for spot in band(21, 26) {
+    land[spot].clearing = Clearing { cause: :farm, from: long_ago }
+  }
+
+  drover = county.brood(:drover)
+  expect grade(Set.of(band(16, 21)), drover, land) == Grade { covered: 100, astray: 0 }
+  expect grade(Set.of(band(16, 26)), drover, land) == Grade { covered: 100, astray: 0 }
+  expect grade(Set.of(band(20, 28)), drover, land) == Grade { covered: 20, astray: 25 }
 }
 
 test "a quick stroke leaves no gaps" {
