@@ -1,6 +1,7 @@
 // The Year They Sing: find a county's cicada broods by ear, and predict their duets.
 import widgets/toasts
 import widgets/tooltips
+import ./state/journal
 import ./state/keys
 import ./state/listener
 import ./views/dial { Dial }
@@ -8,6 +9,9 @@ import ./views/help { Help }
 import ./views/map { CountyMap }
 import ./views/notebook { NotebookPanel }
 import ./views/welcome { Welcome }
+
+// Nothing saves a notebook but `journal.write`, whose changes keep it truthful.
+claim never uses Storage.set except [journal.write, listener.remember_county]
 
 view Page() {
   <div class="page light" on.keydown={keys.press(event)}>

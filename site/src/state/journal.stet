@@ -1,24 +1,20 @@
 // The listener's notebooks, which the browser keeps for her.
-import json { Json }
 import storage
 import widgets/toasts
+import ../rules/changes { Change }
 import ../rules/notebook { Notebook }
 import ../rules/requests { requests }
 import ../rules/species { Species }
 import ../rules/years { Cycle }
 import ./listener
 import ./pencil
+import ./shelf { Shelf }
 
 // A year that's only spun past isn't written down.
 const time_to_notice = 600ms
 
-// There's a notebook for each county's number.
-data Shelf { notebooks: Map<Int, Notebook> = Map() }
-
-Shelf is Json
-
-live shelf = storage.slot("notebooks", Shelf {}, on.outside_change: pencil.catch_up())
-pub live notebook = @shelf.value.notebooks.get(listener.county_number) else Notebook {}
+live shelf = storage.slot("notebooks", Shelf(), on.outside_change: pencil.catch_up())
+pub live notebook = @shelf.value.notebook(listener.county_number)
 
 // The brood whose entry is unfolded.
 pub var unfolded: Species? = none
@@ -38,9 +34,9 @@ fn unfold(species: Species) {
   Window.scroll_into_view("brood-{species.name}")
 }
 
-pub fn write(change: pure fn(edit Notebook)) {
-  county = listener.county_number
-  @shelf.change(it => change(edit it.notebooks.get_or_insert(county, Notebook {})))
+pub fn write(change: Change) {
+  atlas = listener.atlas
+  @shelf.change(it => it.write(atlas, change))
 }
 
 live in_earshot = listener.choruses.map(chorus => chorus.species)
@@ -50,35 +46,38 @@ task take_notes {
   restart on listener.county_number, listener.year, @in_earshot
 
   await sleep(time_to_notice)
-  for species in @in_earshot { note(species) }
+  if @in_earshot.any(species => not @notebook.entry(species).heard.has(listener.year)) { listen() }
 }
 
-fn note(species: Species) {
-  year = listener.year
-  if @notebook.entry(species).heard.has(year) { return }
-  is_new = not @notebook.has_heard(species)
-  knew_cycle = @notebook.knows_cycle(species)
-  write(it => it.entry(species).note(year))
-  if is_new {
+fn listen() {
+  before = @notebook
+  write(:listen(listener.ear, listener.year))
+  for species in @in_earshot {
+    if before.has_heard(species) { continue }
     if not @is_busy { unfold(species) }
     toasts.show("A new voice: the {species.title}.")
   }
 
-  if not knew_cycle { announce_cycle(species) }
+  announce_since(before)
 }
 
 pub fn guess(species: Species, cycle: Cycle) {
-  write(it => it.entry(species).guess = cycle)
-  announce_cycle(species)
+  before = @notebook
+  write(:guess(species, cycle))
+  announce_since(before)
 }
 
-fn announce_cycle(species: Species) {
-  if not @notebook.knows_cycle(species) { return }
-  cycle = @notebook.entry(species).guess else panic("a known cycle was guessed")
-  toasts.show("The {species.title} returns every {cycle.years} years.", kind: :success)
-  for pair in requests(listener.atlas.county, @notebook) {
-    if species == pair.first or species == pair.second {
-      toasts.show("A letter asks for the {pair.first.title} and the {pair.second.title} together.")
-    }
+// Tells her of the cycles that have just been confirmed, and the letters that they bring.
+fn announce_since(before: Notebook) {
+  for species in Species.all {
+    if before.knows_cycle(species) or not @notebook.knows_cycle(species) { continue }
+    cycle = @notebook.entry(species).guess else panic("a known cycle was guessed")
+    toasts.show("The {species.title} returns every {cycle.years} years.", kind: :success)
+  }
+
+  county = listener.atlas.county
+  for pair in requests(county, @notebook) {
+    if requests(county, before).has(pair) { continue }
+    toasts.show("A letter asks for the {pair.first.title} and the {pair.second.title} together.")
   }
 }

@@ -54,10 +54,11 @@ pub fn travel_to(number: CountyNumber) {
   @camera = opening_camera()
   turn_to(@atlas.rumor(:pharaoh).year)
   router.replace("?county={number}")
-
-  // If this can't be saved, the address still says where she is.
-  _ = Storage.set(:local, "county", "{number}")
+  remember_county()
 }
+
+// If this can't be saved, the address still says where she is.
+fn remember_county() { _ = Storage.set(:local, "county", "{@county_number}") }
 
 pub fn begin() { @has_begun = true }
 

@@ -102,16 +102,21 @@ fn forget_history() {
 
 fn save(species: Species, spots: List<Spot>) {
   @verdict = none
-  journal.write(it => it.entry(species).sketch = spots)
+  journal.write(:sketch(species, spots))
 }
 
+// A stroke that another finger is still drawing is ended first, so what's graded is what she sees.
 pub fn check() {
   species = @subject else return
+  finish_stroke()
   county = listener.atlas.county
-  given = grade(Set.of(sketch_of(species)), county.brood(species), county.land)
-  @verdict = given
-  if not given.passes() { return }
-  journal.write(it => it.entry(species).is_charted = true)
+  journal.write(:hand_in(species))
+  entry = journal.notebook.entry(species)
+  if not entry.is_charted {
+    @verdict = grade(Set.of(entry.sketch), county.brood(species), county.land)
+    return
+  }
+
   toasts.show("The {species.title}'s territory is inked in.", kind: :success)
   put_down()
 }

@@ -26,7 +26,7 @@ pub fn record(pair: Pair) {
   spot = spot_at(listener.camera.middle) else panic("the listener never leaves the county")
   recording = Recording { pair, spot, year: listener.year }
   if not @unanswered.has(pair) or takes_of(pair).last() == recording { return }
-  journal.write(it => it.recordings.push(recording))
+  journal.write(:record(recording))
   if recording.take_in(listener.atlas.county) == :both {
     toasts.show("The {pair.first.title} and the {pair.second.title}, together!", kind: :success)
     revisit(recording)

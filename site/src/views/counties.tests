@@ -1,5 +1,6 @@
 import test_tabs { BrowserTab, css, wait }
-import ./visits { arrive, land_along }
+import ../invent/atlas { Atlas }
+import ./visits { arrive, land_along, years_saved }
 
 with test_tabs
 
@@ -26,6 +27,17 @@ test "each county has its own notebook, and the last one visited is remembered" 
   expect not is_in_bell_county(tab)
   travel(tab, "1")
   expect is_in_bell_county(tab) and tab.count(css("#lane-pharaoh .expected")) == 10
+}
+
+test "leaving a county before a year is noted puts that year in neither notebook" {
+  set_time_limit(2m)
+  tab = arrive()
+  wait(1s)
+  tab.type("Year", "1975")
+  travel(tab, "2")
+  wait(1s)
+  expect years_saved(tab, 1, :pharaoh) == [1962]
+  expect years_saved(tab, 2, :pharaoh) == [Atlas(2).rumor(:pharaoh).year]
 }
 
 test "a link names a county, and one that names none goes to the first" {

@@ -1,5 +1,6 @@
 import test_tabs { css, wait }
-import ./visits { arrive, listen_in, year_shown }
+import ../rules/species { Species }
+import ./visits { arrive, listen_in, stand_at, year_shown, years_saved }
 
 with test_tabs
 
@@ -19,6 +20,40 @@ test "a year is noted once she stops to listen, and is still there after a reloa
   tab.click("Play without sound")
   tab.click(css("#brood-pharaoh .heading"))
   expect tab.texts(css(heard_years)) == ["1936", "1962"]
+}
+
+// The Vesper sings two plots inside the ring here, and the Drover half a plot outside it.
+test "as the years run, each brood in earshot is noted in just its own" {
+  set_time_limit(2m)
+  tab = arrive()
+  tab.type("Year", "1934")
+  stand_at(tab, 24.5, 27.5)
+  tab.click("Let the years run")
+  wait(20s)
+  expect year_shown(tab) == "1954"
+  expect Species.all.map(species => years_saved(tab, 1, species))
+    == [[1936, 1949], [], [], [1937, 1950], [1936, 1953], []]
+}
+
+test "two cycles that are confirmed at once bring their letter once" {
+  set_time_limit(2m)
+  tab = arrive()
+  tab.type("Year", "1948")
+  stand_at(tab, 24.5, 27.5)
+  listen_in(tab, 1949)
+  tab.click("13 years")
+  listen_in(tab, 1953)
+  tab.click(css("#brood-grinder .heading"))
+  tab.click("17 years")
+  wait(20s)
+  listen_in(tab, 1936)
+  for news in [
+    "The Pharaoh returns every 13 years.",
+    "The Grinder returns every 17 years.",
+    "A letter asks for the Pharaoh and the Grinder together.",
+  ] {
+    expect tab.screen().split_text(news).size == 2
+  }
 }
 
 test "a wrong guess leads to a silent year, and the right one is confirmed by listening" {

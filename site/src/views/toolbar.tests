@@ -23,6 +23,10 @@ fn stroke(tab: BrowserTab, west: F64, east: F64, y: F64) {
   tab.pointer_up()
 }
 
+fn sketch_well(tab: BrowserTab) {
+  for y in [22.5, 25.5, 28.5, 31.5, 34.5, 37.5] { stroke(tab, 23.5, 8.5, y) }
+}
+
 fn is_shaded(tab: BrowserTab, x: F64, y: F64) -> Bool {
   (left, top) = pixel_of(tab, x, y)
   tab.color_at(css("#ink"), left, top).a > 0
@@ -60,12 +64,34 @@ test "a poor sketch is told what's missing and what's astray" {
 test "a good sketch is replaced by the true territory" {
   set_time_limit(2m)
   tab = start_sketching()
-  for y in [22.5, 25.5, 28.5, 31.5, 34.5, 37.5] { stroke(tab, 23.5, 8.5, y) }
+  sketch_well(tab)
   expect is_shaded(tab, 23.5, 29.0) and not is_shaded(tab, 4.5, 31.0)
   tab.click("Check")
   expect tab.texts(css("#brood-pharaoh small")) == ["Cycle unknown, charted"]
   expect tab.count(css(".toolbar")) == 0
   expect not is_shaded(tab, 23.5, 29.0) and is_shaded(tab, 4.5, 31.0)
+}
+
+test "a good sketch that another tab has just erased isn't charted" {
+  set_time_limit(2m)
+  tab = start_sketching()
+  blank = tab.stored(:local, "notebooks") else never
+  sketch_well(tab)
+  tab.store(:local, "notebooks", blank, is_heard: false)
+  expect advice_after_check(tab) == "You have 0% of its ground, and need 70%."
+  expect tab.texts(css("#brood-pharaoh small")) == ["Cycle unknown, uncharted"]
+}
+
+test "Check grades a stroke that's still under way, and keeps it" {
+  tab = start_sketching()
+  tab.press("space")
+  (west, east) = (pixel_of(tab, 10.5, 30.5), pixel_of(tab, 20.5, 30.5))
+  tab.finger_down(css("#map"), west.0, west.1)
+  tab.finger_move(css("#map"), east.0, east.1)
+  tab.click("Check")
+  expect tab.texts(css(".toolbar p")) == ["You have 9% of its ground, and need 70%."]
+  tab.cancel_touch()
+  expect is_shaded(tab, 11.0, 30.5)
 }
 
 test "she listens through the pencil, in a year when she has heard the brood" {

@@ -1,5 +1,9 @@
 // Steps that the page tests share. They visit county 1, whose broods are in atlas.tests.
+import json
 import test_tabs { BrowserTab, TestColor, css, open_tab, wait }
+import ../rules/species { Species }
+import ../rules/years { Year }
+import ../state/shelf { Shelf }
 
 // Opens the page, where the listener is in Hollis Hollow in 1962.
 pub fn arrive(address: Str = "/") -> BrowserTab {
@@ -14,6 +18,12 @@ pub fn year_shown(tab: BrowserTab) -> Text { tab.texts(css(".knob .year")).join(
 pub fn listen_in(tab: BrowserTab, year: Int) {
   tab.type("Year", "{year}")
   wait(2s)
+}
+
+// The years that the browser has kept for a brood.
+pub fn years_saved(tab: BrowserTab, county: Int, species: Species) -> List<Year> {
+  shelf = json.try_decode<Shelf>(tab.stored(:local, "notebooks") else never) else never
+  shelf.notebook(county).entry(species).heard
 }
 
 // Where a point of the county is on the map, in pixels. This goes by two names that are printed 32

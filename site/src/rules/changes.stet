@@ -1,0 +1,130 @@
+// Every way in which a notebook can change. The page says what the listener did, and what she
+// learns from it is worked out here.
+import ./county { County }
+import ./entry { Entry }
+import ./hearing { Ear, hear, is_in_earshot }
+import ./land { Spot }
+import ./notebook { Notebook }
+import ./requests { Recording }
+import ./sketch { grade, is_good_sketch }
+import ./species { Species }
+import ./years { Cycle, Year }
+
+pub type Change =
+  | listen(Ear, Year)
+  | guess(Species, Cycle)
+  | sketch(Species, List<Spot>)
+  | hand_in(Species)
+  | record(Recording)
+
+// Each year in it is one in which that brood sang, and each chart comes with a sketch that passes.
+pub spec fn is_truthful(notebook: Notebook, county: County) -> Bool {
+  every species: Species { is_true_entry(notebook.entry(species), species, county) }
+}
+
+spec fn is_true_entry(entry: Entry, species: Species, county: County) -> Bool {
+  every year in entry.heard { sang_in(county, species, year) }
+    and (not entry.is_charted or has_good_sketch(entry, species, county))
+}
+
+spec fn sang_in(county: County, species: Species, year: Year) -> Bool {
+  any spot: Spot { county.sings(species, spot, year) }
+}
+
+spec fn has_good_sketch(entry: Entry, species: Species, county: County) -> Bool {
+  is_good_sketch(Set.of(entry.sketch), county.brood(species), county.land)
+}
+
+pub fn apply(edit notebook: Notebook, change: Change, county: County) {
+  claim if is_truthful(old notebook, county) { is_truthful(notebook, county) }
+
+  // A year is noted exactly when she listens in it with the brood in earshot, and is never lost.
+  claim every species: Species {
+    every year: Year {
+      notebook.entry(species).heard.has(year)
+        == ((old notebook).entry(species).heard.has(year)
+          or (change is :listen(ear, then)
+            and then == year
+            and is_in_earshot(county, species, ear, year)))
+    }
+  }
+
+  // A brood is charted exactly when she hands in a good sketch of it, and then stays charted.
+  claim every species: Species {
+    notebook.entry(species).is_charted
+      == ((old notebook).entry(species).is_charted
+        or (change == :hand_in(species)
+          and has_good_sketch((old notebook).entry(species), species, county)))
+  }
+
+  claim notebook.recordings
+    == if change is :record(recording) {
+      old notebook.recordings + [recording]
+    } else {
+      old notebook.recordings
+    }
+
+  match change {
+    :listen(ear, year) => listen(edit notebook, county, ear, year)
+    :guess(species, cycle) => notebook.entry(species).guess = cycle
+    :sketch(species, spots) => {
+      // Another tab may have charted it a moment ago.
+      edit entry = notebook.entry(species)
+      if not entry.is_charted { entry.sketch = spots }
+    }
+    :hand_in(species) => {
+      edit entry = notebook.entry(species)
+      if grade(Set.of(entry.sketch), county.brood(species), county.land).passes() {
+        entry.is_charted = true
+      }
+    }
+    :record(recording) => notebook.recordings.push(recording)
+  }
+}
+
+fn listen(edit notebook: Notebook, county: County, ear: Ear, year: Year) {
+  claim identical(notebook.recordings, old notebook.recordings)
+  claim every species: Species {
+    is_noted(
+      (old notebook).entry(species),
+      notebook.entry(species),
+      year,
+      is_in_earshot(county, species, ear, year),
+    )
+  }
+
+  claim if is_truthful(old notebook, county) { is_truthful(notebook, county) }
+
+  choruses = hear(county, ear, year)
+  for done, chorus in choruses {
+    invariant identical(notebook.recordings, old notebook.recordings)
+    invariant every species: Species {
+      is_noted(
+        (old notebook).entry(species),
+        notebook.entry(species),
+        year,
+        choruses[..done].any(it => it.species == species),
+      )
+    }
+
+    notebook.entry(chorus.species).note(year)
+  }
+
+  prove every species: Species {
+    if is_in_earshot(county, species, ear, year) { sang_in(county, species, year) }
+  }
+}
+
+spec fn is_noted(before: Entry, after: Entry, year: Year, is_heard: Bool) -> Bool {
+  identical(after, Entry { ..before, heard: after.heard }) and every other: Year {
+    after.heard.has(other) == (before.heard.has(other) or (is_heard and other == year))
+  }
+}
+
+pub proof fn a_new_notebook_is_truthful(county: County) { claim is_truthful(Notebook {}, county) }
+
+// So the page never tells her that a wrong cycle is confirmed.
+pub proof fn a_known_cycle_is_the_broods(notebook: Notebook, county: County, species: Species) {
+  require is_truthful(notebook, county) and notebook.knows_cycle(species)
+  claim notebook.entry(species).guess == county.brood(species).rhythm.cycle
+}

@@ -1,0 +1,30 @@
+// The notebooks as they're saved. Only `write` can change one.
+import json { Json }
+import ../invent/atlas { Atlas }
+import ../rules/changes { Change, apply, is_truthful }
+import ../rules/notebook { Notebook }
+
+// There's a notebook for each county's number.
+pub type Shelf { notebooks: Map<Int, Notebook> = Map() }
+
+pub Shelf is Json
+
+pub fn Shelf.new() -> Shelf {
+  claim every number: Int { result.notebook(number) == Notebook {} }
+
+  Shelf {}
+}
+
+pub fn Shelf.notebook(self, number: Int) -> Notebook { @notebooks.get(number) else Notebook {} }
+
+pub fn Shelf.write(edit self, atlas: Atlas, change: Change) {
+  claim if is_truthful(old @notebook(atlas.number), atlas.county) {
+    is_truthful(@notebook(atlas.number), atlas.county)
+  }
+
+  claim every other: Int {
+    other == atlas.number or identical(@notebook(other), old @notebook(other))
+  }
+
+  apply(edit @notebooks.get_or_insert(atlas.number, Notebook {}), change, atlas.county)
+}
