@@ -1,6 +1,7 @@
 // The Year They Sing: find a county's cicada broods by ear, and predict their duets.
 import widgets/toasts
 import widgets/tooltips
+import ./state/audio { Audio, BrowserAudio }
 import ./state/journal
 import ./state/keys
 import ./state/listener
@@ -9,6 +10,8 @@ import ./views/help { Help }
 import ./views/map { CountyMap }
 import ./views/notebook { NotebookPanel }
 import ./views/welcome { Welcome }
+
+with Audio = BrowserAudio {}
 
 // Nothing saves a notebook but `journal.write`, whose changes keep it truthful.
 claim never uses Storage.set except [journal.write, listener.remember_county]

@@ -1,8 +1,6 @@
-// Connects the mixer to the browser's audio.
-import browser
-import sound
-import ../song/mixer { Mixer }
+// What the page asks the audio to play, and when.
 import ../song/score { score }
+import ./audio { Audio }
 import ./listener
 
 pub type Status = off | on | unavailable
@@ -10,8 +8,7 @@ pub type Status = off | on | unavailable
 pub var status = Status.off
 pub var volume = 70
 
-// A browser allows sound only after a click or a key press, so this is made when it's switched on.
-var audio: AudioContext? = none
+var is_open = false
 var is_page_visible = true
 
 live parts = if @status == :on and @is_page_visible {
@@ -21,8 +18,8 @@ live parts = if @status == :on and @is_page_visible {
 }
 
 pub fn switch_on() {
-  if @audio is none and window.supports("AudioContext") { @audio = AudioContext() }
-  @status = if @audio is none { :unavailable } else { :on }
+  @is_open = Audio.open()
+  @status = if @is_open { :on } else { :unavailable }
   wake()
 }
 
@@ -36,30 +33,23 @@ pub fn toggle() {
 
 pub fn set_volume(percent: Int) { @volume = percent }
 
-// A phone suspends the audio for a call, and leaves it to the page to start it again.
 action wake() {
   restart if running
 
-  context = @audio else return
-  await context.resume() catch _ { @status = :unavailable }
+  if @is_open and await Audio.resume() is :refused { @status = :unavailable }
+}
+
+task give_up {
+  run while audio.is_mixer_missing
+
+  @status = :unavailable
 }
 
 task play {
-  run while @audio is not none
+  run while @is_open
+  restart on @parts
 
-  context = @audio else return
-  rate = context.sample_rate
-  var (node, mixer) = await sound.keep(context, () => Mixer(rate), Mixer.fill, channels: 2) else {
-    @status = :unavailable
-    return
-  }
-
-  node.connect(context.destination)
-  loop {
-    (playing, now) = (@parts, window.performance.now() / 1000.0)
-    await mixer.run((edit it) => it.play(playing, now))
-    await until @parts != playing
-  }
+  Audio.play(@parts)
 }
 
 task hush_while_hidden {

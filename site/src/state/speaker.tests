@@ -1,0 +1,140 @@
+// These follow the sound from the page's controls to what the audio is told to play.
+import test_tabs { BrowserTab, css, open_tab, wait }
+import ../rules/species { Species }
+import ../song/voice { Part }
+import ../views/visits { arrive, pixel_of, stand_at }
+
+type FakeAudio {}
+
+FakeAudio is Audio {
+  fn open(self) -> Bool { true }
+
+  fn resume(self) -> Audio.resume { :resumed }
+
+  fn play(self, _parts: [Part]) {}
+}
+
+with test_tabs, Audio = FakeAudio {}
+
+// She's in the middle of the Pharaoh's chorus in 1962.
+fn start_listening() -> BrowserTab {
+  tab = open_tab("/")
+  tab.set_frame_rate(4)
+  tab.click("Start listening")
+  tab
+}
+
+fn playing() -> List<Part> { Audio.play.calls.last()?.args.parts else [] }
+
+fn crowds() -> List<Part> { playing().filter(part => part.source is :crowd(_, _)) }
+
+fn singers() -> List<Species> {
+  Species.all.filter(species => playing().any(part => match part.source {
+    :crowd(singer, _) | :insect(singer, _) => singer == species
+    :wind(_) => false
+  }))
+}
+
+// The insects that are on the map, and not those of a chorus's distant choir.
+fn soloists() -> Int { playing().count(part => part.source is :insect(_, 0..)) }
+
+test "the sound follows the year, and a silent year has only the wind" {
+  tab = start_listening()
+  expect singers() == [:pharaoh]
+  tab.click("A year earlier")
+  expect playing().map(part => part.source) == [:wind(0), :wind(1)]
+  tab.type("Year", "1963")
+  expect singers() == [:vesper]
+  tab.type("Year", "1974")
+  tab.click("Let the years run")
+  wait(1.5s)
+  expect singers() == [:pharaoh]
+}
+
+test "the sound follows her as she walks out of a chorus, and into a duet" {
+  set_time_limit(2m)
+  tab = start_listening()
+  inside = crowds()
+  expect inside[0].pan < -0.5 and inside[1].pan > 0.5
+  stand_at(tab, 26.8, 30.5)
+  expect singers() == [:pharaoh]
+  expect crowds().all(part => part.pan < -0.5 and part.level < inside[0].level / 2.0)
+  stand_at(tab, 33.5, 24.5)
+  expect singers().is_empty()
+  stand_at(tab, 24.5, 27.5)
+  tab.type("Year", "1936")
+  expect singers() == [:pharaoh, :grinder]
+}
+
+test "zooming in brings out single insects" {
+  tab = start_listening()
+  expect soloists() == 0
+  for _ in 0..3 { tab.click("Zoom in") }
+  wait(1s)
+  expect soloists() == 8 and singers() == [:pharaoh]
+}
+
+test "while she sketches, the sound is what's under the pencil" {
+  tab = start_listening()
+  wait(1s)
+  tab.click("Sketch its territory")
+  (x, y) = pixel_of(tab, 30.5, 22.5)
+  tab.point_at(css("#map"), x, y)
+  expect singers().is_empty()
+  tab.click("Done")
+  expect singers() == [:pharaoh]
+}
+
+test "the volume scales every part by its square" {
+  tab = start_listening()
+  at_first = playing()
+  tab.type("Volume", "100")
+  full = playing()
+  expect full[0] == Part { source: :wind(0), level: 0.03, pan: -0.7 }
+  tab.type("Volume", "50")
+  expect playing() == full.map(part => Part { ..part, level: part.level / 4.0 })
+  for i, part in at_first { expect part.level.is_near(0.49 * full[i].level, 1e-9) }
+  tab.type("Volume", "0")
+  expect playing().all(part => part.level == 0.0)
+}
+
+test "nothing plays while the sound is off, and it comes back in the year that she has turned to" {
+  tab = start_listening()
+  tab.click("Sound")
+  expect playing().is_empty()
+  tab.type("Year", "1963")
+  tab.hide()
+  tab.show()
+  expect playing().is_empty()
+  tab.click("Sound")
+  expect singers() == [:vesper]
+}
+
+test "a hidden tab is silent though its years run on, and wakes the audio when it's shown" {
+  tab = start_listening()
+  tab.type("Year", "1973")
+  tab.click("Let the years run")
+  tab.hide()
+  expect playing().is_empty()
+  wait(2.5s)
+  expect playing().is_empty() and Audio.resume.calls.size == 1
+  tab.show()
+  expect singers() == [:pharaoh] and Audio.resume.calls.size == 2
+}
+
+test "the audio isn't touched for someone who asks for no sound" {
+  tab = arrive()
+  tab.click("A year later")
+  tab.hide()
+  tab.show()
+  expect Audio.open.calls.is_empty() and Audio.resume.calls.is_empty()
+  expect Audio.play.calls.is_empty()
+}
+
+test "she's told when the browser has no sound, or won't start it" {
+  if each(true, false) { Audio.open.answer_next(false) } else { Audio.resume.answer_next(:refused) }
+  tab = start_listening()
+  expect tab.is_visible("No sound in this browser. Follow the ring instead.")
+  tab.press("m")
+  expect playing().is_empty()
+}
