@@ -12,6 +12,7 @@ pub data Insect { species: Species, spot: Spot, number: Int, at: Point }
 // Those within earshot, nearest first.
 pub fn insects_near(county: County, ear: Ear, year: Year) -> List<Insect> {
   claim every insect in result { county.sings(insect.species, insect.spot, year) }
+  claim every insect in result { insect.nearness(ear) > 0.0 }
 
   var found = List<Insect>()
   if ear.closeness == 0.0 { return found }

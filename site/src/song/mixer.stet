@@ -10,6 +10,11 @@ pub fn Mixer.new(rate: F64) -> Mixer { Mixer { rate } }
 
 // `now` is the page's clock, by which the insects on the map move in time with their calls.
 pub fn Mixer.play(edit self, parts: [Part], now: F64) {
+  // Whatever it was playing before, and isn't told to play now, is left to die away.
+  claim every voice in @voices {
+    voice.part.level == 0.0 or parts.any(part => identical(part, voice.part))
+  }
+
   if (now - @seconds).abs() > 0.25 { @seconds = now }
   for edit voice in @voices { voice.part.level = 0.0 }
   for part in parts {

@@ -1,7 +1,11 @@
 // Turns what's within earshot into parts for the mixer.
-import ../rules/hearing { Chorus, Ear }
-import ../rules/insects { Insect }
-import ./voice { Part }
+import ../rules/county { County }
+import ../rules/hearing { Chorus, Ear, hear, is_in_earshot }
+import ../rules/insects { Insect, insects_near }
+import ../rules/land { Spot }
+import ../rules/species { Species }
+import ../rules/years { Year }
+import ./voice { Part, Source, is_call_of }
 
 // A crowd alone is only a band of noise, so a few distant calls are mixed in to give it its tune.
 const choir_size = 5
@@ -9,16 +13,63 @@ const most_soloists = 8
 
 // `volume` is from 0 to 1. The wind is always there, so that a silent year isn't taken for a fault.
 pub fn score(choruses: [Chorus], insects: [Insect], ear: Ear, volume: F64) -> List<Part> {
+  claim every part in result { comes_from(part.source, choruses, insects) }
+  claim every chorus in choruses { result.any(part => part.source == :crowd(chorus.species, 0)) }
+
   var parts: List<Part> = [
     Part { source: :wind(0), level: 0.03, pan: -0.7 },
     Part { source: :wind(1), level: 0.03, pan: 0.7 },
   ]
-  for chorus in choruses { parts.append(roar(chorus, 1.0 - 0.93 * ear.closeness)) }
-  for insect in insects[..min(insects.size, most_soloists)] { parts.push(solo(insect, ear)) }
+  for done, chorus in choruses {
+    invariant every part in parts { comes_from(part.source, choruses, insects) }
+    invariant every earlier in choruses[..done] {
+      parts.any(part => part.source == :crowd(earlier.species, 0))
+    }
+
+    parts.append(roar(chorus, 1.0 - 0.93 * ear.closeness))
+  }
+
+  for insect in insects[..min(insects.size, most_soloists)] {
+    invariant every part in parts { comes_from(part.source, choruses, insects) }
+    invariant every chorus in choruses {
+      parts.any(part => part.source == :crowd(chorus.species, 0))
+    }
+
+    parts.push(solo(insect, ear))
+  }
+
   parts.map(part => Part { ..part, level: part.level * volume })
 }
 
+spec fn comes_from(source: Source, choruses: [Chorus], insects: [Insect]) -> Bool {
+  match source {
+    :wind(_) => true
+    :crowd(species, _) | :insect(species, _) =>
+      choruses.any(it => it.species == species) or insects.any(it => it.species == species)
+  }
+}
+
+// No call is played for a brood that's underground, and none is left out for one that's in earshot.
+pub proof fn just_the_singers_are_played(
+  county: County,
+  ear: Ear,
+  year: Year,
+  volume: F64,
+  species: Species,
+) {
+  spec parts = score(hear(county, ear, year), insects_near(county, ear, year), ear, volume)
+  spec is_played = parts.any(part => is_call_of(part.source, species))
+  claim if is_played {
+    any spot: Spot { county.sings(species, spot, year) }
+  }
+
+  claim if is_in_earshot(county, species, ear, year) { is_played }
+}
+
 fn roar(chorus: Chorus, share: F64) -> List<Part> {
+  claim every part in result { is_call_of(part.source, chorus.species) }
+  claim result.size > 0 and result[0].source == :crowd(chorus.species, 0)
+
   level = chorus.loudness().pow(0.65) * share
   (east, _) = chorus.lean()
   crowd = List.filled_by(2, side => Part {

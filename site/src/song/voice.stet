@@ -24,9 +24,20 @@ pub type Voice {
   band: F64 = 0.0,
 }
 
-pub fn Voice.new(part: Part, seed: u32) -> Voice { Voice { part, noise: seed } }
+pub fn Voice.new(part: Part, seed: u32) -> Voice {
+  claim identical(result.part, part)
+
+  Voice { part, noise: seed }
+}
 
 pub fn Voice.has_died_away(self) -> Bool { @part.level == 0.0 and @level < 0.001 }
+
+pub spec fn is_call_of(source: Source, species: Species) -> Bool {
+  match source {
+    :wind(_) => false
+    :crowd(singer, _) | :insect(singer, _) => singer == species
+  }
+}
 
 fn Source.sound_at(self, seconds: F64) -> (Timbre, Note) {
   match self {

@@ -20,6 +20,11 @@ fn bristles_beside(tab: BrowserTab, x: F64) -> Bool {
   has_amber(tab, left, top, 16)
 }
 
+fn is_ring_at(tab: BrowserTab, x: F64, y: F64) -> Bool {
+  (left, top) = pixel_of(tab, x, y)
+  tab.color_at(css("#song"), left, top).a > 0
+}
+
 test "the ring bristles on the side that the chorus is on, and not at all in a silent year" {
   set_time_limit(2m)
   tab = arrive()
@@ -27,6 +32,18 @@ test "the ring bristles on the side that the chorus is on, and not at all in a s
   expect bristles_beside(tab, 26.8 - 5.4) and not bristles_beside(tab, 26.8 + 5.4)
   tab.click("A year earlier")
   expect not bristles_beside(tab, 26.8 - 5.4)
+}
+
+// The Drover's nearest plot is due north of her here, with its edge at 22.
+test "a brood is heard once the ring that's drawn has touched its ground" {
+  set_time_limit(2m)
+  tab = arrive()
+  tab.type("Year", "1939")
+  stand_at(tab, 25.5, 27.3)
+  expect [22.0, 22.22, 22.44].map(y => is_ring_at(tab, 25.5, y)) == [false, true, false]
+  expect tab.texts(css(".heard")) == ["Only the wind"]
+  stand_at(tab, 25.5, 26.9)
+  expect tab.texts(css(".heard")) == ["Drover faint, to the north"]
 }
 
 test "nothing gives a brood away inside the ring until she zooms in" {
