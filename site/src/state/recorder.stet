@@ -23,7 +23,8 @@ pub fn takes_of(pair: Pair) -> List<Recording> {
 
 // Pressing the button twice without moving is only one take.
 pub fn record(pair: Pair) {
-  spot = spot_at(listener.camera.middle) else panic("the listener never leaves the county")
+  // The ring follows the pencil while she sketches, and that can be over the county line.
+  spot = spot_at(listener.ear.at) else return
   recording = Recording { pair, spot, year: listener.year }
   if not @unanswered.has(pair) or takes_of(pair).last() == recording { return }
   journal.write(:record(recording))

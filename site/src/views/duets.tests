@@ -56,3 +56,17 @@ test "a letter comes, each miss is explained, and the right place and year answe
   wait(1s)
   expect year_shown(tab) == "1936" and tab.texts(css(".heard b")) == ["Pharaoh", "Grinder"]
 }
+
+test "a recording is made at the ring's center, even when that's under the pencil" {
+  set_time_limit(2m)
+  tab = learn_two_cycles()
+  tab.click("Sketch its territory")
+  tab.type("Year", "1936")
+  tab.click(css("[role=tab]", showing: "Duets"))
+  (x, y) = pixel_of(tab, 24.5, 27.5)
+  tab.focus("Record here in 1936")
+  tab.point_at(css("#map"), x, y)
+  expect tab.texts(css(".heard b")) == ["Pharaoh", "Grinder"]
+  tab.press("enter")
+  expect tab.texts(css(".outcome")) == ["Recorded in 1936, on take 1."]
+}
