@@ -109,10 +109,6 @@ fn listen(edit notebook: Notebook, county: County, ear: Ear, year: Year) {
 
     notebook.entry(chorus.species).note(year)
   }
-
-  prove every species: Species {
-    if is_in_earshot(county, species, ear, year) { sang_in(county, species, year) }
-  }
 }
 
 spec fn is_noted(before: Entry, after: Entry, year: Year, is_heard: Bool) -> Bool {

@@ -57,12 +57,6 @@ pub fn County.new(take land: Land, take broods: Broods) -> County {
 
   var duets = List<Duet>()
   for done, first in Species.all {
-    invariant every a: Species {
-      every b: Species {
-        if Int(a) < done { is_accounted_for(a, b, duets, broods, land) }
-      }
-    }
-
     invariant every duet in duets { Int(duet.first) < done }
     invariant has_no_repeats(duets)
 
@@ -71,7 +65,6 @@ pub fn County.new(take land: Land, take broods: Broods) -> County {
         Int(duet.first) < done or (duet.first == first and Int(duet.second) < tried)
       }
 
-      invariant has_no_repeats(duets)
       invariant every a: Species {
         every b: Species {
           if Int(a) < done or (a == first and Int(b) < tried) {

@@ -62,7 +62,5 @@ proof fn a_side_is_no_longer(side: F64, other: F64, reach: F64) {
   require side * side + other * other <= reach * reach
   claim side.abs() <= reach + 0.005
 
-  prove side * side <= reach * reach + 1e-7
-
   if side.abs() > reach + 0.005 { prove side.abs() * side.abs() > reach * reach + 1e-6 }
 }

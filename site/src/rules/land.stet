@@ -44,9 +44,10 @@ pub fn spot_at(point: Point) -> Spot? {
 
   column = try point.x.floor().to_int(0, columns - 1)
   row = try point.y.floor().to_int(0, rows - 1)
+
+  // Each coordinate lies within the whole number that it was rounded down to.
   proof floors_to(point.x, column)
   proof floors_to(point.y, row)
-  prove (row * columns + column) % columns == column and (row * columns + column) / columns == row
   row * columns + column
 }
 

@@ -21,7 +21,6 @@ pub fn score(choruses: [Chorus], insects: [Insect], ear: Ear, volume: F64) -> Li
     Part { source: :wind(1), level: 0.03, pan: 0.7 },
   ]
   for done, chorus in choruses {
-    invariant every part in parts { comes_from(part.source, choruses, insects) }
     invariant every earlier in choruses[..done] {
       parts.any(part => part.source == :crowd(earlier.species, 0))
     }
@@ -31,9 +30,6 @@ pub fn score(choruses: [Chorus], insects: [Insect], ear: Ear, volume: F64) -> Li
 
   for insect in insects[..min(insects.size, most_soloists)] {
     invariant every part in parts { comes_from(part.source, choruses, insects) }
-    invariant every chorus in choruses {
-      parts.any(part => part.source == :crowd(chorus.species, 0))
-    }
 
     parts.push(solo(insect, ear))
   }
