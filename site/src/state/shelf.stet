@@ -2,6 +2,7 @@
 import json { Json }
 import ../invent/atlas { Atlas }
 import ../rules/changes { Change, apply, is_truthful }
+import ../rules/county { County }
 import ../rules/notebook { Notebook }
 
 // There's a notebook for each county's number.
@@ -18,6 +19,10 @@ pub fn Shelf.new() -> Shelf {
 pub fn Shelf.notebook(self, number: Int) -> Notebook { @notebooks.get(number) else Notebook {} }
 
 pub fn Shelf.write(edit self, atlas: Atlas, change: Change) {
+  claim identical(
+    @notebook(atlas.number),
+    changed(old @notebook(atlas.number), change, atlas.county),
+  )
   claim if is_truthful(old @notebook(atlas.number), atlas.county) {
     is_truthful(@notebook(atlas.number), atlas.county)
   }
@@ -27,4 +32,10 @@ pub fn Shelf.write(edit self, atlas: Atlas, change: Change) {
   }
 
   apply(edit @notebooks.get_or_insert(atlas.number, Notebook {}), change, atlas.county)
+}
+
+// A claim can't call `apply`, which edits its argument.
+fn changed(take notebook: Notebook, change: Change, county: County) -> Notebook {
+  apply(edit notebook, change, county)
+  notebook
 }
