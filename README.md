@@ -10,6 +10,8 @@ it has only been tried in Chromium.
     stet test           # runs the tests, which need Node 22.15 or later, and Chromium
     stet release        # writes the site to site/dist
 
+`stet test --scripts` also runs the scripts in test/, one of which needs Python 3.
+
 ## How to play
 
 1. **Listen.** Drag or click the map to walk, and turn the dial from 1900 to 2040. The ring is your
@@ -38,34 +40,70 @@ Where the brief was silent, this is what was decided:
 - The last emergence is the brood's, and not the plot's. So a brood spreads back into regrown woods
   within its home, and sings there one whole cycle after it first finds trees.
 - To share ground, two broods have to sing on the same plot in the same year.
+- A brood is in earshot if it sings on a plot of which any part is inside the ring.
+- A recording is of the plot at the ring's center, which is under the pencil while she sketches.
 - A letter comes once both cycles are confirmed. A miss costs nothing but another take.
 
 ## What's proved
 
-The claims are in site/src/rules, and hold for any land and any broods.
+These hold for any land and any broods. No claim says what the page draws, or that it passes these
+functions the year and the place that it shows. That's left to the page tests.
 
-- A brood sings on a plot exactly when the year fits its cycle, the plot is in its home, and there
-  were trees there in every year since its last emergence. So it never comes back in under 13 years,
-  and never sings from cleared ground, or from trees that have been back for under 13.
-- A chorus is only heard in a year when that brood sings somewhere, and a single insect is only
-  placed for a plot where its brood sings. Earshot, loudness and direction are only tested.
-- Every requested duet is of two different broods that sing on the same plot in a year on the dial.
-  The search for one pair's duet never misses it. That every pair is searched is only tested.
+**Singing.** A brood sings on a plot exactly when the year fits its cycle, the plot is in its home,
+and there were trees there in every year since its last emergence. So it never comes back in under
+13 years, and never sings from cleared ground, or from trees that have been back for under 13.
+
+**Hearing.**
+- A brood is heard exactly when it sings on a plot in earshot. It's listed once, and its strength is
+  never zero.
+- Any plot with a point inside the ring, by more than a rounding, is in earshot. A plot in earshot
+  has its middle within about half a plot of the square round the ring. That the square's corners are
+  out of earshot is only tested, and so are loudness and direction.
+- A single insect is only placed for a plot where its brood sings. That it perches on that plot, and
+  that she hears just those inside the ring, is only tested.
+- The parts for the mixer have a call for every brood in earshot, and none for a brood that sings
+  nowhere that year. Given new parts, the mixer sets every other voice to fade out. The proof stops
+  at which parts there are, so their levels and their samples are only tested.
+
+**Duets.**
+- A county's duets are exactly the pairs of broods that sing on one plot in a year on the dial, once
+  each. Each has one letter, exactly when both cycles are confirmed.
 - A recording counts exactly when both broods sing on its plot in its year.
-- If the years in an entry are true, a confirmed cycle is the right one, and the right guess is
-  confirmed by any two of them. That the page notes only true years is only tested.
-- The survey isn't called complete while a cycle, a chart or a duet is missing.
+- The survey is complete exactly when every cycle is confirmed, every brood is charted, and every
+  pair that meets has a recording that counts.
+
+**The notebook.**
+- Listening notes a year for exactly the broods in earshot, and no other change notes or removes one.
+  So every year in a notebook is true, and a confirmed cycle is the brood's own. The right guess is
+  confirmed by any two years.
+- A grade gives the share of the territory that's covered, rounded down, and the share of the sketch
+  that's outside the brood's home, rounded up. It passes exactly when the unrounded shares are at
+  least 70% and at most 20%. The true territory always passes, and a sketch that's over a quarter
+  larger than the brood's home never does.
+- A brood becomes charted exactly when its saved sketch is checked and passes.
+- A change goes into its own county's notebook, and no other. The compiler checks that nothing saves
+  to the browser but `journal.write`, and the function that remembers the county's number. That the
+  two lines of `journal.write` save the change, for the county that she's in, is only tested.
+
+## What's checked as it runs
+
+A saved notebook is set aside if it can't be read, or has a year that's off the dial or a plot that's
+off the map. It isn't checked against its county, so one that's edited by hand can hold false years or
+unearned charts. Its recordings are always judged afresh.
 
 ## What's only tested
 
-- All 99 counties have at least four duets, and true rumors. For three of them, the duets are
-  compared with a plain search of every plot and year.
-- The grading of sketches, the captions and the camera.
-- The sound, from a county to its samples: which species are in it, their pitches, which side
-  they're on, and that they fall silent. No test covers the last step, from the page to the speakers.
-  That was checked once, with a spectrogram of Chromium's output, and nobody has judged it by ear.
+- All 99 counties keep their land, homes, cycles and rumors, which are pinned in invent/pinned.txt and
+  checked both as native code and as JavaScript. No other browser's JavaScript has been tried.
+- Each has at least four duets and true rumors, and no brood that's charted by shading the whole map.
+  For three of them, the duets and what's heard are compared with a plain search of every plot.
+- The captions, the camera, and the ending's note about a pair that meets after 2040.
+- The sound, in three stretches. Page tests follow the year, the place, the zoom, the pencil, the
+  volume, the switch and a hidden tab to what the audio is told to play. Other tests follow that to
+  the samples. test/listen.py measures the built site's real output in Chromium, for pitch, left and
+  right, and silence. Nobody has judged it by ear.
 - The page, in Chromium: gestures and their interruptions, the marks on the dial, what's on the
-  canvases, saving, two tabs, and small screens.
+  canvases, that the ring is drawn where earshot ends, saving, two tabs, and small screens.
 
 ## The code
 
@@ -75,7 +113,7 @@ The claims are in site/src/rules, and hold for any land and any broods.
 | invent/ | Makes a county from its number. Saved notebooks rely on that staying the same |
 | song/ | The calls, and the mixer that runs on the audio thread |
 | paint/ | Draws on the canvases |
-| state/ | The vars, and what changes them |
+| state/ | The vars, what changes them, the saved notebooks and the browser's audio |
 | views/ | The markup, its styles and the page tests |
 
 It uses Stet's look, icons, dialog, toasts, tabs, tooltips, shortcuts, extra/gestures, extra/undo and
