@@ -148,3 +148,16 @@ test "the pencil is put down when another tab charts the brood" {
   tab.store(:local, "notebooks", saved.replace(`"is_charted":false`, `"is_charted":true`))
   expect tab.count(css(".toolbar")) == 0
 }
+
+test "what she has erased can still be brought back once another county opens in another tab" {
+  set_time_limit(2m)
+  tab = start_sketching()
+  stroke(tab, 10.5, 20.5, 30.5)
+  tab.click("Eraser")
+  stroke(tab, 9.5, 21.5, 30.5)
+  _ = arrive("/?county=2")
+  wait(1s)
+  expect not is_shaded(tab, 15.0, 30.5) and tab.is_enabled("Undo")
+  tab.click("Undo")
+  expect is_shaded(tab, 15.0, 30.5)
+}
