@@ -1,6 +1,12 @@
 // The percentages here were counted apart from the page, on a printout of the Pharaoh's 383 plots.
 import test_tabs { BrowserTab, css, wait }
-import ./visits { arrive, listen_in, pixel_of, year_shown }
+import ../invent/atlas { CountyNumber }
+import ../rules/changes { Change }
+import ../rules/duet { Pair }
+import ../rules/hearing { Ear }
+import ../rules/land { Point }
+import ../rules/requests { Recording }
+import ./visits { arrive, change_in_another_tab, listen_in, pixel_of, year_shown }
 
 with test_tabs
 
@@ -160,4 +166,25 @@ test "what she has erased can still be brought back once another county opens in
   expect not is_shaded(tab, 15.0, 30.5) and tab.is_enabled("Undo")
   tab.click("Undo")
   expect is_shaded(tab, 15.0, 30.5)
+}
+
+// Each kind of change that leaves the Pharaoh's sketch in county 1 as it is.
+const changes_elsewhere: List<(CountyNumber, Change)> = [
+  (1, :listen(Ear { at: Point { x: 16.5, y: 30.5 }, reach: 1.0 }, 1975)),
+  (1, :guess(:pharaoh, :thirteen)),
+  (1, :sketch(:vesper, [1, 2, 3])),
+  (1, :hand_in(:pharaoh)),
+  (1, :record(Recording { pair: Pair { first: :pharaoh, second: :grinder }, spot: 0, year: 1936 })),
+  (2, :sketch(:pharaoh, [1, 2, 3])),
+]
+
+test "she keeps her Undo and Check's advice, whatever else another tab changes" {
+  set_time_limit(2m)
+  tab = start_sketching()
+  stroke(tab, 10.5, 20.5, 30.5)
+  advice = advice_after_check(tab)
+  for (county, change) in changes_elsewhere {
+    change_in_another_tab(tab, county, change)
+    expect tab.is_enabled("Undo") and tab.texts(css(".toolbar p")) == [advice]
+  }
 }

@@ -1,6 +1,8 @@
 // Steps that the page tests share. They visit county 1, whose broods are in atlas.tests.
 import json
 import test_tabs { BrowserTab, TestColor, css, open_tab, wait }
+import ../invent/atlas { Atlas, CountyNumber }
+import ../rules/changes { Change }
 import ../rules/species { Species }
 import ../rules/years { Year }
 import ../state/shelf { Shelf }
@@ -20,10 +22,19 @@ pub fn listen_in(tab: BrowserTab, year: Int) {
   wait(2s)
 }
 
+pub fn shelf_saved(tab: BrowserTab) -> Shelf {
+  json.try_decode<Shelf>(tab.stored(:local, "notebooks") else never) else never
+}
+
+pub fn change_in_another_tab(tab: BrowserTab, county: CountyNumber, change: Change) {
+  var shelf = shelf_saved(tab)
+  shelf.write(Atlas(county), change)
+  tab.store(:local, "notebooks", json.encode(shelf))
+}
+
 // The years that the browser has kept for a brood.
 pub fn years_saved(tab: BrowserTab, county: Int, species: Species) -> List<Year> {
-  shelf = json.try_decode<Shelf>(tab.stored(:local, "notebooks") else never) else never
-  shelf.notebook(county).entry(species).heard
+  shelf_saved(tab).notebook(county).entry(species).heard
 }
 
 // Where a point of the county is on the map, in pixels. This goes by two names that are printed 32
