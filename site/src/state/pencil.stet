@@ -22,6 +22,9 @@ pub var verdict: Grade? = none
 var stroke: Stroke? = none
 var history = History<List<Spot>>.new(50)
 
+// The saved sketch that the history and the verdict belong to.
+var known_sketch: List<Spot> = []
+
 pub live is_drawing = @subject is not none and @tool != :hand
 pub live can_undo = @history.can_undo()
 
@@ -42,6 +45,7 @@ pub fn pick_up(species: Species) {
   put_down()
   @subject = species
   @tool = :pencil
+  @known_sketch = journal.notebook.entry(species).sketch
   heard = journal.notebook.entry(species).heard
   listener.turn_to(heard.min_by(year => (year - listener.year).abs()) else listener.year)
 }
@@ -89,10 +93,13 @@ pub fn undo() {
   if @history.undo(edit spots) { save(species, spots) }
 }
 
-// After another tab's change, Undo would erase that tab's work, and there may be nothing to sketch.
+// If another tab has changed this sketch, Undo would erase its work. Other changes don't matter.
 pub fn catch_up() {
+  entry = journal.notebook.entry(@subject else return)
+  if entry.is_charted { return put_down() }
+  if entry.sketch == @known_sketch { return }
+  @known_sketch = entry.sketch
   forget_history()
-  if @subject is some(species) and journal.notebook.entry(species).is_charted { put_down() }
 }
 
 fn forget_history() {
@@ -103,6 +110,7 @@ fn forget_history() {
 fn save(species: Species, spots: List<Spot>) {
   @verdict = none
   journal.write(:sketch(species, spots))
+  @known_sketch = journal.notebook.entry(species).sketch
 }
 
 // A stroke that another finger is still drawing is ended first, so what's graded is what she sees.
