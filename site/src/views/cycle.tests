@@ -1,6 +1,8 @@
 import test_tabs { css, wait }
 import ../rules/species { Species }
-import ./visits { arrive, listen_in, stand_at, year_shown, years_saved }
+import ./visits {
+  arrive, change_in_another_tab, ear_in_hollis_hollow, listen_in, stand_at, year_shown, years_saved,
+}
 
 with test_tabs
 
@@ -106,4 +108,13 @@ test "she can go on when the browser won't save, and is told so" {
   listen_in(tab, 1975)
   expect tab.texts(css(heard_years)) == ["1962", "1975"]
   expect tab.is_visible("Your changes couldn't be saved on this device.")
+}
+
+test "a wrong guess doesn't unsettle a cycle that another tab has just confirmed" {
+  tab = arrive()
+  wait(1s)
+  change_in_another_tab(tab, 1, :listen(ear_in_hollis_hollow, 1975), is_heard: false)
+  change_in_another_tab(tab, 1, :guess(:pharaoh, :thirteen), is_heard: false)
+  tab.click("17 years")
+  expect tab.texts(css("#brood-pharaoh small")) == ["Every 13 years, uncharted"]
 }

@@ -1,5 +1,7 @@
 import test_tabs { BrowserTab, css, wait }
-import ./visits { arrive, listen_in, pixel_of, stand_at, year_shown }
+import ../rules/duet { Pair }
+import ../rules/requests { Recording }
+import ./visits { arrive, change_in_another_tab, listen_in, pixel_of, stand_at, year_shown }
 
 with test_tabs
 
@@ -69,4 +71,18 @@ test "a recording is made at the ring's center, even when that's under the penci
   expect tab.texts(css(".heard b")) == ["Pharaoh", "Grinder"]
   tab.press("enter")
   expect tab.texts(css(".outcome")) == ["Recorded in 1936, on take 1."]
+}
+
+test "a miss isn't counted against a duet that another tab has just recorded" {
+  set_time_limit(2m)
+  tab = learn_two_cycles()
+  tab.click(css("[role=tab]", showing: "Duets"))
+  pair = Pair { first: :pharaoh, second: :grinder }
+  change_in_another_tab(
+    tab,
+    1,
+    :record(Recording { pair, spot: 27 * 64 + 24, year: 1936 }),
+    is_heard: false,
+  )
+  expect record_in(tab, 1962) == "Recorded in 1936, on take 1."
 }

@@ -3,10 +3,10 @@ import test_tabs { BrowserTab, css, wait }
 import ../invent/atlas { CountyNumber }
 import ../rules/changes { Change }
 import ../rules/duet { Pair }
-import ../rules/hearing { Ear }
-import ../rules/land { Point }
 import ../rules/requests { Recording }
-import ./visits { arrive, change_in_another_tab, listen_in, pixel_of, year_shown }
+import ./visits {
+  arrive, change_in_another_tab, ear_in_hollis_hollow, listen_in, pixel_of, shelf_saved, year_shown,
+}
 
 with test_tabs
 
@@ -170,7 +170,7 @@ test "what she has erased can still be brought back once another county opens in
 
 // Each kind of change that leaves the Pharaoh's sketch in county 1 as it is.
 const changes_elsewhere: List<(CountyNumber, Change)> = [
-  (1, :listen(Ear { at: Point { x: 16.5, y: 30.5 }, reach: 1.0 }, 1975)),
+  (1, :listen(ear_in_hollis_hollow, 1975)),
   (1, :guess(:pharaoh, :thirteen)),
   (1, :sketch(:vesper, [1, 2, 3])),
   (1, :hand_in(:pharaoh)),
@@ -187,4 +187,12 @@ test "she keeps her Undo and Check's advice, whatever else another tab changes" 
     change_in_another_tab(tab, county, change)
     expect tab.is_enabled("Undo") and tab.texts(css(".toolbar p")) == [advice]
   }
+}
+
+test "a stroke is added to a sketch that another tab has just drawn" {
+  tab = start_sketching()
+  change_in_another_tab(tab, 1, :sketch(:pharaoh, [1, 2, 3]), is_heard: false)
+  tab.press("space")
+  expect shelf_saved(tab).notebook(1).entry(:pharaoh).sketch.sorted()
+    == [1, 2, 3, 1871, 1872, 1873, 1935, 1936, 1937, 1999, 2000, 2001]
 }

@@ -3,9 +3,13 @@ import json
 import test_tabs { BrowserTab, TestColor, css, open_tab, wait }
 import ../invent/atlas { Atlas, CountyNumber }
 import ../rules/changes { Change }
+import ../rules/hearing { Ear }
+import ../rules/land { Point }
 import ../rules/species { Species }
 import ../rules/years { Year }
 import ../state/shelf { Shelf }
+
+pub const ear_in_hollis_hollow = Ear { at: Point { x: 16.5, y: 30.5 }, reach: 1.0 }
 
 // Opens the page, where the listener is in Hollis Hollow in 1962.
 pub fn arrive(address: Str = "/") -> BrowserTab {
@@ -26,10 +30,16 @@ pub fn shelf_saved(tab: BrowserTab) -> Shelf {
   json.try_decode<Shelf>(tab.stored(:local, "notebooks") else never) else never
 }
 
-pub fn change_in_another_tab(tab: BrowserTab, county: CountyNumber, change: Change) {
+// A tab that's frozen, or that saves in the same instant, may not have heard of the change.
+pub fn change_in_another_tab(
+  tab: BrowserTab,
+  county: CountyNumber,
+  change: Change,
+  is_heard: Bool = true,
+) {
   var shelf = shelf_saved(tab)
   shelf.write(Atlas(county), change)
-  tab.store(:local, "notebooks", json.encode(shelf))
+  tab.store(:local, "notebooks", json.encode(shelf), is_heard: is_heard)
 }
 
 // The years that the browser has kept for a brood.
