@@ -57,6 +57,13 @@ pub fn apply(edit notebook: Notebook, change: Change, county: County) {
           and has_good_sketch((old notebook).entry(species), species, county)))
   }
 
+  // A cycle that's confirmed stays confirmed, and so a letter that has come never goes away.
+  claim every species: Species {
+    if is_truthful(old notebook, county) and (old notebook).knows_cycle(species) {
+      notebook.knows_cycle(species)
+    }
+  }
+
   claim notebook.recordings
     == if change is :record(recording) {
       old notebook.recordings + [recording]

@@ -3,6 +3,7 @@ import test_tabs { BrowserTab, css, wait }
 import ../invent/atlas { CountyNumber }
 import ../rules/changes { Change }
 import ../rules/duet { Pair }
+import ../rules/land { Spot }
 import ../rules/requests { Recording }
 import ./visits {
   arrive, change_in_another_tab, ear_in_hollis_hollow, listen_in, pixel_of, shelf_saved, year_shown,
@@ -195,4 +196,30 @@ test "a stroke is added to a sketch that another tab has just drawn" {
   tab.press("space")
   expect shelf_saved(tab).notebook(1).entry(:pharaoh).sketch.sorted()
     == [1, 2, 3, 1871, 1872, 1873, 1935, 1936, 1937, 1999, 2000, 2001]
+}
+
+// Her brush is round Hollis Hollow. Each time, the other tab leaves just one plot in the top row.
+test "nothing that she does changes the plots that she didn't touch, even if her tab is behind" {
+  set_time_limit(2m)
+  tab = start_sketching()
+  for other_plot, step in ["Pencil", "Eraser", "Undo", "Check"] {
+    tab.click("Pencil")
+    tab.press_in(css("#map"), "down")
+    tab.press("space")
+    sketch = shelf_saved(tab).notebook(1).entry(:pharaoh).sketch
+    change_in_another_tab(
+      tab,
+      1,
+      :sketch(:pharaoh, sketch.filter(spot => spot >= 64) + [Spot(other_plot)]),
+      is_heard: false,
+    )
+    tab.click(step)
+    if step is "Pencil" | "Eraser" {
+      tab.press_in(css("#map"), "right")
+      tab.press("space")
+    }
+
+    expect shelf_saved(tab).notebook(1).entry(:pharaoh).sketch.filter(spot => spot < 64)
+      == [other_plot]
+  }
 }
