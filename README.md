@@ -116,8 +116,9 @@ unearned charts. Its recordings are always judged afresh.
 | state/ | The vars, what changes them, the saved notebooks and the browser's audio |
 | views/ | The markup, its styles and the page tests |
 
-It uses Stet's look, icons, dialog, toasts, tabs, tooltips, shortcuts, extra/gestures, extra/undo and
+It uses Stet's look, icons, dialog, toasts, tabs, tooltips, shortcuts, extra/gestures and
 extra/zoomable's buttons. It leaves out `Zoomable` itself, which enlarges a finished picture and keeps
 its edges at the frame's, where this map is painted afresh for each zoom and lets the listener walk to
-the county line. It also leaves out widgets/range_slider, since the dial has one thumb. There's no
-table, so no extra/data_table.
+the county line. It also leaves out widgets/range_slider, since the dial has one thumb. It leaves out
+extra/undo, which brings back a whole earlier sketch, and so would overwrite another tab's strokes.
+There's no table, so no extra/data_table.

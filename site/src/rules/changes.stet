@@ -1,7 +1,7 @@
 // Every way in which a notebook can change. The page says what the listener did, and what she
-// learns from it is worked out here.
+// learns from it is worked out here, from the newest notebook, which her tab may not have seen yet.
 import ./county { County }
-import ./entry { Entry }
+import ./entry { Entry, more_years_keep_it_confirmed }
 import ./hearing { Ear, hear, is_in_earshot }
 import ./land { Spot }
 import ./notebook { Notebook }
@@ -13,7 +13,8 @@ import ./years { Cycle, Year }
 pub type Change =
   | listen(Ear, Year)
   | guess(Species, Cycle)
-  | sketch(Species, List<Spot>)
+  | shade(Species, List<Spot>)
+  | erase(Species, List<Spot>)
   | hand_in(Species)
   | record(Recording)
 
@@ -33,6 +34,15 @@ spec fn sang_in(county: County, species: Species, year: Year) -> Bool {
 
 spec fn has_good_sketch(entry: Entry, species: Species, county: County) -> Bool {
   is_good_sketch(Set.of(entry.sketch), county.brood(species), county.land)
+}
+
+spec fn is_shaded_after(entry: Entry, species: Species, spot: Spot, change: Change) -> Bool {
+  if entry.is_charted { return entry.sketch.has(spot) }
+  match change {
+    :shade(subject, spots) if subject == species and spots.has(spot) => true
+    :erase(subject, spots) if subject == species and spots.has(spot) => false
+    else => entry.sketch.has(spot)
+  }
 }
 
 pub fn apply(edit notebook: Notebook, change: Change, county: County) {
@@ -57,6 +67,26 @@ pub fn apply(edit notebook: Notebook, change: Change, county: County) {
           and has_good_sketch((old notebook).entry(species), species, county)))
   }
 
+  // Only the plots that she shades or erases change, and none does once the brood is charted.
+  claim every species: Species {
+    every spot: Spot {
+      notebook.entry(species).sketch.has(spot)
+        == is_shaded_after((old notebook).entry(species), species, spot, change)
+    }
+  }
+
+  // Her latest guess stands, until the cycle is confirmed.
+  claim every species: Species {
+    notebook.entry(species).guess
+      == if change is :guess(guessed, cycle)
+          and guessed == species
+          and not (old notebook).knows_cycle(species) {
+            some(cycle)
+          } else {
+            (old notebook).entry(species).guess
+          }
+  }
+
   // A cycle that's confirmed stays confirmed, and so a letter that has come never goes away.
   claim every species: Species {
     if is_truthful(old notebook, county) and (old notebook).knows_cycle(species) {
@@ -73,11 +103,16 @@ pub fn apply(edit notebook: Notebook, change: Change, county: County) {
 
   match change {
     :listen(ear, year) => listen(edit notebook, county, ear, year)
-    :guess(species, cycle) => notebook.entry(species).guess = cycle
-    :sketch(species, spots) => {
-      // Another tab may have charted it a moment ago.
+    :guess(species, cycle) => {
+      if not notebook.knows_cycle(species) { notebook.entry(species).guess = cycle }
+    }
+    :shade(species, spots) => {
       edit entry = notebook.entry(species)
-      if not entry.is_charted { entry.sketch = spots }
+      if not entry.is_charted { entry.sketch = Set.of(entry.sketch + spots).keys() }
+    }
+    :erase(species, spots) => {
+      edit entry = notebook.entry(species)
+      if not entry.is_charted { entry.sketch.retain(spot => not spots.has(spot)) }
     }
     :hand_in(species) => {
       edit entry = notebook.entry(species)
@@ -86,6 +121,20 @@ pub fn apply(edit notebook: Notebook, change: Change, county: County) {
       }
     }
     :record(recording) => notebook.recordings.push(recording)
+  }
+
+  prove every species: Species {
+    if is_truthful(old notebook, county) and (old notebook).knows_cycle(species) {
+      notebook.knows_cycle(species)
+    }
+  } by {
+    if is_truthful(old notebook, county) and (old notebook).knows_cycle(species) {
+      more_years_keep_it_confirmed(
+        (old notebook).entry(species),
+        notebook.entry(species),
+        county.brood(species).rhythm,
+      )
+    }
   }
 }
 

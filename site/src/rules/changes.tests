@@ -21,14 +21,18 @@ fn charted_after(changes: [Change]) -> List<Species> {
 }
 
 test charted_after {
-  [:sketch(:pharaoh, band(0, 7))]                        => []
-  [:sketch(:pharaoh, band(0, 7)), :hand_in(:pharaoh)]    => [:pharaoh]
-  [:sketch(:pharaoh, band(0, 6)), :hand_in(:pharaoh)]    => []
-  [:sketch(:pharaoh, band(0, 7)), :hand_in(:tambourine)] => []
-  [:sketch(:kettle, band(0, 7)), :hand_in(:kettle)]      => []
+  [:shade(:pharaoh, band(0, 7))]                        => []
+  [:shade(:pharaoh, band(0, 7)), :hand_in(:pharaoh)]    => [:pharaoh]
+  [:shade(:pharaoh, band(0, 6)), :hand_in(:pharaoh)]    => []
+  [:shade(:pharaoh, band(0, 7)), :hand_in(:tambourine)] => []
+  [:shade(:kettle, band(0, 7)), :hand_in(:kettle)]      => []
 }
 
 test "a sketch that has been charted is kept" {
-  notebook = after([:sketch(:pharaoh, band(0, 7)), :hand_in(:pharaoh), :sketch(:pharaoh, [])])
+  notebook = after([
+    :shade(:pharaoh, band(0, 7)),
+    :hand_in(:pharaoh),
+    each(:erase(:pharaoh, band(0, 7)), :shade(:pharaoh, band(7, 9))),
+  ])
   expect notebook.entry(:pharaoh) == Entry { sketch: band(0, 7), is_charted: true }
 }

@@ -56,3 +56,16 @@ pub proof fn the_right_cycle_is_confirmed(entry: Entry, truth: Rhythm, a: Year, 
   require entry.guess == truth.cycle and a != b and entry.heard.has(a) and entry.heard.has(b)
   claim entry.reckoning() == :confirmed
 }
+
+// And it stays confirmed, however many more true years she notes.
+pub proof fn more_years_keep_it_confirmed(before: Entry, after: Entry, truth: Rhythm) {
+  require every heard in after.heard { truth.is_due(heard) }
+  require every heard in before.heard { after.heard.has(heard) }
+  require before.reckoning() == :confirmed and after.guess == before.guess
+  claim after.reckoning() == :confirmed
+
+  rhythm = before.rhythm() else return
+  other = before.heard.first_where(year => year != rhythm.anchor) else return
+  a_confirmed_cycle_is_right(before, truth, other)
+  the_right_cycle_is_confirmed(after, truth, rhythm.anchor, other)
+}

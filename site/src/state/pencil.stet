@@ -1,6 +1,6 @@
 // Sketching a brood's territory.
-import extra/undo { History }
 import widgets/toasts
+import ../rules/changes { Change }
 import ../rules/land { Point, Spot }
 import ../rules/sketch { Grade, grade, swept }
 import ../rules/species { Species }
@@ -20,13 +20,15 @@ pub var subject: Species? = none
 pub var tool = Tool.pencil
 pub var verdict: Grade? = none
 var stroke: Stroke? = none
-var history = History<List<Spot>>.new(50)
+
+// For each of her strokes, the change that would take it back.
+var history: List<Change> = []
 
 // The saved sketch that the history and the verdict belong to.
 var known_sketch: List<Spot> = []
 
 pub live is_drawing = @subject is not none and @tool != :hand
-pub live can_undo = @history.can_undo()
+pub live can_undo = not @history.is_empty()
 
 // The brush is about the same size on the screen at any zoom, and always covers a plot's middle.
 pub live radius = max(listener.camera.span * 0.075, 0.75)
@@ -73,11 +75,13 @@ pub fn abandon_stroke() { @stroke = none }
 
 pub fn finish_stroke() {
   species = @subject else return
-  (before, after) = (journal.notebook.entry(species).sketch, sketch_of(species))
-  @stroke = none
-  if after == before { return }
-  @history.record(before)
-  save(species, after)
+  drawn = @stroke.take() else return
+  (shaded, is_erasing) = (Set.of(journal.notebook.entry(species).sketch), @tool == :eraser)
+  changed = drawn.spots.keys().filter(spot => shaded.has(spot) == is_erasing)
+  if changed.is_empty() { return }
+  (shading, erasing) = (Change.shade(species, changed), Change.erase(species, changed))
+  @history.push(if is_erasing { shading } else { erasing })
+  save(species, if is_erasing { erasing } else { shading })
 }
 
 // A single touch of the brush, for the keyboard.
@@ -89,11 +93,10 @@ pub fn dab(at: Point) {
 
 pub fn undo() {
   species = @subject else return
-  var spots = copy journal.notebook.entry(species).sketch
-  if @history.undo(edit spots) { save(species, spots) }
+  if @history.pop() is some(change) { save(species, change) }
 }
 
-// If another tab has changed this sketch, Undo would erase its work. Other changes don't matter.
+// If another tab has changed this sketch, Undo could erase its work. Other changes don't matter.
 pub fn catch_up() {
   entry = journal.notebook.entry(@subject else return)
   if entry.is_charted { return put_down() }
@@ -107,9 +110,9 @@ fn forget_history() {
   @verdict = none
 }
 
-fn save(species: Species, spots: List<Spot>) {
+fn save(species: Species, change: Change) {
   @verdict = none
-  journal.write(:sketch(species, spots))
+  journal.write(change)
   @known_sketch = journal.notebook.entry(species).sketch
 }
 

@@ -82,7 +82,8 @@ view Request(pair: Pair, letter: Letter) {
     </button>
     <p class="outcome" role="status">
       if found is some(recording) {
-        "Recorded in {recording.year}, on take {takes.size}."
+        earlier = takes.find(recording) else panic("a success is one of its pair's takes")
+        "Recorded in {recording.year}, on take {earlier + 1}."
       } else if takes.last() is some(latest) {
         "Take {takes.size}: {explain_miss(latest)}"
       }

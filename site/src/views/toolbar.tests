@@ -173,10 +173,11 @@ test "what she has erased can still be brought back once another county opens in
 const changes_elsewhere: List<(CountyNumber, Change)> = [
   (1, :listen(ear_in_hollis_hollow, 1975)),
   (1, :guess(:pharaoh, :thirteen)),
-  (1, :sketch(:vesper, [1, 2, 3])),
+  (1, :shade(:vesper, [1, 2, 3])),
+  (1, :erase(:vesper, [2])),
   (1, :hand_in(:pharaoh)),
   (1, :record(Recording { pair: Pair { first: :pharaoh, second: :grinder }, spot: 0, year: 1936 })),
-  (2, :sketch(:pharaoh, [1, 2, 3])),
+  (2, :shade(:pharaoh, [1, 2, 3])),
 ]
 
 test "she keeps her Undo and Check's advice, whatever else another tab changes" {
@@ -192,7 +193,7 @@ test "she keeps her Undo and Check's advice, whatever else another tab changes" 
 
 test "a stroke is added to a sketch that another tab has just drawn" {
   tab = start_sketching()
-  change_in_another_tab(tab, 1, :sketch(:pharaoh, [1, 2, 3]), is_heard: false)
+  change_in_another_tab(tab, 1, :shade(:pharaoh, [1, 2, 3]), is_heard: false)
   tab.press("space")
   expect shelf_saved(tab).notebook(1).entry(:pharaoh).sketch.sorted()
     == [1, 2, 3, 1871, 1872, 1873, 1935, 1936, 1937, 1999, 2000, 2001]
@@ -206,13 +207,8 @@ test "nothing that she does changes the plots that she didn't touch, even if her
     tab.click("Pencil")
     tab.press_in(css("#map"), "down")
     tab.press("space")
-    sketch = shelf_saved(tab).notebook(1).entry(:pharaoh).sketch
-    change_in_another_tab(
-      tab,
-      1,
-      :sketch(:pharaoh, sketch.filter(spot => spot >= 64) + [Spot(other_plot)]),
-      is_heard: false,
-    )
+    change_in_another_tab(tab, 1, :erase(:pharaoh, [0, 1, 2, 3]), is_heard: false)
+    change_in_another_tab(tab, 1, :shade(:pharaoh, [Spot(other_plot)]), is_heard: false)
     tab.click(step)
     if step is "Pencil" | "Eraser" {
       tab.press_in(css("#map"), "right")
