@@ -1,6 +1,6 @@
 import test_tabs { BrowserTab, css, wait }
 import ../invent/atlas { Atlas }
-import ./visits { arrive, land_along, years_saved }
+import ./visits { arrive, land_along, listen_in, years_saved }
 
 with test_tabs
 
@@ -62,4 +62,20 @@ test "a county's land is the same whether she travels there or follows a link" {
   tab = arrive()
   travel(tab, "2")
   expect land_along(tab, 300.0) == land_along(arrive("/?county=2"), 300.0)
+}
+
+test "a year that's off the dial in one county's notebook doesn't cost her another's" {
+  set_time_limit(2m)
+  tab = arrive()
+  wait(1s)
+  listen_in(tab, 1975)
+  travel(tab, "2")
+  wait(1s)
+  damaged = (tab.stored(:local, "notebooks") else never).replace("[1915]", "[1815]")
+  tab.store(:local, "notebooks", damaged)
+  tab.visit("/?county=1")
+  tab.click("Play without sound")
+  listen_in(tab, 1988)
+  expect years_saved(tab, 1, :pharaoh) == [1962, 1975, 1988]
+  expect tab.stored_keys(:local).any(key => tab.stored(:local, key) == damaged)
 }
