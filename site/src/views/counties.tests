@@ -1,6 +1,8 @@
+import json
 import test_tabs { BrowserTab, css, wait }
 import ../invent/atlas { Atlas }
-import ./visits { arrive, land_along, listen_in, years_saved }
+import ../rules/notebook { Notebook }
+import ./visits { arrive, land_along, listen_in, shelf_saved, years_saved }
 
 with test_tabs
 
@@ -78,4 +80,31 @@ test "a year that's off the dial in one county's notebook doesn't cost her anoth
   listen_in(tab, 1988)
   expect years_saved(tab, 1, :pharaoh) == [1962, 1975, 1988]
   expect tab.stored_keys(:local).any(key => tab.stored(:local, key) == damaged)
+}
+
+// Each way in which a notebook can be unreadable, as a piece of its text and what replaces that.
+const damages: List<(Text, Text)> = [
+  ("1962", "2041"),
+  (`"sketch":[]`, `"sketch":[2816]`),
+  (`"thirteen"`, `"eleven"`),
+  (`"is_charted":false`, `"is_charted":"no"`),
+  (`"entries":[`, `"entries":[{},`),
+  (`"recordings":[]`, `"recordings":[{"year":1936}]`),
+]
+
+test "whatever is wrong with a notebook, those before and after it on the shelf are kept" {
+  set_time_limit(2m)
+  tab = arrive()
+  wait(1s)
+  tab.click("13 years")
+  good = shelf_saved(tab).notebook(1)
+  text = json.encode(good)
+  for (piece, damage) in damages {
+    bad = text.replace(piece, damage)
+    tab.store(:local, "notebooks", `{"notebooks":` + "[[7,{text}],[8,{bad}],[9,{text}]]}")
+    tab.click("A year later")
+    wait(1s)
+    expect [7, 8, 9].map(number => shelf_saved(tab).notebook(number)) == [good, Notebook {}, good]
+    tab.click("A year earlier")
+  }
 }
