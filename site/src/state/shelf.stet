@@ -16,6 +16,21 @@ pub fn Shelf.new() -> Shelf {
   Shelf {}
 }
 
+// A notebook that can't be read is left out, so that it doesn't take the others with it. This is
+// none if there's nothing to rescue.
+pub fn read_shelf(text: Str) -> Shelf? {
+  if json.try_decode<Shelf>(text) is some(whole) { return whole }
+  doc = json.parse(text) catch _ { return none }
+  var notebooks = Map<Int, Notebook>()
+  for saved in try doc.at("notebooks").as_list() {
+    (number, notebook) = json.try_decode<(Int, Notebook)>(saved.json()) else continue
+    notebooks[number] = notebook
+  }
+
+  if notebooks.is_empty() { return none }
+  Shelf { notebooks }
+}
+
 pub fn Shelf.notebook(self, number: Int) -> Notebook { @notebooks.get(number) else Notebook {} }
 
 pub fn Shelf.write(edit self, atlas: Atlas, change: Change) {

@@ -79,7 +79,8 @@ test "a year that's off the dial in one county's notebook doesn't cost her anoth
   tab.click("Play without sound")
   listen_in(tab, 1988)
   expect years_saved(tab, 1, :pharaoh) == [1962, 1975, 1988]
-  expect tab.stored_keys(:local).any(key => tab.stored(:local, key) == damaged)
+  listen_in(tab, 2001)
+  expect tab.stored(:local, "notebooks.replaced") == damaged
 }
 
 // Each way in which a notebook can be unreadable, as a piece of its text and what replaces that.
