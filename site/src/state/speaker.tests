@@ -138,3 +138,13 @@ test "she's told when the browser has no sound, or won't start it" {
   tab.press("m")
   expect playing().is_empty()
 }
+
+test "the sound can be switched on again after a phone call" {
+  tab = start_listening()
+  tab.hide()
+  Audio.resume.answer_next(:refused)
+  tab.show()
+  expect not tab.is_visible("No sound in this browser. Follow the ring instead.")
+  tab.click("Sound")
+  expect singers() == [:pharaoh]
+}
