@@ -148,3 +148,20 @@ test "the sound can be switched on again after a phone call" {
   tab.click("Sound")
   expect singers() == [:pharaoh]
 }
+
+test "once the sound has started, the switch shows each refusal and works when they stop" {
+  set_time_limit(2m)
+  tab = start_listening()
+  for was_on in [true, false] {
+    for refused_presses in 0..=2 {
+      if not was_on { tab.click("Sound") }
+      for _ in 0..=refused_presses { Audio.resume.answer_next(:refused) }
+      tab.hide()
+      tab.show()
+      for _ in 0..refused_presses { tab.press("m") }
+      expect playing().is_empty() and tab.attribute("Sound", "aria-pressed") == "false"
+      tab.click("Sound")
+      expect singers() == [:pharaoh]
+    }
+  }
+}
