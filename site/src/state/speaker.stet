@@ -9,6 +9,7 @@ pub var status = Status.off
 pub var volume = 70
 
 var is_open = false
+var has_started = false
 var is_page_visible = true
 
 live parts = if @status == :on and @is_page_visible {
@@ -33,10 +34,16 @@ pub fn toggle() {
 
 pub fn set_volume(percent: Int) { @volume = percent }
 
+// Audio that has run before is only being withheld for a while, so she can switch it on again.
 action wake() {
   restart if running
 
-  if @is_open and await Audio.resume() is :refused { @status = :unavailable }
+  if not @is_open { return }
+  if await Audio.resume() is :resumed {
+    @has_started = true
+  } else if @status == :on {
+    @status = if @has_started { :off } else { :unavailable }
+  }
 }
 
 task give_up {
