@@ -12,6 +12,23 @@ it has only been tried in Chromium.
 
 `stet test --scripts` also runs the scripts in test/, one of which needs Python 3.
 
+## Questions for the owner
+
+- **Should a perfect tracing of one year pass?** A sketch is graded against all the ground where the
+  brood ever sings, and the page doesn't say so. For 99 of the 594 broods, there's a year whose whole
+  chorus falls short: county 19's Pharaoh has 58% in 1945, the year that it opens in. Check could
+  send her to other years, or grade against the years that she has heard.
+- **Should everything that's captioned be audible?** A chorus that grazes the ring is captioned and
+  noted, but its level can be 12 dB under the wind's, or 35 dB when she's zoomed right in. It could
+  be given a floor, which would make the edge of a chorus more abrupt.
+- **Should a saved notebook be checked against its county?** One that's edited by hand can have a
+  wrong cycle confirmed, or an unearned chart. And she isn't told when one is set aside.
+- **Should following a link change which county is remembered?** The bare address opens the one last
+  chosen under "Another county", in any tab. So after playing `?county=12`, it can open county 1.
+- **Is the browser's plain storage safe enough?** A browser that's killed can lose the last minute,
+  and of two tabs that save within a few milliseconds, one can lose that change. A record for each
+  county would be safer, but the notebooks that are already saved would have to be moved.
+
 ## How to play
 
 1. **Listen.** Drag or click the map to walk, and turn the dial from 1900 to 2040. The ring is your
@@ -43,6 +60,9 @@ Where the brief was silent, this is what was decided:
 - A brood is in earshot if it sings on a plot of which any part is inside the ring.
 - A recording is of the plot at the ring's center, which is under the pencil while she sketches.
 - A letter comes once both cycles are confirmed. A miss costs nothing but another take.
+- Undo goes back until she puts the pencil down, or another tab changes the same sketch.
+- If the browser withholds sound that has been playing, as for a phone call, the switch goes off, and
+  she can switch it on again.
 
 ## What's proved
 
@@ -74,8 +94,11 @@ and there were trees there in every year since its last emergence. So it never c
 
 **The notebook.**
 - Listening notes a year for exactly the broods in earshot, and no other change notes or removes one.
-  So every year in a notebook is true, and a confirmed cycle is the brood's own. The right guess is
-  confirmed by any two years.
+  So unless it's edited by hand, every year in a notebook is true, and a confirmed cycle is the
+  brood's own. The right guess is confirmed by any two years.
+- Her latest guess is kept until the cycle is confirmed, and then it stays confirmed.
+- Shading or erasing changes just the plots that it names, nothing else changes a sketch, and a
+  charted one never changes. That a stroke and its Undo name the right plots is only tested.
 - A grade gives the share of the territory that's covered, rounded down, and the share of the sketch
   that's outside the brood's home, rounded up. It passes exactly when the unrounded shares are at
   least 70% and at most 20%. The true territory always passes, and a sketch that's over a quarter
@@ -88,8 +111,9 @@ and there were trees there in every year since its last emergence. So it never c
 ## What's checked as it runs
 
 A saved notebook is set aside if it can't be read, or has a year that's off the dial or a plot that's
-off the map. It isn't checked against its county, so one that's edited by hand can hold false years or
-unearned charts. Its recordings are always judged afresh.
+off the map. The other counties' notebooks are kept, unless the damage leaves the saved text no longer
+JSON. The browser keeps a copy of that text under "notebooks.replaced", until there's another like it,
+or under "notebooks.unread" if none of it could be read. Recordings are always judged afresh.
 
 ## What's only tested
 
@@ -101,9 +125,10 @@ unearned charts. Its recordings are always judged afresh.
 - The sound, in three stretches. Page tests follow the year, the place, the zoom, the pencil, the
   volume, the switch and a hidden tab to what the audio is told to play. Other tests follow that to
   the samples. test/listen.py measures the built site's real output in Chromium, for pitch, left and
-  right, and silence. Nobody has judged it by ear.
+  right, and silence. Nobody has judged it by ear, and a phone call has only been faked.
 - The page, in Chromium: gestures and their interruptions, the marks on the dial, what's on the
-  canvases, that the ring is drawn where earshot ends, saving, two tabs, and small screens.
+  canvases, that the ring is drawn where earshot ends, saving, damaged notebooks, two tabs, a tab
+  that has missed another's save, and small screens.
 
 ## The code
 
