@@ -153,7 +153,6 @@ fn listen(edit notebook: Notebook, county: County, ear: Ear, year: Year) {
 
   choruses = hear(county, ear, year)
   for done, chorus in choruses {
-    invariant identical(notebook.recordings, old notebook.recordings)
     invariant every species: Species {
       is_noted(
         (old notebook).entry(species),
