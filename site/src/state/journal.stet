@@ -13,7 +13,9 @@ import ./shelf { Shelf, read_shelf }
 // A year that's only spun past isn't written down.
 const time_to_notice = 600ms
 
-live shelf = storage.slot("notebooks", Shelf(), from_text: read_shelf, on.outside_change: pencil.catch_up())
+live shelf =
+  storage.slot("notebooks", Shelf(), from_text: read_shelf, on.outside_change: pencil.catch_up())
+
 pub live notebook = @shelf.value.notebook(listener.county_number)
 
 // The brood whose entry is unfolded.
