@@ -16,15 +16,17 @@ pub fn Shelf.new() -> Shelf {
   Shelf {}
 }
 
+data RawShelf { notebooks: Map<Int, json.RawJson> }
+
+RawShelf is Json
+
 // A notebook that can't be read is left out, so that it doesn't take the others with it. This is
 // none if there's nothing to rescue.
 pub fn read_shelf(text: Str) -> Shelf? {
   if json.try_decode<Shelf>(text) is some(whole) { return whole }
-  doc = json.parse(text) catch _ { return none }
   var notebooks = Map<Int, Notebook>()
-  for saved in try doc.at("notebooks").as_list() {
-    (number, notebook) = json.try_decode<(Int, Notebook)>(saved.json()) else continue
-    notebooks[number] = notebook
+  for number, raw in (try json.try_decode<RawShelf>(text)).notebooks {
+    notebooks[number] = json.try_decode<Notebook>(raw.text()) else continue
   }
 
   if notebooks.is_empty() { return none }
