@@ -1,5 +1,6 @@
 // Ways for a test to listen to the mixer.
 import math { tau }
+import ../rules/species { Species }
 import ./mixer { Mixer }
 import ./voice { Part }
 
@@ -29,6 +30,28 @@ pub fn tape(edit mixer: Mixer, seconds: Int) -> Tape {
 pub fn Tape.mono(self) -> List<F64> { List.filled_by(@left.size, i => @left[i] + @right[i]) }
 
 pub fn volume(samples: [F64]) -> F64 { (samples.sum(x => x * x) / F64(samples.size)).sqrt() }
+
+// This is none for the wind.
+pub fn singer_of(part: Part) -> Species? {
+  match part.source {
+    :crowd(singer, _) | :insect(singer, _) => singer
+    :wind(_) => none
+  }
+}
+
+// One brood's own sound, or the wind's, for ten seconds from a time on the page's clock.
+pub fn tape_of(singer: Species?, parts: [Part], start: F64 = 0.0) -> Tape {
+  var mixer = Mixer(F64(rate))
+  mixer.play(parts.filter(part => singer_of(part) == singer), start)
+  tape(edit mixer, 10)
+}
+
+// Its strength over both channels.
+pub fn Tape.decibels(self) -> F64 { 20.0 * volume(@left + @right).log10() }
+
+pub fn decibels_over_wind(species: Species, parts: [Part], start: F64 = 0.0) -> F64 {
+  tape_of(species, parts, start).decibels() - tape_of(none, parts, start).decibels()
+}
 
 // How much of the sound is within a tenth of a pitch, since a rasping call has no one frequency.
 pub fn power_near(samples: [F64], pitch: F64) -> F64 {

@@ -1,5 +1,6 @@
-// These listen to the whole chain, from the sample county to the samples that reach the speakers.
-import ../rules/camera { Camera }
+// These listen to the whole chain, from a county to the samples that reach the speakers.
+import ../invent/atlas { Atlas }
+import ../rules/camera { Camera, closest_span }
 import ../rules/hearing { ear_under, hear }
 import ../rules/insects { insects_near }
 import ../rules/land { Point }
@@ -7,11 +8,14 @@ import ../rules/samples { sample_county }
 import ../rules/species { Species }
 import ../rules/years { Year }
 import ./calls { timbre_of }
-import ./measures { Tape, mixer_playing, power_near, tape, volume }
+import ./measures { Tape, decibels_over_wind, mixer_playing, power_near, tape, tape_of, volume }
+
+fn parts_heard(county: County, ear: Ear, year: Year) -> List<Part> {
+  score(hear(county, ear, year), insects_near(county, ear, year), ear, 1.0)
+}
 
 fn parts_at(x: F64, year: Year, span: F64 = 20.0) -> List<Part> {
-  (county, ear) = (sample_county(), ear_under(Camera { middle: Point { x, y: 5.0 }, span }))
-  score(hear(county, ear, year), insects_near(county, ear, year), ear, 1.0)
+  parts_heard(sample_county(), ear_under(Camera { middle: Point { x, y: 5.0 }, span }), year)
 }
 
 fn tape_at(x: F64, year: Year) -> Tape {
@@ -52,4 +56,24 @@ test "close up, the loudest part is one insect, and the crowd is far behind it" 
   loudest = close.max_by(part => part.level) else never
   expect loudest.source is :insect(:pharaoh, 0..)
   expect close.all(part => part.source is not :crowd(_, _) or part.level < crowd_level / 10.0)
+}
+
+// This is county 1 in 1962, on the row that Hollis Hollow is in.
+fn parts_by_the_hollow(x: F64, span: F64) -> List<Part> {
+  parts_heard(Atlas(1).county, ear_under(Camera { middle: Point { x, y: 30.5 }, span }), 1962)
+}
+
+test "a chorus that grazes the ring is as strong as the wind, and 12 dB stronger at its heart" {
+  (heart, edge) = (parts_by_the_hollow(16.5, 26.0), parts_by_the_hollow(31.5, 26.0))
+  expect decibels_over_wind(:pharaoh, edge) >= 0.0
+  expect tape_of(:pharaoh, heart).decibels() >= tape_of(:pharaoh, edge).decibels() + 12.0
+  expect parts_by_the_hollow(32.5, 26.0).map(part => part.source) == [:wind(0), :wind(1)]
+}
+
+test "zoomed right in, a chorus that grazes the ring is as strong as the wind, on its own side" {
+  edge = parts_by_the_hollow(26.8, closest_span)
+  expect decibels_over_wind(:pharaoh, edge) >= 0.0
+  pharaoh = tape_of(:pharaoh, edge)
+  expect volume(pharaoh.left) > 2.0 * volume(pharaoh.right)
+  expect parts_by_the_hollow(27.5, closest_span).map(part => part.source) == [:wind(0), :wind(1)]
 }
