@@ -1,12 +1,14 @@
 // These listen to the whole chain, from a county to the samples that reach the speakers.
-import ../invent/atlas { Atlas }
-import ../rules/camera { Camera, closest_span }
+import random
+import ../invent/atlas { Atlas, CountyNumber }
+import ../rules/brood { Brood }
+import ../rules/camera { Camera, closest_span, widest_span }
 import ../rules/hearing { ear_under, hear }
 import ../rules/insects { insects_near }
-import ../rules/land { Point }
-import ../rules/samples { sample_county }
+import ../rules/land { Plot, Point, middle_of, plot_count }
+import ../rules/samples { band, sample_county }
 import ../rules/species { Species }
-import ../rules/years { Year }
+import ../rules/years { Rhythm, Year }
 import ./calls { timbre_of }
 import ./measures { Tape, decibels_over_wind, mixer_playing, power_near, tape, tape_of, volume }
 
@@ -76,4 +78,63 @@ test "zoomed right in, a chorus that grazes the ring is as strong as the wind, o
   pharaoh = tape_of(:pharaoh, edge)
   expect volume(pharaoh.left) > 2.0 * volume(pharaoh.right)
   expect parts_by_the_hollow(27.5, closest_span).map(part => part.source) == [:wind(0), :wind(1)]
+}
+
+// The pencil's reach is from state/pencil.stet.
+fn ear_at(at: Point, span: F64, is_pencil: Bool) -> Ear {
+  ear = ear_under(Camera { middle: at, span })
+  if is_pencil { Ear { ..ear, reach: max(span * 0.075, 0.75) } } else { ear }
+}
+
+// The wind gusts, so `start` says which ten seconds are measured.
+fn drowned_out(county: County, ear: Ear, year: Year, start: F64) -> List<Species> {
+  parts = parts_heard(county, ear, year)
+  captioned = hear(county, ear, year).map(chorus => chorus.species)
+  captioned.filter(species => not (decibels_over_wind(species, parts, start) >= 0.0))
+}
+
+test "every brood in the captions is as strong as the wind, all the way out of earshot" (
+  number: CountyNumber,
+  seed: u16,
+) {
+  set_time_limit(2m)
+  county = Atlas(number).county
+  var rng = random.new(seed)
+  for brood in county.broods {
+    year = brood.rhythm.years()[rng.below(8)]
+    singing = brood.chorus(county.land, year)
+    span = closest_span * (widest_span / closest_span).pow(rng.float().powi(2))
+    var ear = ear_at(middle_of(singing[rng.below(singing.size)]), span, rng.below(2) == 0)
+    heading = rng.float() * 6.3
+    var trail = List<Ear>()
+    while hear(county, ear, year).any(chorus => chorus.species == brood.species) {
+      trail.push(ear)
+      ear.at = ear.at.toward(heading, ear.reach / 8.0)
+    }
+
+    for step in [rng.below(trail.size), max(trail.size - 3, 0), trail.size - 1] {
+      expect drowned_out(county, trail[step], year, rng.float() * 3600.0) == []
+    }
+  }
+}
+
+// All six sing in 1950. The Pharaoh has columns 0 to 9, and the other five share 10 to 19.
+fn crowded_county() -> County {
+  County(
+    List.filled(plot_count, Plot {}),
+    Species.all.map(species => Brood {
+      species,
+      rhythm: Rhythm { cycle: :thirteen, anchor: 1950 },
+      home: Set.of(if species == :pharaoh { band(0, 10) } else { band(10, 20) }),
+    }),
+  )
+}
+
+test "six broods at once are each as strong as the wind, however unequal they are" {
+  set_time_limit(2m)
+  (county, span) = (crowded_county(), each(closest_span, 6.0, 13.0, widest_span))
+  var ear = ear_at(Point { x: 10.0, y: 5.0 }, span, each(false, true))
+  ear.at.x += ear.reach * each(-0.95, 0.0, 0.95)
+  expect hear(county, ear, 1950).size == 6
+  expect drowned_out(county, ear, 1950, 0.0) == []
 }
