@@ -18,9 +18,6 @@ it has only been tried in Chromium.
   brood ever sings, and the page doesn't say so. For 99 of the 594 broods, there's a year whose whole
   chorus falls short: county 19's Pharaoh has 58% in 1945, the year that it opens in. Check could
   send her to other years, or grade against the years that she has heard.
-- **Should everything that's captioned be audible?** A chorus that grazes the ring is captioned and
-  noted, but its level can be 12 dB under the wind's, or 35 dB when she's zoomed right in. It could
-  be given a floor, which would make the edge of a chorus more abrupt.
 - **Should a saved notebook be checked against its county?** One that's edited by hand can have a
   wrong cycle confirmed, or an unearned chart. And she isn't told when one is set aside.
 - **Should following a link change which county is remembered?** The bare address opens the one last
@@ -49,6 +46,7 @@ browser keeps a notebook for each.
 - A brood sings only in years that fit its exact cycle, and only where woodland has stood since its
   last emergence.
 - A duet is requested only when two broods share both ground and a year within the dial's range.
+- Every brood in the captions is at least as loud as the wind, over ten seconds and both channels.
 
 Where the brief was silent, this is what was decided:
 
@@ -58,6 +56,8 @@ Where the brief was silent, this is what was decided:
   within its home, and sings there one whole cycle after it first finds trees.
 - To share ground, two broods have to sing on the same plot in the same year.
 - A brood is in earshot if it sings on a plot of which any part is inside the ring.
+- Each brood's sound is raised by a fixed power, 4 dB over the wind's mean, which is shared between its
+  roar and its single insects as they stand. That's hardly heard in the thick of a chorus.
 - A recording is of the plot at the ring's center, which is under the pencil while she sketches.
 - A letter comes once both cycles are confirmed. A miss costs nothing but another take.
 - Undo goes back until she puts the pencil down, or another tab changes the same sketch.
@@ -81,9 +81,9 @@ and there were trees there in every year since its last emergence. So it never c
   out of earshot is only tested, and so are loudness and direction.
 - A single insect is only placed for a plot where its brood sings. That it perches on that plot, and
   that she hears just those inside the ring, is only tested.
-- The parts for the mixer have a call for every brood in earshot, and none for a brood that sings
-  nowhere that year. Given new parts, the mixer sets every other voice to fade out. The proof stops
-  at which parts there are, so their levels and their samples are only tested.
+- The parts for the mixer have a call for exactly the broods in earshot, and so none for a brood that
+  sings nowhere that year. Given new parts, the mixer sets every other voice to fade out. The proof
+  stops at which parts there are, so their levels and their samples are only tested.
 
 **Duets.**
 - A county's duets are exactly the pairs of broods that sing on one plot in a year on the dial, once
@@ -126,6 +126,8 @@ or under "notebooks.unread" if none of it could be read. Recordings are always j
   volume, the switch and a hidden tab to what the audio is told to play. Other tests follow that to
   the samples. test/listen.py measures the built site's real output in Chromium, for pitch, left and
   right, and silence. Nobody has judged it by ear, and a phone call has only been faked.
+- That a captioned brood is as loud as the wind, and swells as she walks in. This is measured on the
+  samples, in drawn counties, places, zooms and gusts, through the pencil, and with six broods at once.
 - The page, in Chromium: gestures and their interruptions, the marks on the dial, what's on the
   canvases, that the ring is drawn where earshot ends, saving, damaged notebooks, two tabs, a tab
   that has missed another's save, and small screens.

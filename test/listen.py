@@ -27,11 +27,11 @@ window.volume = side => {
   sides[side].getFloatTimeDomainData(samples);
   return Math.hypot(...samples) / Math.sqrt(samples.length);
 };
-window.pitch = (above = 0) => {
+window.pitch = () => {
   const bins = new Float32Array(16384);
   sides[0].getFloatFrequencyData(bins);
   const hertz = sides[0].context.sampleRate / 32768;
-  return bins.indexOf(Math.max(...bins.slice(above / hertz))) * hertz;
+  return bins.indexOf(Math.max(...bins)) * hertz;
 };
 window.button = name => [...document.querySelectorAll("button")]
   .find(it => (it.ariaLabel ?? it.textContent.trim()) === name);
@@ -93,8 +93,8 @@ class Tab:
         self.send("Page.navigate", url=address)
 
 
-def near(hertz, above=0):
-    return f"Math.abs(pitch({above}) / {hertz} - 1) < 0.06"
+def near(hertz):
+    return f"Math.abs(pitch() / {hertz} - 1) < 0.06"
 
 
 def listen(tab, address):
@@ -105,8 +105,8 @@ def listen(tab, address):
     tab.wait_for("only the wind in 1961", "pitch() < 500 && volume(0) > 0 && volume(0) < 0.01")
     tab.click("A year later")
     tab.click("A year later")
-    # The Vesper only grazes the ring, so it's quieter than the wind, which is far below it.
-    tab.wait_for("the Vesper in 1963", near(VESPER_HZ, above=1000))
+    # The Vesper only grazes the ring, and still stands out from the wind.
+    tab.wait_for("the Vesper in 1963", near(VESPER_HZ))
 
     tab.click("A year earlier")
     step_east = "new KeyboardEvent('keydown', { key: 'ArrowRight', bubbles: true })"

@@ -10,6 +10,22 @@ test "each species sounds at its own pitch, alone and in a crowd" {
   expect Species.all.max_by(other => power_near(samples, timbre_of(other).pitch)) == species
 }
 
+test "a part's samples have the power that the score counts on" {
+  species = each(Species.all)
+  part = Part {
+    source: each(:insect(species, 7), :crowd(species, 1), :wind(1)),
+    level: 0.1,
+    pan: 0.4,
+  }
+
+  var mixer = mixer_playing([part])
+  recorded = tape(edit mixer, 100)
+  expect ((volume(recorded.left).powi(2) + volume(recorded.right).powi(2)) / part.power()).is_near(
+    1.0,
+    0.1,
+  )
+}
+
 test "a chorus swells, and then falls wholly silent" {
   var mixer = mixer_playing([Part { source: :crowd(:kettle, 0), level: 0.3 }])
   rise = tape(edit mixer, 1).left

@@ -11,41 +11,52 @@ import ./voice { Part, Source, is_call_of }
 const choir_size = 5
 const most_soloists = 8
 
-// `volume` is from 0 to 1. The wind is always there, so that a silent year isn't taken for a fault.
+// The wind is always there, so that a silent year isn't taken for a fault.
+const wind_parts: List<Part> = [
+  Part { source: :wind(0), level: 0.03, pan: -0.7 },
+  Part { source: :wind(1), level: 0.03, pan: 0.7 },
+]
+
+// In ten seconds the wind can be half as strong again as its mean, and a call weaker than its own.
+const least_power = 2.5 * wind_parts.sum(part => part.power())
+
+// `volume` is from 0 to 1.
 pub fn score(choruses: [Chorus], insects: [Insect], ear: Ear, volume: F64) -> List<Part> {
-  claim every part in result { comes_from(part.source, choruses, insects) }
+  claim every part in result { comes_from(part.source, choruses) }
   claim every chorus in choruses { result.any(part => part.source == :crowd(chorus.species, 0)) }
 
-  var parts: List<Part> = [
-    Part { source: :wind(0), level: 0.03, pan: -0.7 },
-    Part { source: :wind(1), level: 0.03, pan: 0.7 },
-  ]
+  soloists = insects[..min(insects.size, most_soloists)]
+  var parts = wind_parts
   for done, chorus in choruses {
     invariant every earlier in choruses[..done] {
       parts.any(part => part.source == :crowd(earlier.species, 0))
     }
 
-    parts.append(roar(chorus, 1.0 - 0.93 * ear.closeness))
+    solos = soloists.filter(it => it.species == chorus.species).map(it => solo(it, ear))
+    parts.append(over_the_wind(roar(chorus, 1.0 - 0.93 * ear.closeness) + solos))
   }
 
-  for insect in insects[..min(insects.size, most_soloists)] {
-    invariant every part in parts { comes_from(part.source, choruses, insects) }
-
-    parts.push(solo(insect, ear))
-  }
-
-  parts.map(part => Part { ..part, level: part.level * volume })
+  scaled(parts, volume)
 }
 
-spec fn comes_from(source: Source, choruses: [Chorus], insects: [Insect]) -> Bool {
+// Raises one brood's parts together, so that it keeps its side and its blend of roar and insects.
+// The power is added, and isn't a lower limit, so even the faintest chorus swells as she walks in.
+fn over_the_wind(parts: [Part]) -> List<Part> {
+  scaled(parts, (1.0 + least_power / parts.sum(part => part.power())).sqrt())
+}
+
+fn scaled(parts: [Part], gain: F64) -> List<Part> {
+  parts.map(part => Part { ..part, level: part.level * gain })
+}
+
+spec fn comes_from(source: Source, choruses: [Chorus]) -> Bool {
   match source {
     :wind(_) => true
-    :crowd(species, _) | :insect(species, _) =>
-      choruses.any(it => it.species == species) or insects.any(it => it.species == species)
+    :crowd(species, _) | :insect(species, _) => choruses.any(it => it.species == species)
   }
 }
 
-// No call is played for a brood that's underground, and none is left out for one that's in earshot.
+// No call is played for a brood that's underground. Just the broods in earshot have one.
 pub proof fn just_the_singers_are_played(
   county: County,
   ear: Ear,
@@ -59,7 +70,7 @@ pub proof fn just_the_singers_are_played(
     any spot: Spot { county.sings(species, spot, year) }
   }
 
-  claim if is_in_earshot(county, species, ear, year) { is_played }
+  claim is_played == is_in_earshot(county, species, ear, year)
 }
 
 fn roar(chorus: Chorus, share: F64) -> List<Part> {

@@ -95,26 +95,26 @@ fn drowned_out(county: County, ear: Ear, year: Year, start: F64) -> List<Species
 
 test "every brood in the captions is as strong as the wind, all the way out of earshot" (
   number: CountyNumber,
+  species: Species,
   seed: u16,
 ) {
   set_time_limit(2m)
   county = Atlas(number).county
   var rng = random.new(seed)
-  for brood in county.broods {
-    year = brood.rhythm.years()[rng.below(8)]
-    singing = brood.chorus(county.land, year)
-    span = closest_span * (widest_span / closest_span).pow(rng.float().powi(2))
-    var ear = ear_at(middle_of(singing[rng.below(singing.size)]), span, rng.below(2) == 0)
-    heading = rng.float() * 6.3
-    var trail = List<Ear>()
-    while hear(county, ear, year).any(chorus => chorus.species == brood.species) {
-      trail.push(ear)
-      ear.at = ear.at.toward(heading, ear.reach / 8.0)
-    }
+  brood = county.brood(species)
+  year = brood.rhythm.years()[rng.below(8)]
+  singing = brood.chorus(county.land, year)
+  span = closest_span * (widest_span / closest_span).pow(rng.float().powi(2))
+  var ear = ear_at(middle_of(singing[rng.below(singing.size)]), span, rng.below(2) == 0)
+  heading = rng.float() * 6.3
+  var trail = List<Ear>()
+  while hear(county, ear, year).any(chorus => chorus.species == species) {
+    trail.push(ear)
+    ear.at = ear.at.toward(heading, ear.reach / 8.0)
+  }
 
-    for step in [rng.below(trail.size), max(trail.size - 3, 0), trail.size - 1] {
-      expect drowned_out(county, trail[step], year, rng.float() * 3600.0) == []
-    }
+  for step in [rng.below(trail.size), max(trail.size - 3, 0), trail.size - 1] {
+    expect drowned_out(county, trail[step], year, rng.float() * 3600.0) == []
   }
 }
 
@@ -137,4 +137,32 @@ test "six broods at once are each as strong as the wind, however unequal they ar
   ear.at.x += ear.reach * each(-0.95, 0.0, 0.95)
   expect hear(county, ear, 1950).size == 6
   expect drowned_out(county, ear, 1950, 0.0) == []
+}
+
+// In the crowded county, she comes from the south to the middle of a brood's ten columns.
+fn parts_on_the_way_in(species: Species, span: F64, depth: F64) -> List<Part> {
+  var ear = ear_at(Point { x: if species == :pharaoh { 5.0 } else { 15.0 }, y: 10.0 }, span, false)
+  ear.at.y -= depth * ear.reach
+  parts_heard(crowded_county(), ear, 1950)
+}
+
+test "every species swells as she walks into its chorus" {
+  (species, span) = (each(Species.all), each(13.0, 26.0))
+  strengths = [-0.95, -0.4, 0.0, 1.0].map(
+    depth => tape_of(species, parts_on_the_way_in(species, span, depth)).decibels()
+  )
+  expect strengths == strengths.sorted() and strengths[3] > strengths[0] + 9.0
+}
+
+test "every species swells close up too, where it's mostly single insects" {
+  species = each(Species.all)
+  county = sample_county()
+  brood = county.brood(species)
+  year = brood.rhythm.years()[0]
+  x = middle_of(brood.home.keys()[5]).x
+  edge = parts_heard(county, ear_at(Point { x, y: 10.9 }, closest_span, false), year)
+  inside = parts_heard(county, ear_at(Point { x, y: 5.0 }, closest_span, false), year)
+  expect tape_of(species, inside).decibels() > tape_of(species, edge).decibels() + 3.0
+  solos = inside.filter(part => part.source is :insect(_, 0..))
+  expect tape_of(species, solos).decibels() > tape_of(species, inside).decibels() - 0.5
 }

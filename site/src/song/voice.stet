@@ -57,6 +57,33 @@ fn Source.sound_at(self, seconds: F64) -> (Timbre, Note) {
   }
 }
 
+// Some calls are mostly silence, so at the same level one can have a tenth of another's power.
+const call_powers = Species.all.map(species => mean_power(:insect(species, 0)))
+const crowd_powers = Species.all.map(species => mean_power(:crowd(species, 0)))
+const wind_power = mean_power(:wind(0))
+
+// The mean square of its samples in the long run, with both channels added. The pan doesn't matter.
+pub fn Part.power(self) -> F64 {
+  @level * @level * match @source {
+    :insect(species, _) => call_powers[Int(species)]
+    :crowd(species, _) => crowd_powers[Int(species)]
+    :wind(_) => wind_power
+  }
+}
+
+// This is for a level of 1, over ten minutes. Its factors are the mean squares of those in
+// `add_to`.
+fn mean_power(source: Source) -> F64 {
+  powers = List.filled_by(2000, step => {
+    (timbre, note) = source.sound_at(F64(step) * 0.314)
+    tone = 0.5 * ((1.0 - timbre.rasp).powi(2) + 0.75 * timbre.rasp.powi(2))
+    pulse = if timbre.buzz > 0.0 { 0.463 } else { 1.0 }
+    note.loudness.powi(2) * tone * pulse
+  })
+
+  powers.sum() / F64(powers.size)
+}
+
 // Adds this voice to a block of a few milliseconds, whose samples are left and right in turn.
 pub fn Voice.add_to(edit self, edit block: [F32], seconds: F64, rate: F64) {
   frames = block.size / 2

@@ -1,6 +1,7 @@
 // These follow the sound from the page's controls to what the audio is told to play.
 import test_tabs { BrowserTab, css, open_tab, wait }
 import ../rules/species { Species }
+import ../song/measures { decibels_over_wind, singer_of }
 import ../song/voice { Part }
 import ../views/visits { arrive, pixel_of, stand_at }
 
@@ -29,10 +30,7 @@ fn playing() -> List<Part> { Audio.play.calls.last()?.args.parts else [] }
 fn crowds() -> List<Part> { playing().filter(part => part.source is :crowd(_, _)) }
 
 fn singers() -> List<Species> {
-  Species.all.filter(species => playing().any(part => match part.source {
-    :crowd(singer, _) | :insect(singer, _) => singer == species
-    :wind(_) => false
-  }))
+  Species.all.filter(species => playing().any(part => singer_of(part) == species))
 }
 
 // The insects that are on the map, and not those of a chorus's distant choir.
@@ -64,6 +62,24 @@ test "the sound follows her as she walks out of a chorus, and into a duet" {
   stand_at(tab, 24.5, 27.5)
   tab.type("Year", "1936")
   expect singers() == [:pharaoh, :grinder]
+}
+
+test "at the edge of earshot the captioned brood is as strong as the wind, and then it's gone" {
+  set_time_limit(2m)
+  tab = start_listening()
+  stand_at(tab, 31.5, 30.5)
+  expect tab.texts(css(".heard")) == ["Pharaoh faint, to the south-west"]
+  expect decibels_over_wind(:pharaoh, playing()) >= 0.0
+  stand_at(tab, 32.5, 30.5)
+  expect tab.texts(css(".heard")) == ["Only the wind"] and singers().is_empty()
+  stand_at(tab, 26.8, 30.5)
+  while tab.is_enabled("Zoom in") {
+    tab.click("Zoom in")
+    wait(1s)
+  }
+
+  expect tab.has_text(css(".heard"), "Pharaoh faint")
+  expect decibels_over_wind(:pharaoh, playing()) >= 0.0
 }
 
 test "zooming in brings out single insects" {
