@@ -1,10 +1,11 @@
 // The percentages here were counted apart from the page, on a printout of the Pharaoh's 383 plots.
 import test_tabs { BrowserTab, css, wait }
-import ../invent/atlas { CountyNumber }
+import ../invent/atlas { Atlas, CountyNumber }
 import ../rules/changes { Change }
 import ../rules/duet { Pair }
 import ../rules/land { Spot }
 import ../rules/requests { Recording }
+import ../rules/years { Year }
 import ./visits {
   arrive, change_in_another_tab, ear_in_hollis_hollow, listen_in, pixel_of, shelf_saved, year_shown,
 }
@@ -66,6 +67,41 @@ test "a poor sketch is told what's missing and what's astray" {
   expect not tab.has_text(css(".toolbar p"), "9%")
   expect advice_after_check(tab)
     .ends_with("But 39% of your sketch is astray, so erase until that's 20% or less.")
+}
+
+fn pharaohs_chorus(number: CountyNumber, year: Year) -> List<Spot> {
+  county = Atlas(number).county
+  county.brood(:pharaoh).chorus(county.land, year)
+}
+
+fn advice_in(tab: BrowserTab, year: Year) -> Text {
+  tab.type("Year", "{year}")
+  advice_after_check(tab)
+}
+
+test "a perfect tracing of a year that falls short sends her to other years" {
+  set_time_limit(2m)
+  tab = arrive("/?county=19")
+  wait(1s)
+  tab.click("Sketch its territory")
+  expect year_shown(tab) == "1945" and pharaohs_chorus(19, 1945).size == 220
+  change_in_another_tab(tab, 19, :shade(:pharaoh, pharaohs_chorus(19, 1945)))
+  short = "You have 58% of its ground, and need 70%."
+  for year in [1945, 1962, 1946] {
+    expect advice_in(tab, year) == "{short} {year} isn't enough, so listen in its other years."
+  }
+
+  expect advice_in(tab, 1979) == "{short} There's enough still to be found in 1979."
+  change_in_another_tab(tab, 19, :shade(:pharaoh, pharaohs_chorus(19, 1979)))
+  tab.click("Check")
+  expect tab.texts(css("#brood-pharaoh small")) == ["Cycle unknown, charted"]
+}
+
+test "the sketching instructions and the help both say that every year counts" {
+  tab = start_sketching()
+  expect tab.has_text(css(".toolbar p"), "territory is all the ground where it sings in any year")
+  tab.click("How to play")
+  expect tab.has_text(css(".help"), "territory is all the ground where it sings in any year")
 }
 
 test "a good sketch is replaced by the true territory" {
