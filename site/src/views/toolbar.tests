@@ -3,9 +3,10 @@ import test_tabs { BrowserTab, css, wait }
 import ../invent/atlas { Atlas, CountyNumber }
 import ../rules/changes { Change }
 import ../rules/duet { Pair }
-import ../rules/land { Spot }
+import ../rules/hearing { Ear }
+import ../rules/land { Spot, every_spot }
 import ../rules/requests { Recording }
-import ../rules/years { Year }
+import ../rules/years { Year, first_year, last_year }
 import ./visits {
   arrive, change_in_another_tab, ear_in_hollis_hollow, listen_in, pixel_of, shelf_saved, year_shown,
 }
@@ -95,6 +96,49 @@ test "a perfect tracing of a year that falls short sends her to other years" {
   change_in_another_tab(tab, 19, :shade(:pharaoh, pharaohs_chorus(19, 1979)))
   tab.click("Check")
   expect tab.texts(css("#brood-pharaoh small")) == ["Cycle unknown, charted"]
+}
+
+// This looks at every plot in every year, and shares none of Check's sums.
+fn years_that_are_enough(sketch: [Spot]) -> List<Year> {
+  county = Atlas(1).county
+  years = List.filled_by(last_year - first_year + 1, i => Year(first_year + i))
+  ground = every_spot().filter(spot => years.any(year => county.sings(:grinder, spot, year)))
+  years.filter(year => {
+    reached = ground.count(spot => sketch.has(spot) or county.sings(:grinder, spot, year))
+    reached * 100 >= ground.size * 70
+  })
+}
+
+// The sketch grows from the one plot at (35.5, 26.5). With 24 rows, 2021 falls one plot short.
+test "whatever the sketch and the year, Check says truly whether that year is enough" {
+  set_time_limit(2m)
+  tab = arrive()
+  wait(1s)
+  change_in_another_tab(tab, 1, :listen(Ear { ..ear_in_hollis_hollow, reach: 60.0 }, 2004))
+  tab.click(css("#brood-grinder .heading"))
+  tab.click(css("#brood-grinder button", showing: "Sketch its territory"))
+  var sketch: List<Spot> = [26 * 64 + 35]
+  expect years_that_are_enough(sketch).has(2004) and not years_that_are_enough(sketch).has(2021)
+  for rows in [0, 24, 27, 30] {
+    sketch += every_spot()[..rows * 64]
+    change_in_another_tab(tab, 1, :shade(:grinder, sketch))
+    enough = years_that_are_enough(sketch)
+    for year in [1902, 1919, 1936, 1953, 1970, 1987, 2004, 2005, 2021, 2038] {
+      advice = advice_in(tab, year)
+      expect advice.contains("There's enough still to be found in {year}.") == enough.has(year)
+      expect advice.contains("{year} isn't enough") == not enough.has(year)
+      expect advice.words().list().count(word => word.bytes.count(c => c.is_digit()) == 4) == 1
+    }
+  }
+}
+
+test "Check's advice stays about the year in which she pressed it" {
+  tab = start_sketching()
+  tab.press("space")
+  advice = advice_after_check(tab)
+  expect advice.contains("1962")
+  listen_in(tab, 1975)
+  expect tab.texts(css(".toolbar p")) == [advice]
 }
 
 test "the sketching instructions and the help both say that every year counts" {
