@@ -14,10 +14,6 @@ it has only been tried in Chromium.
 
 ## Questions for the owner
 
-- **Should a perfect tracing of one year pass?** A sketch is graded against all the ground where the
-  brood ever sings, and the page doesn't say so. For 99 of the 594 broods, there's a year whose whole
-  chorus falls short: county 19's Pharaoh has 58% in 1945, the year that it opens in. Check could
-  send her to other years, or grade against the years that she has heard.
 - **Should a saved notebook be checked against its county?** One that's edited by hand can have a
   wrong cycle confirmed, or an unearned chart. And she isn't told when one is set aside.
 - **Should following a link change which county is remembered?** The bare address opens the one last
@@ -33,7 +29,8 @@ it has only been tried in Chromium.
 2. **Count.** Stop in a year, and what you hear is noted. Guess a brood's cycle, and hear it in a
    second year to confirm that.
 3. **Sketch.** Shade its territory, listening through the pencil. A sketch is charted once it has
-   70% of the ground where the brood ever sings, and is no more than 20% astray.
+   70% of the ground where the brood ever sings, and is no more than 20% astray. If it has less, Check
+   says whether the year on the dial has enough left to find, or you need the brood's other years.
 4. **Predict.** Letters ask for duets. Find the year on the dial and the place on the map, put the
    ring's center there, and record.
 
@@ -47,6 +44,7 @@ browser keeps a notebook for each.
   last emergence.
 - A duet is requested only when two broods share both ground and a year within the dial's range.
 - Every brood in the captions is at least as loud as the wind, over ten seconds and both channels.
+- Check never says that a year is enough when it isn't, or that it isn't when it is.
 
 Where the brief was silent, this is what was decided:
 
@@ -103,6 +101,9 @@ and there were trees there in every year since its last emergence. So it never c
   that's outside the brood's home, rounded up. It passes exactly when the unrounded shares are at
   least 70% and at most 20%. The true territory always passes, and a sketch that's over a quarter
   larger than the brood's home never does.
+- Check finds a year enough exactly when her sketch and that year's chorus cover 70% between them. So
+  it never sends her away from a year in which she could finish by shading what she hears. Its words,
+  and that they name only the year in which she pressed it, are only tested.
 - A brood becomes charted exactly when its saved sketch is checked and passes.
 - A change goes into its own county's notebook, and no other. The compiler checks that nothing saves
   to the browser but `journal.write`, and the function that remembers the county's number. That the

@@ -45,6 +45,47 @@ pub fn grade(sketch: Set<Spot>, brood: Brood, land: Land) -> Grade {
 
 pub fn Grade.passes(self) -> Bool { @covered >= least_covered and @astray <= most_astray }
 
+// What Check tells her, in the year that was on the dial when she pressed it.
+pub data Verdict { grade: Grade, year: Year, is_year_enough: Bool }
+
+pub fn judge(sketch: Set<Spot>, brood: Brood, land: Land, year: Year) -> Verdict {
+  claim result.grade == grade(sketch, brood, land) and result.year == year
+
+  // A year is enough exactly when her sketch and that year's chorus have seven tenths between them.
+  spec ground = brood.territory(land)
+  spec within_reach = ground.count(spot => sketch.has(spot) or brood.sings(land, spot, year))
+  claim result.is_year_enough == (ground.size > 0 and 10 * within_reach >= 7 * ground.size)
+
+  traced = sketch.union(Set.of(brood.chorus(land, year)))
+  proof count_same(
+    ground,
+    spot => traced.has(spot),
+    spot => sketch.has(spot) or brood.sings(land, spot, year),
+  )
+  Verdict {
+    grade: grade(sketch, brood, land),
+    year,
+    is_year_enough: grade(traced, brood, land).covered >= least_covered,
+  }
+}
+
+// She's never sent away from a year in which she could have finished by shading what she hears.
+pub proof fn no_good_year_is_dismissed(
+  sketch: Set<Spot>,
+  finished: Set<Spot>,
+  brood: Brood,
+  land: Land,
+  year: Year,
+) {
+  require every spot in finished { sketch.has(spot) or brood.sings(land, spot, year) }
+  require grade(finished, brood, land).passes()
+  claim judge(sketch, brood, land, year).is_year_enough
+
+  ground = brood.territory(land)
+  prove ground.count(spot => finished.has(spot))
+    <= ground.count(spot => sketch.has(spot) or brood.sings(land, spot, year))
+}
+
 // Someone who traces a territory exactly is never turned away.
 pub proof fn the_true_territory_passes(sketch: Set<Spot>, brood: Brood, land: Land) {
   require sketch.size > 0

@@ -32,6 +32,24 @@ test "ground that never sings needn't be shaded, and isn't astray if it's in the
   expect grade(Set.of(band(20, 28)), drover, land) == Grade { covered: 20, astray: 25 }
 }
 
+// From 1950, the Drover only sings in columns 16 to 23. Here it has lost 22 and 23 as well.
+fn is_enough(spots: [Spot], year: Year) -> Bool {
+  county = sample_county()
+  var land = copy county.land
+  for spot in band(22, 24) { land[spot].clearing = Clearing { cause: :farm, from: 1950 } }
+  judge(Set.of(spots), county.brood(:drover), land, year).is_year_enough
+}
+
+test is_enough {
+  [], 1949                => true
+  [], 1962                => false
+  band(16, 22), 1962      => false
+  band(22, 23), 1962      => true
+  band(22, 23)[1..], 1962 => false
+  band(26, 40), 1962      => false
+  band(16, 22), 1948      => false
+}
+
 test "a quick stroke leaves no gaps" {
   spots = swept(Point { x: 0.5, y: 0.5 }, Point { x: 20.5, y: 0.5 }, 0.75)
   expect spots.keys().sorted() == List.filled_by(21, i => Spot(i))

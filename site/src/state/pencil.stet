@@ -2,7 +2,7 @@
 import widgets/toasts
 import ../rules/changes { Change }
 import ../rules/land { Point, Spot }
-import ../rules/sketch { Grade, grade, swept }
+import ../rules/sketch { Verdict, judge, swept }
 import ../rules/species { Species }
 import ./journal
 import ./listener
@@ -18,7 +18,7 @@ data Stroke { last: Point, spots: Set<Spot> }
 
 pub var subject: Species? = none
 pub var tool = Tool.pencil
-pub var verdict: Grade? = none
+pub var verdict: Verdict? = none
 var stroke: Stroke? = none
 
 // For each of her strokes, the change that would take it back.
@@ -124,7 +124,7 @@ pub fn check() {
   journal.write(:hand_in(species))
   entry = journal.notebook.entry(species)
   if not entry.is_charted {
-    @verdict = grade(Set.of(entry.sketch), county.brood(species), county.land)
+    @verdict = judge(Set.of(entry.sketch), county.brood(species), county.land, listener.year)
     return
   }
 

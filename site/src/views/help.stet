@@ -20,6 +20,10 @@ pub view Help(on.close) {
       "silences that ground until the trees have been back for a whole cycle."
     </p>
     <p>
+      <b>"A brood's territory is all the ground where it sings in any year. "</b>
+      "One year's chorus may be too little of it, so listen in others as you sketch."
+    </p>
+    <p>
       <b>"Each brood has a line on the dial. "</b>
       "Solid dots are years when you heard it, and rings are years when you expect it. For a duet, "
       "find two marks in the same year, and stand on woods that both broods hold."

@@ -1,7 +1,7 @@
 // The tools that lie on the map while the listener is sketching.
 import icons { Icon }
 import ../paint/colors
-import ../rules/sketch { Grade, least_covered, most_astray }
+import ../rules/sketch { Verdict, least_covered, most_astray }
 import ../rules/species { Species }
 import ../state/journal
 import ../state/pencil { Tool }
@@ -9,12 +9,13 @@ import ../state/pencil { Tool }
 pub view Toolbar(species: Species) {
   <section class="toolbar" aria-label="Sketching" style.--glow={colors.glow(species)}>
     <p role="status">
-      if pencil.verdict is some(grade) {
-        {advice(grade)}
+      if pencil.verdict is some(verdict) {
+        {advice(verdict)}
       } else {
-        "Shade the woods where the "
+        "The "
         <b>{species.title}</b>
-        " sings. You now hear what's under the pencil."
+        "'s territory is all the ground where it sings in any year. Shade those woods. You now hear "
+        "what's under the pencil."
       }
     </p>
     <div class="tools">
@@ -45,9 +46,17 @@ pub view Toolbar(species: Species) {
   </section>
 }
 
-fn advice(grade: Grade) -> Text {
+// This names no year but her own, since a second one would give the cycle away.
+fn advice(verdict: Verdict) -> Text {
+  grade = verdict.grade
   covered = if grade.covered < least_covered {
-    "You have {grade.covered}% of its ground, and need {least_covered}%."
+    outlook = if verdict.is_year_enough {
+      "There's enough still to be found in {verdict.year}."
+    } else {
+      "{verdict.year} isn't enough, so listen in its other years."
+    }
+
+    "You have {grade.covered}% of its ground, and need {least_covered}%. {outlook}"
   } else {
     "You have {grade.covered}% of its ground, which is enough."
   }

@@ -63,7 +63,8 @@ test "a stroke shades the ground under it, and can be erased and undone" {
 test "a poor sketch is told what's missing and what's astray" {
   tab = start_sketching()
   stroke(tab, 10.5, 20.5, 30.5)
-  expect advice_after_check(tab) == "You have 9% of its ground, and need 70%."
+  expect advice_after_check(tab)
+    == "You have 9% of its ground, and need 70%. There's enough still to be found in 1962."
   stroke(tab, 27.5, 32.5, 20.5)
   expect not tab.has_text(css(".toolbar p"), "9%")
   expect advice_after_check(tab)
@@ -148,6 +149,12 @@ test "the sketching instructions and the help both say that every year counts" {
   expect tab.has_text(css(".help"), "territory is all the ground where it sings in any year")
 }
 
+test "a sketch that covers enough is only told what's astray" {
+  tab = start_sketching()
+  change_in_another_tab(tab, 1, :shade(:pharaoh, every_spot()))
+  expect advice_in(tab, 1961).starts_with("You have 100% of its ground, which is enough. But ")
+}
+
 test "a good sketch is replaced by the true territory" {
   set_time_limit(2m)
   tab = start_sketching()
@@ -165,7 +172,8 @@ test "a good sketch that another tab has just erased isn't charted" {
   blank = tab.stored(:local, "notebooks") else never
   sketch_well(tab)
   tab.store(:local, "notebooks", blank, is_heard: false)
-  expect advice_after_check(tab) == "You have 0% of its ground, and need 70%."
+  expect advice_after_check(tab)
+    == "You have 0% of its ground, and need 70%. There's enough still to be found in 1962."
   expect tab.texts(css("#brood-pharaoh small")) == ["Cycle unknown, uncharted"]
 }
 
@@ -176,7 +184,8 @@ test "Check grades a stroke that's still under way, and keeps it" {
   tab.finger_down(css("#map"), west.0, west.1)
   tab.finger_move(css("#map"), east.0, east.1)
   tab.click("Check")
-  expect tab.texts(css(".toolbar p")) == ["You have 9% of its ground, and need 70%."]
+  expect tab.texts(css(".toolbar p"))
+    == ["You have 9% of its ground, and need 70%. There's enough still to be found in 1962."]
   tab.cancel_touch()
   expect is_shaded(tab, 11.0, 30.5)
 }
