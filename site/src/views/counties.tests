@@ -1,5 +1,5 @@
 import json
-import test_tabs { BrowserTab, css, wait }
+import test_tabs { BrowserTab, css, open_tab, wait }
 import ../invent/atlas { Atlas }
 import ../rules/notebook { Notebook }
 import ./visits { arrive, land_along, listen_in, shelf_saved, years_saved }
@@ -29,6 +29,26 @@ test "each county has its own notebook, and the last one visited is remembered" 
   expect not is_in_bell_county(tab)
   travel(tab, "1")
   expect is_in_bell_county(tab) and tab.count(css("#lane-pharaoh .expected")) == 10
+}
+
+fn county_at_the_bare_address() -> Text {
+  tab = open_tab("/")
+  tab.set_frame_rate(4)
+  heading = tab.texts(css(".welcome .eyebrow")).join("")
+  tab.close()
+  heading.cut(',').0
+}
+
+test "the bare address opens the county that she played from a link, and not one she only saw" {
+  set_time_limit(2m)
+  tab = arrive("/?county=19")
+  tab.visit("/?county=12")
+  expect tab.is_visible("Play without sound")
+  expect county_at_the_bare_address() == Atlas(19).name
+  tab.visit("/")
+  tab.click("Play without sound")
+  travel(tab, "2")
+  expect county_at_the_bare_address() == Atlas(2).name
 }
 
 test "leaving a county before a year is noted puts that year in neither notebook" {
