@@ -1,6 +1,6 @@
 import json
 import test_tabs { BrowserTab, css, open_tab, wait }
-import ../invent/atlas { Atlas }
+import ../invent/atlas { Atlas, CountyNumber }
 import ../rules/notebook { Notebook }
 import ./visits { arrive, land_along, listen_in, shelf_saved, years_saved }
 
@@ -49,6 +49,54 @@ test "the bare address opens the county that she played from a link, and not one
   tab.click("Play without sound")
   travel(tab, "2")
   expect county_at_the_bare_address() == Atlas(2).name
+}
+
+// Each way to close the welcome, and the other ways to come to a county.
+type Way = with_sound | without_sound | escape | click_outside | choose | only_look
+
+fn take_way(tab: BrowserTab, way: Way, number: CountyNumber) {
+  match way {
+    :with_sound => tab.click("Start listening")
+    :without_sound => tab.click("Play without sound")
+    :escape => tab.press("escape")
+    :click_outside => {
+      tab.point_at(css(".welcome"), -200.0, 200.0)
+      tab.pointer_down()
+      tab.pointer_up()
+    }
+    :choose => {
+      tab.click("Play without sound")
+      travel(tab, "{number + 50}")
+    }
+    :only_look => tab.reload()
+  }
+
+  expect tab.is_visible("Play without sound") == (way == :only_look)
+}
+
+// Both tabs are open before either begins, and the one that was opened last acts first.
+test "the bare address opens the county last begun or chosen, by any way and in either tab" {
+  set_time_limit(2m)
+  first = each(Way.all)
+  second = Way.all[(Int(first) + 1) % Way.all.size]
+  tabs = [open_tab("/?county=7"), open_tab("/?county=8")]
+  for tab in tabs { tab.set_frame_rate(4) }
+  var remembered: CountyNumber = 1
+  for (tab, number, way) in [
+    (tabs[1], CountyNumber(8), first),
+    (tabs[0], CountyNumber(7), second),
+  ] {
+    take_way(tab, way, number)
+    if way != :only_look {
+      remembered = if way == :choose { number + 50 } else { number }
+    }
+
+    expect county_at_the_bare_address() == Atlas(remembered).name
+  }
+
+  // Playing on in the first tab isn't beginning again.
+  if first != :only_look { listen_in(tabs[1], 1950) }
+  expect county_at_the_bare_address() == Atlas(remembered).name
 }
 
 test "leaving a county before a year is noted puts that year in neither notebook" {
