@@ -16,8 +16,6 @@ it has only been tried in Chromium.
 
 - **Should a saved notebook be checked against its county?** One that's edited by hand can have a
   wrong cycle confirmed, or an unearned chart. And she isn't told when one is set aside.
-- **Should following a link change which county is remembered?** The bare address opens the one last
-  chosen under "Another county", in any tab. So after playing `?county=12`, it can open county 1.
 - **Is the browser's plain storage safe enough?** A browser that's killed can lose the last minute,
   and of two tabs that save within a few milliseconds, one can lose that change. A record for each
   county would be safer, but the notebooks that are already saved would have to be moved.
@@ -36,7 +34,8 @@ it has only been tried in Chromium.
 
 Press `?` for the keys. The ring and the captions show what's heard, so it can be played without
 sound, which needs https or localhost. There are 99 counties, and `?county=12` links to one. The
-browser keeps a notebook for each.
+browser keeps a notebook for each. The bare address opens the county where you last began playing, by
+closing the welcome, or that you last chose under "Another county", in any tab.
 
 ## The rules
 

@@ -57,10 +57,13 @@ pub fn travel_to(number: CountyNumber) {
   remember_county()
 }
 
-// If this can't be saved, the address still says where she is.
+// This is the county that the bare address opens. If it can't be saved, a link still leads back.
 fn remember_county() { _ = Storage.set(:local, "county", "{@county_number}") }
 
-pub fn begin() { @has_begun = true }
+pub fn begin() {
+  @has_begun = true
+  remember_county()
+}
 
 pub fn turn_to(wanted: Int) {
   @are_years_running = false

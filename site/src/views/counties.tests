@@ -110,10 +110,12 @@ test "leaving a county before a year is noted puts that year in neither notebook
   expect years_saved(tab, 2, :pharaoh) == [Atlas(2).rumor(:pharaoh).year]
 }
 
-test "a link names a county, and one that names none goes to the first" {
+test "a link names a county, and one that names none goes where the bare address would" {
   set_time_limit(2m)
+  bad_link = each("/?county=100", "/?county=oak")
+  expect is_in_bell_county(arrive(bad_link))
   expect not is_in_bell_county(arrive("/?county=37"))
-  expect is_in_bell_county(arrive(each("/?county=100", "/?county=oak")))
+  expect arrive(bad_link).is_visible("Field notes from {Atlas(37).name}")
 }
 
 test "there's no going to a county that doesn't exist" {
