@@ -59,3 +59,56 @@ test "a first visit has no notice, and nor do notes that can be read" {
   wait(1s)
   expect notices(tab) == []
 }
+
+// Saved texts that lose notes, and what she should be told of each.
+fn losses() -> List<(Text, Text)> {
+  (good, bad) = (notebook_with(1962), notebook_with(1815))
+  [
+    (shelf_of([(1, good), (2, bad)]), county_2_lost),
+    (shelf_of([(2, bad)]), county_2_lost),
+    (
+      shelf_of([(9, "null"), (3, good), (1, bad), (200, "[]")]),
+      "Your notes on county 1 (Bell County), county 9 (Alder County) and county 200 couldn't be read, and were set aside.",
+    ),
+    (shelf_of([(1, good)]) + "}", all_lost),
+    (`{"notebooks":7}`, all_lost),
+    ("", all_lost),
+  ]
+}
+
+type Found = on_opening | on_hearing_of_it | on_saving_over_it
+
+test "however her notes are lost, and whenever the page finds out, she's told once" {
+  set_time_limit(3m)
+  found = each(Found.all)
+  tab = begin_with(none)
+  wait(1s)
+  for (saved, notice) in losses() {
+    tab.store(:local, "notebooks", saved, is_heard: found == :on_hearing_of_it)
+    if found == :on_opening {
+      tab.reload()
+      tab.click("Play without sound")
+    }
+
+    if found != :on_saving_over_it { expect notices(tab) == [notice] }
+    wait(1s)
+    if not tab.is_visible("13 years") { tab.click(css("#brood-pharaoh .heading")) }
+    tab.click("13 years")
+    tab.click("17 years")
+    expect notices(tab) == [notice]
+    tab.click(css(".toast[data-kind=warning] button"))
+    wait(1s)
+    expect notices(tab) == []
+  }
+}
+
+test "a notice isn't repeated while the browser is too full to save over the damage" {
+  set_time_limit(2m)
+  tab = begin_with(shelf_of([(1, notebook_with(1962)), (2, notebook_with(1815))]))
+  tab.set_storage_full(true)
+  listen_in(tab, 1975)
+  expect notices(tab) == [county_2_lost]
+  tab.click(css(".toast[data-kind=warning] button"))
+  listen_in(tab, 1988)
+  expect notices(tab) == []
+}

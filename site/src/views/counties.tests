@@ -163,7 +163,7 @@ const damages: List<(Text, Text)> = [
   (`"recordings":[]`, `"recordings":[{"year":1936}]`),
 ]
 
-test "whatever is wrong with a notebook, those before and after it on the shelf are kept" {
+test "whatever is wrong with a notebook, she's told, and those on either side of it are kept" {
   set_time_limit(2m)
   tab = arrive()
   wait(1s)
@@ -176,6 +176,9 @@ test "whatever is wrong with a notebook, those before and after it on the shelf 
     tab.click("A year later")
     wait(1s)
     expect [7, 8, 9].map(number => shelf_saved(tab).notebook(number)) == [good, Notebook {}, good]
+    expect tab.texts(css(".toast[data-kind=warning]"))
+      == ["Your notes on county 8 (Rudd County) couldn't be read, and were set aside."]
+    tab.click(css(".toast[data-kind=warning] button"))
     tab.click("A year earlier")
   }
 }
