@@ -12,14 +12,6 @@ it has only been tried in Chromium.
 
 `stet test --scripts` also runs the scripts in test/, one of which needs Python 3.
 
-## Questions for the owner
-
-- **Should a saved notebook be checked against its county?** One that's edited by hand can have a
-  wrong cycle confirmed, or an unearned chart. And she isn't told when one is set aside.
-- **Is the browser's plain storage safe enough?** A browser that's killed can lose the last minute,
-  and of two tabs that save within a few milliseconds, one can lose that change. A record for each
-  county would be safer, but the notebooks that are already saved would have to be moved.
-
 ## How to play
 
 1. **Listen.** Drag or click the map to walk, and turn the dial from 1900 to 2040. The ring is your
@@ -42,6 +34,7 @@ closing the welcome, or that you last chose under "Another county", in any tab.
 - A brood sings only in years that fit its exact cycle, and only where woodland has stood since its
   last emergence.
 - A duet is requested only when two broods share both ground and a year within the dial's range.
+- Every saved notebook that could be read still opens, and the same sketches pass.
 - Every brood in the captions is at least as loud as the wind, over ten seconds and both channels.
 - Check never says that a year is enough when it isn't, or that it isn't when it is.
 
@@ -104,9 +97,11 @@ and there were trees there in every year since its last emergence. So it never c
   it never sends her away from a year in which she could finish by shading what she hears. Its words,
   and that they name only the year in which she pressed it, are only tested.
 - A brood becomes charted exactly when its saved sketch is checked and passes.
+- When notebooks are rescued from a damaged text, those listed as lost are exactly those that aren't
+  kept. That the notice appears, and names them, is only tested.
 - A change goes into its own county's notebook, and no other. The compiler checks that nothing saves
   to the browser but `journal.write`, and the function that remembers the county's number. That the
-  two lines of `journal.write` save the change, for the county that she's in, is only tested.
+  few lines of `journal.write` save the change, for the county that she's in, is only tested.
 
 ## What's checked as it runs
 
@@ -114,6 +109,11 @@ A saved notebook is set aside if it can't be read, or has a year that's off the 
 off the map. The other counties' notebooks are kept, unless the damage leaves the saved text no longer
 JSON. The browser keeps a copy of that text under "notebooks.replaced", until there's another like it,
 or under "notebooks.unread" if none of it could be read. Recordings are always judged afresh.
+
+A notice names each county that was set aside, or says that all were, and stays until it's dismissed.
+It comes as the page opens, or when an open tab meets the damage. A reload brings it back only until
+the next note is saved. If none of the text can be read, a tab that was already open gives the notice,
+but goes on from its own copy of the notes.
 
 ## What's only tested
 
@@ -129,8 +129,16 @@ or under "notebooks.unread" if none of it could be read. Recordings are always j
 - That a captioned brood is as loud as the wind, and swells as she walks in. This is measured on the
   samples, in drawn counties, places, zooms and gusts, through the pencil, and with six broods at once.
 - The page, in Chromium: gestures and their interruptions, the marks on the dial, what's on the
-  canvases, that the ring is drawn where earshot ends, saving, damaged notebooks, two tabs, a tab
-  that has missed another's save, and small screens.
+  canvases, that the ring is drawn where earshot ends, saving, damaged notebooks and their notice,
+  the county that the bare address opens, two tabs, a tab that has missed another's save, and small
+  screens.
+
+## Limits
+
+- A saved notebook isn't checked against its county. One that's edited by hand can have a wrong cycle
+  confirmed, or an unearned chart.
+- The notebooks are in the browser's plain storage. A browser that's killed can lose the last minute,
+  and of two tabs that save within a few milliseconds, one can lose that change.
 
 ## The code
 

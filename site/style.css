@@ -53,6 +53,10 @@ dialog, .toast { background: var(--paper) }
 
 .toasts { --toasts-inset: 0.75rem calc(var(--notebook-width) + 0.75rem) auto auto }
 
+/* A notice may name every county, so it scrolls, and its button stays in view. */
+.toast[data-kind="warning"] { align-items: start; max-height: 6rem; overflow-y: auto }
+.toast[data-kind="warning"] button { position: sticky; top: 0 }
+
 @media (max-width: 60rem) {
   :root { --notebook-width: 19.5rem }
 }

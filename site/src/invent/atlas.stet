@@ -58,7 +58,7 @@ pub fn Atlas.new(number: CountyNumber) -> Atlas {
 }
 
 // No two counties have the same name.
-fn county_name(number: CountyNumber) -> Text {
+pub fn county_name(number: CountyNumber) -> Text {
   family = family_names[(number * 7 + 27) % family_names.size]
   "{county_prefixes[number / family_names.size]}{family} County"
 }

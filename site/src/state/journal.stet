@@ -1,6 +1,7 @@
 // The listener's notebooks, which the browser keeps for her.
 import storage
 import widgets/toasts
+import ../invent/atlas { CountyNumber, county_name }
 import ../rules/changes { Change }
 import ../rules/notebook { Notebook }
 import ../rules/requests { requests }
@@ -8,13 +9,21 @@ import ../rules/species { Species }
 import ../rules/years { Cycle }
 import ./listener
 import ./pencil
-import ./shelf { Shelf, read_shelf }
+import ./shelf { Loss, Shelf, loss_in, read_shelf }
 
 // A year that's only spun past isn't written down.
 const time_to_notice = 600ms
 
+const shelf_key = "notebooks"
+
 live shelf =
-  storage.slot("notebooks", Shelf(), from_text: read_shelf, on.outside_change: pencil.catch_up())
+  storage.slot(shelf_key, Shelf(), from_text: read_shelf, on.outside_change: pencil.catch_up())
+
+// The slot doesn't call its handler for a text that it can't read at all, but this does.
+live other_tabs = storage.watch(shelf_key, on.outside_change: report_loss())
+
+// The saved text as this tab last checked or wrote it.
+var known_text: Text? = none
 
 pub live notebook = @shelf.value.notebook(listener.county_number)
 
@@ -38,7 +47,34 @@ fn unfold(species: Species) {
 
 pub fn write(change: Change) {
   atlas = listener.atlas
+  report_loss()
   @shelf.change(it => it.write(atlas, change))
+  @known_text = Storage.get(:local, shelf_key)
+}
+
+task report_loss_on_opening { report_loss() }
+
+// A save replaces the damaged text, so this has to look before each one, and a reload after it has
+// nothing to report.
+fn report_loss() {
+  text = Storage.get(:local, shelf_key) else return
+  if @known_text == text { return }
+  @known_text = text
+  loss = loss_in(text) else return
+  toasts.show(describe_loss(loss), kind: :warning, duration: 0s)
+}
+
+fn describe_loss(loss: Loss) -> Text {
+  :counties(numbers) =
+    loss else return "Your saved notes couldn't be read, and all of them were set aside."
+  var names = numbers.map(number => match CountyNumber.of(number) {
+    some(county) => "county {number} ({county_name(county)})"
+    none => "county {number}"
+  })
+
+  last = names.pop() else panic("a loss names a county")
+  listed = if names.is_empty() { last } else { "{names.join(", ")} and {last}" }
+  "Your notes on {listed} couldn't be read, and were set aside."
 }
 
 live in_earshot = listener.choruses.map(chorus => chorus.species)

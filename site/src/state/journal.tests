@@ -2,7 +2,7 @@
 import json
 import test_tabs { BrowserTab, css, open_blank_tab, wait }
 import ../rules/notebook { Notebook }
-import ../views/visits { listen_in, years_saved }
+import ../views/visits { dismiss_notice, listen_in, notices, years_saved }
 
 with test_tabs
 
@@ -23,8 +23,6 @@ fn begin_with(saved: Str?) -> BrowserTab {
   tab.click("Play without sound")
   tab
 }
-
-fn notices(tab: BrowserTab) -> List<Text> { tab.texts(css(".toast[data-kind=warning]")) }
 
 const county_2_lost = "Your notes on county 2 (Harlan County) couldn't be read, and were set aside."
 const all_lost = "Your saved notes couldn't be read, and all of them were set aside."
@@ -83,7 +81,7 @@ test "however her notes are lost, and whenever the page finds out, she's told on
   found = each(Found.all)
   tab = begin_with(none)
   wait(1s)
-  for (saved, notice) in losses() {
+  for round, (saved, notice) in losses() {
     tab.store(:local, "notebooks", saved, is_heard: found == :on_hearing_of_it)
     if found == :on_opening {
       tab.reload()
@@ -91,12 +89,10 @@ test "however her notes are lost, and whenever the page finds out, she's told on
     }
 
     if found != :on_saving_over_it { expect notices(tab) == [notice] }
-    wait(1s)
-    if not tab.is_visible("13 years") { tab.click(css("#brood-pharaoh .heading")) }
-    tab.click("13 years")
-    tab.click("17 years")
-    expect notices(tab) == [notice]
-    tab.click(css(".toast[data-kind=warning] button"))
+    year = 1975 + 13 * round
+    listen_in(tab, year)
+    expect notices(tab) == [notice] and years_saved(tab, 1, :pharaoh).last() == year
+    dismiss_notice(tab)
     wait(1s)
     expect notices(tab) == []
   }
@@ -108,7 +104,24 @@ test "a notice isn't repeated while the browser is too full to save over the dam
   tab.set_storage_full(true)
   listen_in(tab, 1975)
   expect notices(tab) == [county_2_lost]
-  tab.click(css(".toast[data-kind=warning] button"))
+  dismiss_notice(tab)
   listen_in(tab, 1988)
+  expect notices(tab) == []
+}
+
+test "a notice of all 99 counties fits a phone, and outlasts closing the welcome with Escape" {
+  set_time_limit(2m)
+  tab = open_blank_tab()
+  tab.resize(360, 700)
+  tab.store(:local, "notebooks", shelf_of(List.filled_by(99, i => (i + 1, notebook_with(1815)))))
+  tab.visit("/")
+  tab.set_frame_rate(4)
+  wait(1s)
+  (notice, button) = (tab.bounding_box(css(".toast")), tab.bounding_box("Start listening"))
+  expect notice.y > button.y + button.height and notice.y + notice.height <= 700.0
+  tab.press("escape")
+  expect not tab.is_visible("Start listening")
+  for number in 1..=99 { expect notices(tab).join("").contains("county {number} (") }
+  dismiss_notice(tab)
   expect notices(tab) == []
 }

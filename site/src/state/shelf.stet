@@ -24,13 +24,35 @@ RawShelf is Json
 // none if there's nothing to rescue.
 pub fn read_shelf(text: Str) -> Shelf? {
   if json.try_decode<Shelf>(text) is some(whole) { return whole }
-  var notebooks = Map<Int, Notebook>()
-  for number, raw in (try json.try_decode<RawShelf>(text)).notebooks {
-    notebooks[number] = json.try_decode<Notebook>(raw.text()) else continue
-  }
-
+  notebooks = salvage(try json.try_decode<RawShelf>(text)).kept
   if notebooks.is_empty() { return none }
   Shelf { notebooks }
+}
+
+pub type Loss = counties(List<Int>) | everything
+
+// What `read_shelf` leaves out of a saved text, if anything.
+pub fn loss_in(text: Str) -> Loss? {
+  if json.try_decode<Shelf>(text) is not none { return none }
+  lost = salvage(json.try_decode<RawShelf>(text) else return some(:everything)).lost
+  if lost.is_empty() { none } else { :counties(lost.sorted()) }
+}
+
+data Salvage { kept: Map<Int, Notebook>, lost: List<Int> }
+
+fn salvage(shelf: RawShelf) -> Salvage {
+  // No notebook is dropped without being listed, and none is listed that's been kept.
+  claim every number: Int {
+    result.lost.has(number) == (shelf.notebooks.has(number) and not result.kept.has(number))
+  }
+
+  var kept = Map<Int, Notebook>()
+  for number, raw in shelf.notebooks {
+    kept[number] = json.try_decode<Notebook>(raw.text()) else continue
+  }
+
+  lost = shelf.notebooks.keys().filter(number => not kept.has(number))
+  Salvage { kept, lost }
 }
 
 pub fn Shelf.notebook(self, number: Int) -> Notebook { @notebooks.get(number) else Notebook {} }

@@ -2,7 +2,7 @@ import json
 import test_tabs { BrowserTab, css, open_tab, wait }
 import ../invent/atlas { Atlas, CountyNumber }
 import ../rules/notebook { Notebook }
-import ./visits { arrive, land_along, listen_in, shelf_saved, years_saved }
+import ./visits { arrive, dismiss_notice, land_along, listen_in, notices, shelf_saved, years_saved }
 
 with test_tabs
 
@@ -176,9 +176,9 @@ test "whatever is wrong with a notebook, she's told, and those on either side of
     tab.click("A year later")
     wait(1s)
     expect [7, 8, 9].map(number => shelf_saved(tab).notebook(number)) == [good, Notebook {}, good]
-    expect tab.texts(css(".toast[data-kind=warning]"))
+    expect notices(tab)
       == ["Your notes on county 8 (Rudd County) couldn't be read, and were set aside."]
-    tab.click(css(".toast[data-kind=warning] button"))
+    dismiss_notice(tab)
     tab.click("A year earlier")
   }
 }

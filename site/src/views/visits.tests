@@ -42,6 +42,13 @@ pub fn change_in_another_tab(
   tab.store(:local, "notebooks", json.encode(shelf), is_heard: is_heard)
 }
 
+// The warnings that are showing, without their buttons.
+pub fn notices(tab: BrowserTab) -> List<Text> {
+  tab.texts(css(".toast[data-kind=warning]")).map(text => text.replace(" ×", ""))
+}
+
+pub fn dismiss_notice(tab: BrowserTab) { tab.click(css(".toast[data-kind=warning] button")) }
+
 // The years that the browser has kept for a brood.
 pub fn years_saved(tab: BrowserTab, county: Int, species: Species) -> List<Year> {
   shelf_saved(tab).notebook(county).entry(species).heard
