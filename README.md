@@ -46,8 +46,8 @@ Where the brief was silent, this is what was decided:
   within its home, and sings there one whole cycle after it first finds trees.
 - To share ground, two broods have to sing on the same plot in the same year.
 - A brood is in earshot if it sings on a plot of which any part is inside the ring.
-- Each brood's sound is raised by a fixed power, 4 dB over the wind's mean, which is shared between its
-  roar and its single insects as they stand. That's hardly heard in the thick of a chorus.
+- Each brood's sound has a fixed power added to it, 4 dB over the wind's mean, by raising its roar and
+  its single insects together. So a faint chorus is raised a lot, and a loud one hardly at all.
 - A recording is of the plot at the ring's center, which is under the pencil while she sketches.
 - A letter comes once both cycles are confirmed. A miss costs nothing but another take.
 - Undo goes back until she puts the pencil down, or another tab changes the same sketch.
