@@ -37,6 +37,28 @@ closing the welcome, or that you last chose under "Another county", in any tab.
 - Every saved notebook that could be read still opens, and the same sketches pass.
 - Every brood in the captions is at least as loud as the wind, over ten seconds and both channels.
 - Check never says that a year is enough when it isn't, or that it isn't when it is.
+- A reserve changes nothing before its year or outside its square, and never silences a brood.
+- Her reserves in a county never cost more than its fund, even with two tabs, and every county's three
+  petitions can be granted together within it.
+
+Reserves and petitions:
+
+- A reserve is the 5 by 5 plots round one, cut off at the county line, from a year onward. Woods that
+  stand in it in that year are never farmed, logged or built on. Farmland and stumps have trees five
+  years later, unless they would have sooner. Streets already built, the river, the lake and the fire
+  are unchanged. Where reserves overlap, the earliest counts.
+- Each county gives her $200, and a reserve costs $1 for each year from its own through 2040. One
+  that she can't afford is refused, and the same plot and year again changes nothing. Giving one up
+  refunds it all, and loses no noted year, confirmed cycle, chart or take.
+- Each county has three petitions, for different broods, and one comes when its brood's cycle is
+  confirmed. It names a plot and a decade. It's granted by a recording of the brood on that plot, in
+  its year of that decade, when it would be silent there without a reserve.
+- No reserve can cover two petitions. Founded as late as will work, their reserves cost $190 to $195,
+  and at least one is on woods and one on cleared ground. The survey is complete without them.
+- Every recording is judged on the land as it now is, and two broods that meet only thanks to a
+  reserve are a duet while she keeps it.
+- Sketches are graded, and charts outlined, by the territory without reserves. Check's advice on a
+  year counts the plots of that territory where the brood now sings.
 
 Where the brief was silent, this is what was decided:
 
@@ -53,6 +75,9 @@ Where the brief was silent, this is what was decided:
 - Undo goes back until she puts the pencil down, or another tab changes the same sketch.
 - If the browser withholds sound that has been playing, as for a phone call, the switch goes off, and
   she can switch it on again.
+- A take counts only for the letter or the petition whose button made it.
+- Going to a reserve also turns the dial to its year. Walking to a petition leaves the dial alone.
+- No petition is for 2040, since "the 2040s" would give the year away.
 
 ## What's proved
 
