@@ -1,7 +1,8 @@
 // A county that's small enough to work out by hand, for the rules' tests.
 import ./brood { Brood }
 import ./county { County }
-import ./land { Clearing, Plot, Point, Spot, plot_count, spots_in }
+import ./land { Clearing, Plot, Point, Spot, plot_count, spot_at, spots_in }
+import ./reserve { Reserve }
 import ./species { Species }
 import ./years { Cycle, Rhythm, Year }
 
@@ -9,6 +10,10 @@ import ./years { Cycle, Rhythm, Year }
 pub fn band(left: Int, right: Int) -> List<Spot> {
   spots_in(Point { x: F64(left), y: 0.0 }, Point { x: F64(right), y: 10.0 })
 }
+
+pub fn plot_at(x: F64, y: F64) -> Spot { spot_at(Point { x, y }) else never }
+
+pub fn reserve_at(x: F64, y: F64, year: Year) -> Reserve { Reserve { spot: plot_at(x, y), year } }
 
 fn brood(species: Species, cycle: Cycle, anchor: Year, left: Int, right: Int) -> Brood {
   Brood { species, rhythm: Rhythm { cycle, anchor }, home: Set.of(band(left, right)) }
