@@ -6,6 +6,7 @@ import ./hearing { Ear, hear, is_in_earshot }
 import ./land { Spot }
 import ./notebook { Notebook }
 import ./requests { Recording }
+import ./reserve { Reserve, land_with }
 import ./sketch { grade, is_good_sketch }
 import ./species { Species }
 import ./years { Cycle, Year }
@@ -17,8 +18,11 @@ pub type Change =
   | erase(Species, List<Spot>)
   | hand_in(Species)
   | record(Recording)
+  | found(Reserve)
+  | give_up(Reserve)
 
-// Each year in it is one in which that brood sang, and each chart comes with a sketch that passes.
+// Each year in it is one in which that brood sang, if only in a reserve that's since been given up.
+// Each chart comes with a sketch that passes.
 pub spec fn is_truthful(notebook: Notebook, county: County) -> Bool {
   every species: Species { is_true_entry(notebook.entry(species), species, county) }
 }
@@ -29,7 +33,11 @@ spec fn is_true_entry(entry: Entry, species: Species, county: County) -> Bool {
 }
 
 spec fn sang_in(county: County, species: Species, year: Year) -> Bool {
-  any spot: Spot { county.sings(species, spot, year) }
+  any reserves: List<Reserve> {
+    any spot: Spot {
+      county.brood(species).sings(land_with(reserves, county.land), spot, year)
+    }
+  }
 }
 
 spec fn has_good_sketch(entry: Entry, species: Species, county: County) -> Bool {
@@ -45,6 +53,7 @@ spec fn is_shaded_after(entry: Entry, species: Species, spot: Spot, change: Chan
   }
 }
 
+// `county` is as it would be with no reserves.
 pub fn apply(edit notebook: Notebook, change: Change, county: County) {
   claim if is_truthful(old notebook, county) { is_truthful(notebook, county) }
 
@@ -55,7 +64,7 @@ pub fn apply(edit notebook: Notebook, change: Change, county: County) {
         == ((old notebook).entry(species).heard.has(year)
           or (change is :listen(ear, then)
             and then == year
-            and is_in_earshot(county, species, ear, year)))
+            and is_in_earshot(county.with_reserves(old notebook.reserves), species, ear, year)))
     }
   }
 
@@ -87,7 +96,7 @@ pub fn apply(edit notebook: Notebook, change: Change, county: County) {
           }
   }
 
-  // A cycle that's confirmed stays confirmed, and so a letter that has come never goes away.
+  // A cycle that's confirmed stays confirmed.
   claim every species: Species {
     if is_truthful(old notebook, county) and (old notebook).knows_cycle(species) {
       notebook.knows_cycle(species)
@@ -100,6 +109,15 @@ pub fn apply(edit notebook: Notebook, change: Change, county: County) {
     } else {
       old notebook.recordings
     }
+
+  // A reserve is founded exactly when it's new and she can pay, and stays until she gives it up.
+  claim notebook.reserves == match change {
+    :found(added)
+      if not (old notebook.reserves).has(added) and added.price() <= (old notebook).money_left() =>
+        old notebook.reserves + [added]
+    :give_up(dropped) => (old notebook.reserves).filter(it => it != dropped)
+    else => old notebook.reserves
+  }
 
   match change {
     :listen(ear, year) => listen(edit notebook, county, ear, year)
@@ -121,6 +139,12 @@ pub fn apply(edit notebook: Notebook, change: Change, county: County) {
       }
     }
     :record(recording) => notebook.recordings.push(recording)
+    :found(reserve) => {
+      if not notebook.reserves.has(reserve) and reserve.price() <= notebook.money_left() {
+        notebook.reserves.push(reserve)
+      }
+    }
+    :give_up(reserve) => notebook.reserves.retain(it => it != reserve)
   }
 
   prove every species: Species {
@@ -139,19 +163,19 @@ pub fn apply(edit notebook: Notebook, change: Change, county: County) {
 }
 
 fn listen(edit notebook: Notebook, county: County, ear: Ear, year: Year) {
-  claim identical(notebook.recordings, old notebook.recordings)
+  claim identical(notebook, Notebook { ..old notebook, entries: notebook.entries })
   claim every species: Species {
     is_noted(
       (old notebook).entry(species),
       notebook.entry(species),
       year,
-      is_in_earshot(county, species, ear, year),
+      is_in_earshot(county.with_reserves(old notebook.reserves), species, ear, year),
     )
   }
 
   claim if is_truthful(old notebook, county) { is_truthful(notebook, county) }
 
-  choruses = hear(county, ear, year)
+  choruses = hear(county.with_reserves(notebook.reserves), ear, year)
   for done, chorus in choruses {
     invariant every species: Species {
       is_noted(

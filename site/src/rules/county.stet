@@ -2,6 +2,7 @@
 import ./brood { Brood }
 import ./duet { Duet, ever_meet, find_duet, sing_together }
 import ./land { Land, Spot }
+import ./reserve { Reserve, land_with }
 import ./species { Species }
 import ./years { Year }
 
@@ -79,6 +80,14 @@ pub fn County.new(take land: Land, take broods: Broods) -> County {
   }
 
   County { land, broods, duets }
+}
+
+// The same broods, on the land that some reserves make, with the duets that can be heard there.
+pub fn County.with_reserves(self, reserves: [Reserve]) -> County {
+  claim result.land == land_with(reserves, @land) and identical(result.broods, @broods)
+
+  if reserves.is_empty() { return self }
+  County(land_with(reserves, @land), @broods)
 }
 
 pub fn County.brood(self, species: Species) -> read Brood {

@@ -2,6 +2,7 @@
 import json { Json }
 import ./entry { Entry }
 import ./requests { Recording }
+import ./reserve { Reserves, cost_of, fund }
 import ./species { Species }
 
 // One entry for each species, in the species' order.
@@ -10,6 +11,7 @@ type Entries = List<Entry> where it.size == Species.all.size
 pub data Notebook {
   entries: Entries = List.filled(Species.all.size, Entry {}),
   recordings: List<Recording> = [],
+  reserves: Reserves = [],
 }
 
 Notebook is Json
@@ -22,4 +24,10 @@ pub fn Notebook.knows_cycle(self, species: Species) -> Bool {
   claim result == (@entries[Int(species)].reckoning() == :confirmed)
 
   @entry(species).reckoning() == :confirmed
+}
+
+pub fn Notebook.money_left(self) -> Int {
+  claim result == 200 - @reserves.sum(it => 2041 - it.year) and result >= 0
+
+  fund - cost_of(@reserves)
 }

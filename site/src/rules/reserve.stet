@@ -18,11 +18,16 @@ pub data Reserve { spot: Spot, year: Year }
 
 Reserve is Json
 
+// Those that she keeps in one county. A saved notebook with more is set aside.
+pub type Reserves = List<Reserve> where cost_of(it) <= fund
+
 pub fn Reserve.price(self) -> Int {
   claim result == 2041 - @year
 
   last_year - @year + 1
 }
+
+pub fn cost_of(reserves: [Reserve]) -> Int { reserves.sum(it => it.price()) }
 
 pub fn Reserve.covers(self, spot: Spot) -> Bool {
   claim result == (-2 <= spot % 64 - @spot % 64 <= 2 and -2 <= spot / 64 - @spot / 64 <= 2)
