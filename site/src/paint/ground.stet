@@ -1,6 +1,5 @@
 // What's under and between the trees: fields, streets, ash and water.
 import browser
-import ../invent/atlas { Atlas }
 import ../invent/terrain { parcel_of }
 import ../rules/land { Land, Point, Spot, columns, middle_of, rows, spots_around }
 import ../rules/scatter { scatter, tree_on, trees_per_plot }
@@ -10,12 +9,12 @@ import ./trees { growth_of }
 const crop_colors: List<Text> = ["#8c8a4e", "#a0925a", "#74844a", "#978050", "#66794a"]
 const roof_colors: List<Text> = ["#a9644c", "#c9bba0", "#6f7780", "#8d5a48"]
 
-pub fn paint(pen: Pen, atlas: Atlas, spots: [Spot], year: Int) {
+pub fn paint(pen: Pen, land: Land, river: [Point], spots: [Spot], year: Int) {
   pen.fill_style = "#17291f"
   pen.fill_rect(0, 0, columns, rows)
   var flooded = List<Spot>()
   for spot in spots {
-    plot = atlas.county.land[spot]
+    plot = land[spot]
     clearing = plot.clearing else continue
     if plot.is_wooded(year) {
       if growth_of(plot, year) < 1.0 { paint_patch(pen, spot, "#3f5632") }
@@ -28,13 +27,13 @@ pub fn paint(pen: Pen, atlas: Atlas, spots: [Spot], year: Int) {
       :fire => paint_stumps(pen, spot, "#2e2a29", "#7b4a35")
       :logging => paint_stumps(pen, spot, "#655639", "#c0a673")
       :reservoir => flooded.push(spot)
-      :river if is_beside_lake(atlas.county.land, spot, year) => flooded.push(spot)
+      :river if is_beside_lake(land, spot, year) => flooded.push(spot)
       :river => paint_patch(pen, spot, "#35492f")
     }
   }
 
-  paint_water(pen, atlas.river, flooded, 0.14, "#84a08b")
-  paint_water(pen, atlas.river, flooded, 0.0, "#3f7485")
+  paint_water(pen, river, flooded, 0.14, "#84a08b")
+  paint_water(pen, river, flooded, 0.0, "#3f7485")
 }
 
 pub fn is_beside_lake(land: Land, spot: Spot, year: Int) -> Bool {

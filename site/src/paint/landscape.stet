@@ -3,7 +3,8 @@
 import browser
 import ../invent/atlas { Atlas }
 import ../rules/camera { Lens }
-import ../rules/land { Spot, columns, every_spot, middle_of, rows, spots_around }
+import ../rules/land { Land, Spot, columns, every_spot, middle_of, rows, spots_around }
+import ../rules/reserve { Reserve }
 import ./ground
 import ./pen { Pen, pen_for }
 import ./trees { Crowns, growth_of }
@@ -11,8 +12,11 @@ import ./trees { Crowns, growth_of }
 // Pixels to a plot in that picture. It has a margin of one plot, for trees on the county line.
 const picture_density = 32
 
-// `pictured` is the county's number and the year that the picture shows.
-pub type Landscape { crowns: Crowns, picture: HTMLCanvasElement, pictured: (Int, Int)? = none }
+// `land` is what the reserves make of the atlas's.
+pub data Scene { atlas: read Atlas, reserves: [Reserve], land: read Land }
+
+// `pictured` is the county's number, the reserves and the year that the picture shows.
+pub type Landscape { crowns: Crowns, picture: HTMLCanvasElement, pictured: (Int, List<Reserve>, Int)? = none }
 
 pub fn Landscape.new() -> Landscape {
   picture = document.create_element("canvas")
@@ -21,35 +25,40 @@ pub fn Landscape.new() -> Landscape {
   Landscape { crowns: Crowns(), picture }
 }
 
-pub fn Landscape.paint(edit self, canvas: HTMLCanvasElement, lens: Lens, atlas: Atlas, year: Int) {
+pub fn Landscape.paint(edit self, canvas: HTMLCanvasElement, lens: Lens, scene: Scene, year: Int) {
   pen = pen_for(canvas, lens) else return
   density = lens.scale() * F64(canvas.width) / lens.frame.width
   if density > F64(picture_density) * 1.2 {
-    return @paint_plots(pen, atlas, lens.visible_spots(), year, density)
+    return @paint_plots(pen, scene, lens.visible_spots(), year, density)
   }
 
-  if @pictured != some((atlas.number, year)) { @paint_picture(atlas, year) }
+  if @year_pictured(scene) != year { @paint_picture(scene, year) }
   pen.draw_image(@picture, -1, -1, columns + 2, rows + 2)
 }
 
-fn Landscape.paint_picture(edit self, atlas: Atlas, year: Int) {
+// This is none if the picture is of other land.
+fn Landscape.year_pictured(self, scene: Scene) -> Int? {
+  (number, reserves, year) = try @pictured
+  if number == scene.atlas.number and reserves == scene.reserves { year } else { none }
+}
+
+fn Landscape.paint_picture(edit self, scene: Scene, year: Int) {
   pen = @picture.get_context("2d") else return
   pen.set_transform(picture_density, 0, 0, picture_density, picture_density, picture_density)
   pen.save()
-  spots = match @pictured {
-    some((number, before)) if number == atlas.number => clip_to(pen, changes(atlas, before, year))
-    else => every_spot()
+  spots = match @year_pictured(scene) {
+    some(before) => clip_to(pen, changes(scene.land, before, year))
+    none => every_spot()
   }
 
   pen.clear_rect(-1, -1, columns + 2, rows + 2)
-  @paint_plots(pen, atlas, spots, year, F64(picture_density))
+  @paint_plots(pen, scene, spots, year, F64(picture_density))
   pen.restore()
-  @pictured = (atlas.number, year)
+  @pictured = (scene.atlas.number, scene.reserves, year)
 }
 
 // Few plots look different from one year to the next, and painting only those keeps the dial quick.
-fn changes(atlas: Atlas, before: Int, year: Int) -> List<Spot> {
-  land = atlas.county.land
+fn changes(land: Land, before: Int, year: Int) -> List<Spot> {
   every_spot().filter(spot => {
     plot = land[spot]
     if plot.clearing?.cause == :river {
@@ -76,7 +85,7 @@ fn clip_to(pen: Pen, spots: [Spot]) -> List<Spot> {
   showing.keys().sorted()
 }
 
-fn Landscape.paint_plots(self, pen: Pen, atlas: Atlas, spots: [Spot], year: Int, density: F64) {
-  ground.paint(pen, atlas, spots, year)
-  @crowns.paint(pen, atlas.county.land, spots, year, density)
+fn Landscape.paint_plots(self, pen: Pen, scene: Scene, spots: [Spot], year: Int, density: F64) {
+  ground.paint(pen, scene.land, scene.atlas.river, spots, year)
+  @crowns.paint(pen, scene.land, spots, year, density)
 }

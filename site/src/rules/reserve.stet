@@ -1,6 +1,6 @@
 // Reserves: what they cost, and what they do to the land.
 import json { Json }
-import ./land { Clearing, Land, Plot, Spot, columns, plot_count }
+import ./land { Clearing, Land, Plot, Point, Spot, columns, middle_of, plot_count, rows }
 import ./years { Year, last_year }
 
 part reserve_proofs
@@ -9,7 +9,7 @@ part reserve_proofs
 pub const fund = 200
 
 // A square reaches this many plots to each side of its middle one.
-pub const square_reach = 2
+const square_reach = 2
 
 pub const years_to_regrow = 5
 
@@ -34,6 +34,15 @@ pub fn Reserve.covers(self, spot: Spot) -> Bool {
 
   (spot % columns - @spot % columns).abs() <= square_reach
     and (spot / columns - @spot / columns).abs() <= square_reach
+}
+
+// The north-west and south-east corners of its square, which stops at the county line.
+pub fn Reserve.corners(self) -> (Point, Point) {
+  (middle, half) = (middle_of(@spot), F64(square_reach) + 0.5)
+  (
+    Point { x: max(middle.x - half, 0.0), y: max(middle.y - half, 0.0) },
+    Point { x: min(middle.x + half, F64(columns)), y: min(middle.y + half, F64(rows)) },
+  )
 }
 
 // The year of the earliest reserve that covers a plot.

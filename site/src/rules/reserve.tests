@@ -1,6 +1,6 @@
 // The cases are in county 1, where the Pharaoh is due in 1988, 2001, 2014, 2027 and 2040.
 import ../invent/atlas { Atlas, CountyNumber }
-import ./land { every_spot }
+import ./land { every_spot, spots_in }
 import ./samples { plot_at, reserve_at }
 import ./species { Species }
 
@@ -69,6 +69,16 @@ test size_and_price {
   40.5, 20.5, 1981 => (25, 60)
   63.5, 20.5, 2040 => (15, 1)
   62.5, 43.5, 1991 => (12, 50)
+}
+
+test "a reserve's outline goes round just the plots that it covers" {
+  for spot in every_spot() {
+    reserve = Reserve { spot, year: 2000 }
+    (corner, far_corner) = reserve.corners()
+    plots = every_spot().filter(other => reserve.covers(other))
+    expect spots_in(corner, far_corner) == plots
+    expect (far_corner.x - corner.x) * (far_corner.y - corner.y) == F64(plots.size)
+  }
 }
 
 // This lives through a plot's years one at a time, and shares no code with the rules.

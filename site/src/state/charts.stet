@@ -8,7 +8,7 @@ import ./pencil
 
 live charted = Species.all.filter(species => journal.notebook.entry(species).is_charted)
 
-// Once a sketch has passed, the true territory is drawn in its place.
+// Once a sketch has passed, the true territory is drawn in its place, as it is without reserves.
 live charts = @charted.map(species => {
   territory = listener.atlas.county.brood(species).territory(listener.atlas.county.land)
   Wash { species, outline: outline_of(territory), is_charted: true }
@@ -25,7 +25,7 @@ pub live washes = @charts + @sketches
 // The charted broods that are out this year, each with the plots where it sings.
 pub live in_song = @charted
   .map(species => {
-    county = listener.atlas.county
+    county = listener.county
     (species, county.brood(species).chorus(county.land, listener.year))
   })
   .filter(((_, spots)) => not spots.is_empty())

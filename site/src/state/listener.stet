@@ -7,6 +7,7 @@ import ../rules/hearing { Ear, ear_under, hear }
 import ../rules/insects { insects_near }
 import ../rules/land { Point }
 import ../rules/years { Year, first_year, last_year, nearest_year }
+import ./journal
 import ./pencil
 
 const opening_span = 26.0
@@ -16,6 +17,11 @@ pub var county_number: CountyNumber =
   county_named(router.query("county")) else county_named(Storage.get(:local, "county")) else 1
 
 pub live atlas = Atlas(@county_number)
+
+pub live reserves = journal.notebook.reserves
+
+// The county as it now is. The atlas has it as it would be with no reserves.
+pub live county = @atlas.county.with_reserves(@reserves)
 
 pub var has_begun = false
 
@@ -38,8 +44,8 @@ pub live ear = if pencil.is_drawing {
   ear_under(@camera)
 }
 
-pub live choruses = hear(@atlas.county, @ear, @year)
-pub live insects = insects_near(@atlas.county, @ear, @year)
+pub live choruses = hear(@county, @ear, @year)
+pub live insects = insects_near(@county, @ear, @year)
 
 fn county_named(text: Str?) -> CountyNumber? { CountyNumber.of(try (try text).to_int()) }
 

@@ -1,9 +1,10 @@
 // These follow the sound from the page's controls to what the audio is told to play.
 import test_tabs { BrowserTab, css, open_tab, wait }
+import ../rules/samples { reserve_at }
 import ../rules/species { Species }
 import ../song/measures { decibels_over_wind, singer_of }
 import ../song/voice { Part }
-import ../views/visits { arrive, pixel_of, stand_at }
+import ../views/visits { arrive, change_in_another_tab, pixel_of, stand_at }
 
 type FakeAudio {}
 
@@ -62,6 +63,22 @@ test "the sound follows her as she walks out of a chorus, and into a duet" {
   stand_at(tab, 24.5, 27.5)
   tab.type("Year", "1936")
   expect singers() == [:pharaoh, :grinder]
+}
+
+test "the sound follows a reserve, as it's founded and given up" {
+  set_time_limit(2m)
+  tab = start_listening()
+  stand_at(tab, 20.5, 28.5)
+  for _ in 0..6 { tab.click("Zoom in") }
+  wait(1s)
+  tab.type("Year", "2001")
+  (before, reserve) = (playing(), reserve_at(21.5, 28.5, 1991))
+  change_in_another_tab(tab, 1, :found(reserve))
+  perched =
+    playing().filter_map(part => if part.source is :insect(_, number) { number / 3 } else { none })
+  expect perched.has(28 * 64 + 20) and playing() != before
+  change_in_another_tab(tab, 1, :give_up(reserve))
+  expect playing() == before
 }
 
 test "at the edge of earshot the captioned brood is as strong as the wind, and then it's gone" {

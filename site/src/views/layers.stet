@@ -1,7 +1,7 @@
 // The map's canvases. Each is painted only when what it shows has changed.
 import browser
 import ../paint/cicadas
-import ../paint/landscape { Landscape }
+import ../paint/landscape { Landscape, Scene }
 import ../paint/pen { pen_for }
 import ../paint/ring
 import ../paint/washes
@@ -14,11 +14,12 @@ pub view LandLayer() {
   var landscape = Landscape()
 
   task paint_land {
-    restart on listener.lens, listener.year, listener.county_number
+    restart on listener.lens, listener.year, listener.county_number, listener.reserves
 
     await next_draw()
     canvas = document.element("canvas#land")
-    @landscape.paint(canvas, listener.lens, listener.atlas, listener.year)
+    scene = Scene { atlas: listener.atlas, reserves: listener.reserves, land: listener.county.land }
+    @landscape.paint(canvas, listener.lens, scene, listener.year)
   }
 
   <canvas id="land" aria-hidden="true"></canvas>
@@ -52,7 +53,7 @@ live is_quiet =
 // This one moves for as long as anything sings.
 pub view SongLayer() {
   task paint_songs {
-    restart on listener.lens, listener.ear, listener.year, listener.county_number, @is_quiet
+    restart on listener.lens, listener.ear, listener.year, listener.county_number, listener.reserves, @is_quiet
 
     await next_draw()
     loop {

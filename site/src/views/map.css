@@ -60,3 +60,11 @@
   white-space: nowrap;
   pointer-events: none;
 }
+
+/* A dark edge keeps the line clear over fields as well as woods. */
+.square {
+  position: absolute;
+  border: 2px solid #b8f0b0;
+  box-shadow: 0 0 0 1px rgb(6 12 14 / 0.6), inset 0 0 0 1px rgb(6 12 14 / 0.6);
+  pointer-events: none;
+}

@@ -4,7 +4,7 @@ import extra/gestures
 import extra/zoomable/buttons { Buttons }
 import ../invent/atlas { Place }
 import ../rules/camera { closest_span, widest_span }
-import ../rules/land { middle_of }
+import ../rules/land { Point, middle_of }
 import ../rules/requests { Recording }
 import ../state/listener
 import ../state/pencil
@@ -36,6 +36,9 @@ pub view CountyMap() {
       <LandLayer/>
       <InkLayer/>
       <SongLayer/>
+      for i, reserve in listener.reserves key i {
+        if reserve.year <= listener.year { <Square class="reserve" corners={reserve.corners()}/> }
+      }
       for place in listener.atlas.places key place.name {
         if place.since <= listener.year { <PlaceName place={place}/> }
       }
@@ -121,4 +124,18 @@ view Pin(recording: Recording) {
   (x, y) = listener.lens.pixel_of(middle_of(recording.spot))
 
   <span class="pin" style.left="{x}px" style.top="{y}px">"♫ {recording.year}"</span>
+}
+
+view Square(corners: (Point, Point), ...div) {
+  (left, top) = listener.lens.pixel_of(corners.0)
+  (right, bottom) = listener.lens.pixel_of(corners.1)
+
+  <div
+    class="square"
+    style.left="{left}px"
+    style.top="{top}px"
+    style.width="{right - left}px"
+    style.height="{bottom - top}px"
+    ...
+  ></div>
 }

@@ -2,13 +2,15 @@
 import ../paint/colors
 import ../rules/captions { describe_chorus, describe_ground }
 import ../rules/land { spot_at }
+import ../rules/reserve { reserved_since }
 import ../state/listener
 
 pub view Readout() {
   <div class="readout" role="status">
     <p class="ground">
       if spot_at(listener.ear.at) is some(spot) {
-        {describe_ground(listener.atlas.county.land[spot], listener.year)}
+        since = reserved_since(listener.reserves, spot)
+        {describe_ground(listener.county.land[spot], listener.year, reserved_since: since)}
       } else {
         "Beyond the county line"
       }
