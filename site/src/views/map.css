@@ -68,3 +68,5 @@
   box-shadow: 0 0 0 1px rgb(6 12 14 / 0.6), inset 0 0 0 1px rgb(6 12 14 / 0.6);
   pointer-events: none;
 }
+
+.planned { border: 2px dashed var(--moonlight); background: rgb(244 236 212 / 0.12) }

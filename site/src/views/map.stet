@@ -9,6 +9,7 @@ import ../rules/requests { Recording }
 import ../state/listener
 import ../state/pencil
 import ../state/recorder
+import ../state/warden
 import ./layers { InkLayer, LandLayer, SongLayer }
 import ./readout { Readout }
 import ./toolbar { Toolbar }
@@ -39,6 +40,7 @@ pub view CountyMap() {
       for i, reserve in listener.reserves key i {
         if reserve.year <= listener.year { <Square class="reserve" corners={reserve.corners()}/> }
       }
+      if warden.plan is some(plan) { <Square class="planned" corners={plan.corners()}/> }
       for place in listener.atlas.places key place.name {
         if place.since <= listener.year { <PlaceName place={place}/> }
       }

@@ -4,19 +4,28 @@ import widgets/tabs
 import ../state/keys
 import ../state/listener
 import ../state/recorder
+import ../state/warden
 import ./broods { Broods }
 import ./counties { Counties }
 import ./duets { Duets }
 import ./guide { Guide }
+import ./reserves { Reserves }
 
 table Section | title: Str {
   broods      | "Broods"
   duets       | "Duets"
+  woods | "Woods"
 }
 
 pub view NotebookPanel() {
   var section = Section.broods
   var is_traveling = false
+
+  // A plan's square isn't left on the map without its price.
+  fn turn_to(section: Section) {
+    @section = section
+    if section != :woods { warden.set_planning(false) }
+  }
 
   <aside class="notebook" aria-label="Notebook">
     <header>
@@ -47,7 +56,7 @@ pub view NotebookPanel() {
       aria-label="Sections"
       items={Section.all}
       selected={@section}
-      on.select={@section = value}
+      on.select={turn_to(value)}
     >
       view label(item) {
         {item.title}
@@ -60,6 +69,7 @@ pub view NotebookPanel() {
       match @section {
         :broods => <Broods/>
         :duets => <Duets/>
+        :woods => <Reserves/>
       }
     </tabs.Panel>
     if @is_traveling { <Counties on.close={@is_traveling = false}/> }

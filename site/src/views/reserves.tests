@@ -1,6 +1,9 @@
 import test_tabs { BrowserTab, TestColor, css, wait }
 import ../rules/samples { reserve_at }
-import ./visits { arrive, change_in_another_tab, land_along, pixel_of, stand_at }
+import ./visits {
+  arrive, change_in_another_tab, found_reserve, land_along, open_section, pixel_of, plan_reserve,
+  shelf_saved, stand_at, year_shown,
+}
 
 with test_tabs
 
@@ -65,4 +68,104 @@ test "the captions follow a reserve, before and after a reload" {
   for _ in 0..6 { tab.click("Zoom in") }
   wait(1s)
   expect captions_in(tab, 2001) == ["Old woods, in a reserve from 1991", "Pharaoh loud, all around"]
+}
+
+fn text_of(tab: BrowserTab, part: Str) -> Text { tab.texts(css(part)).join("") }
+
+fn listed(tab: BrowserTab) -> List<Text> { tab.texts(css(".reserves li .link")) }
+
+test "she sees a reserve's square and price first, and the notebook keeps it and leads back to it" {
+  set_time_limit(2m)
+  tab = arrive()
+  plan_reserve(tab, 21.5, 28.5, 1991)
+  expect text_of(tab, ".offer") == "The 25 plots in the dashed square, from 1991 on, cost $50."
+  expect squares(tab, ".planned") == [[19, 26, 24, 31]]
+  expect text_of(tab, ".fund") == "$200 left of $200" and listed(tab) == []
+  tab.click("Found it")
+  expect squares(tab, ".square") == [[19, 26, 24, 31]] and tab.count(css(".planned")) == 0
+  expect text_of(tab, ".fund") == "$150 left of $200" and tab.is_focused("Plan a reserve")
+
+  tab.reload()
+  tab.click("Play without sound")
+  open_section(tab, "Woods")
+  expect text_of(tab, ".fund") == "$150 left of $200"
+  tab.click("1991, near Hollis Hollow")
+  wait(1s)
+  expect year_shown(tab) == "1991"
+  tab.click("Plan a reserve")
+  expect squares(tab, ".planned") == [[19, 26, 24, 31]]
+}
+
+test "a plan that she cancels or leaves costs nothing, and goes from the map" {
+  set_time_limit(2m)
+  tab = arrive()
+  plan_reserve(tab, 21.5, 28.5, 1991)
+  tab.click(each("Cancel", "Plan a reserve", "Broods"))
+  expect tab.count(css(".square")) == 0
+  open_section(tab, "Woods")
+  expect text_of(tab, ".fund") == "$200 left of $200"
+}
+
+test "the fund pays for a reserve once, refuses what it can't pay for, and refunds in full" {
+  set_time_limit(2m)
+  tab = arrive()
+  tab.click("Show all")
+  wait(1s)
+  plan_reserve(tab, 0.5, 0.5, 1900)
+  expect text_of(tab, ".offer") == "The 9 plots in the dashed square, from 1900 on, cost $141."
+  expect squares(tab, ".planned") == [[0, 0, 3, 3]]
+  tab.click("Found it")
+  found_reserve(tab, 0.5, 0.5, 1900)
+  expect text_of(tab, ".refusal") == "You already have this reserve."
+  expect listed(tab).size == 1 and text_of(tab, ".fund") == "$59 left of $200"
+
+  stand_at(tab, 20.5, 10.5)
+  found_reserve(tab, 40.5, 20.5, 1981)
+  expect text_of(tab, ".refusal") == "You can't afford it. It costs $60, and you have $59 left."
+  tab.type("Year", "1982")
+  expect text_of(tab, ".refusal") == ""
+  tab.click("Found it")
+  expect listed(tab) == ["1900, near Harlan Knob", "1982, near Ives Woods"]
+  expect text_of(tab, ".fund") == "$0 left of $200"
+  tab.click("Give up 1900, near Harlan Knob")
+  expect listed(tab) == ["1982, near Ives Woods"] and text_of(tab, ".fund") == "$141 left of $200"
+
+  tab.click("Another county")
+  tab.click("Go there")
+  expect listed(tab) == [] and text_of(tab, ".fund") == "$200 left of $200"
+}
+
+test "a tab that hasn't heard of another's reserves can't overspend, nor miss its refund" {
+  set_time_limit(2m)
+  tab = arrive()
+  wait(1s)
+  (first, second) = (reserve_at(0.5, 0.5, 1900), reserve_at(40.5, 20.5, 1982))
+  plan_reserve(tab, 16.5, 30.5, 2040)
+  for reserve in [first, second] {
+    change_in_another_tab(tab, 1, :found(reserve), is_heard: false)
+  }
+
+  expect text_of(tab, ".fund") == "$200 left of $200"
+  tab.click("Found it")
+  expect text_of(tab, ".refusal") == "You can't afford it. It costs $1, and you have $0 left."
+  expect shelf_saved(tab).notebook(1).reserves == [first, second]
+
+  change_in_another_tab(tab, 1, :give_up(first), is_heard: false)
+  tab.click("Found it")
+  expect shelf_saved(tab).notebook(1).reserves == [second, reserve_at(16.5, 30.5, 2040)]
+  expect text_of(tab, ".fund") == "$140 left of $200"
+}
+
+test "two open tabs share one fund" {
+  set_time_limit(2m)
+  (one, other) = (arrive(), arrive())
+  plan_reserve(one, 16.5, 30.5, 1930)
+  plan_reserve(other, 21.5, 28.5, 1931)
+  one.click("Found it")
+  other.click("Found it")
+  expect text_of(other, ".refusal") == "You can't afford it. It costs $110, and you have $89 left."
+  other.click("Give up 1930, near Hollis Hollow")
+  expect text_of(other, ".refusal") == ""
+  other.click("Found it")
+  expect listed(one) == ["1931, near Hollis Hollow"] and text_of(one, ".fund") == "$90 left of $200"
 }

@@ -77,6 +77,21 @@ pub fn stand_at(tab: BrowserTab, x: F64, y: F64) {
   tab.pointer_up()
 }
 
+pub fn open_section(tab: BrowserTab, title: Str) { tab.click(css("[role=tab]", showing: title)) }
+
+// Leaves the notebook open at Woods, with a plan for a reserve.
+pub fn plan_reserve(tab: BrowserTab, x: F64, y: F64, year: Int) {
+  stand_at(tab, x, y)
+  tab.type("Year", "{year}")
+  open_section(tab, "Woods")
+  if not tab.is_visible("Found it") { tab.click("Plan a reserve") }
+}
+
+pub fn found_reserve(tab: BrowserTab, x: F64, y: F64, year: Int) {
+  plan_reserve(tab, x, y, year)
+  tab.click("Found it")
+}
+
 // The land's colors along a row of pixels.
 pub fn land_along(tab: BrowserTab, y: F64) -> List<TestColor> {
   List.filled_by(40, step => tab.color_at(css("#land"), 60.0 + 20.0 * F64(step), y))

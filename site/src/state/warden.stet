@@ -1,0 +1,49 @@
+// Founding reserves, and giving them up.
+import widgets/toasts
+import ../rules/land { middle_of, spot_at }
+import ../rules/reserve { Reserve }
+import ./journal
+import ./listener
+
+pub var is_planning = false
+
+// The last one that she asked for, and didn't get.
+var declined: Reserve? = none
+
+// The reserve that she would found, here and now. There's none beyond the county line.
+pub live plan: Reserve? = if @is_planning {
+  spot_at(listener.ear.at).map(spot => Reserve { spot, year: listener.year })
+} else {
+  none
+}
+
+pub live is_declined = @declined is not none and @declined == @plan
+
+pub fn set_planning(is_planning: Bool) {
+  @is_planning = is_planning
+  @declined = none
+}
+
+// Only the newest notebook can say whether she can pay, so this asks even if it seems that she can't.
+pub fn found() {
+  reserve = @plan else return
+  was_hers = listener.reserves.has(reserve)
+  journal.write(:found(reserve))
+  if was_hers or not listener.reserves.has(reserve) {
+    @declined = reserve
+    return
+  }
+
+  set_planning(false)
+  toasts.show("A reserve is founded in {reserve.year}, for ${reserve.price()}.", kind: :success)
+}
+
+pub fn give_up(reserve: Reserve) {
+  journal.write(:give_up(reserve))
+  toasts.show("The reserve of {reserve.year} is given up, and you have ${journal.notebook.money_left()}.")
+}
+
+pub fn visit(reserve: Reserve) {
+  listener.turn_to(reserve.year)
+  listener.walk_to(middle_of(reserve.spot))
+}
