@@ -105,17 +105,17 @@ pub fn guess(species: Species, cycle: Cycle) {
   announce_since(before)
 }
 
-// Tells her of the cycles that have just been confirmed, and the letters that they bring.
-fn announce_since(before: Notebook) {
+// Tells her of the cycles that have just been confirmed, and the letters that have just come.
+pub fn announce_since(before: Notebook) {
   for species in Species.all {
     if before.knows_cycle(species) or not @notebook.knows_cycle(species) { continue }
     cycle = @notebook.entry(species).guess else panic("a known cycle was guessed")
     toasts.show("The {species.title} returns every {cycle.years} years.", kind: :success)
   }
 
-  county = listener.atlas.county
-  for pair in requests(county, @notebook) {
-    if requests(county, before).has(pair) { continue }
+  earlier = requests(listener.atlas.county.with_reserves(before.reserves), before)
+  for pair in requests(listener.county, @notebook) {
+    if earlier.has(pair) { continue }
     toasts.show("A letter asks for the {pair.first.title} and the {pair.second.title} together.")
   }
 }

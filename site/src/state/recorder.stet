@@ -10,10 +10,9 @@ import ./pencil
 // This is close enough to see both kinds of insect in the same trees.
 const duet_span = 5.5
 
-pub live letters = requests(listener.atlas.county, journal.notebook)
+pub live letters = requests(listener.county, journal.notebook)
 
-pub live successes =
-  @letters.filter_map(pair => success(listener.atlas.county, journal.notebook, pair))
+pub live successes = @letters.filter_map(pair => success(listener.county, journal.notebook, pair))
 
 pub live unanswered = @letters.filter(pair => not @successes.any(found => found.pair == pair))
 
@@ -28,7 +27,7 @@ pub fn record(pair: Pair) {
   recording = Recording { pair, spot, year: listener.year }
   if not @unanswered.has(pair) or takes_of(pair).last() == recording { return }
   journal.write(:record(recording))
-  if recording.take_in(listener.atlas.county) == :both {
+  if recording.take_in(listener.county) == :both {
     toasts.show("The {pair.first.title} and the {pair.second.title}, together!", kind: :success)
     revisit(recording)
   }

@@ -27,15 +27,16 @@ pub fn set_planning(is_planning: Bool) {
 // Only the newest notebook can say whether she can pay, so this asks even if it seems that she can't.
 pub fn found() {
   reserve = @plan else return
-  was_hers = listener.reserves.has(reserve)
+  before = journal.notebook
   journal.write(:found(reserve))
-  if was_hers or not listener.reserves.has(reserve) {
+  if before.reserves.has(reserve) or not listener.reserves.has(reserve) {
     @declined = reserve
     return
   }
 
   set_planning(false)
   toasts.show("A reserve is founded in {reserve.year}, for ${reserve.price()}.", kind: :success)
+  journal.announce_since(before)
 }
 
 pub fn give_up(reserve: Reserve) {

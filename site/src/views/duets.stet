@@ -36,14 +36,11 @@ const post: List<Letter> = [
 ]
 
 pub view Duets() {
-  county = listener.atlas.county
-  to_come = county.duets.size - recorder.letters.size
+  to_come = listener.county.duets.size - recorder.letters.size
 
   <ul class="letters">
-    for i, duet in county.duets key i {
-      if recorder.letters.has(duet.pair()) {
-        <Request pair={duet.pair()} letter={post[i % post.size]}/>
-      }
+    for pair in recorder.letters key "{pair.first.name}-{pair.second.name}" {
+      <Request pair={pair} letter={letter_for(pair)}/>
     }
   </ul>
   if to_come > 0 {
@@ -52,6 +49,12 @@ pub view Duets() {
       "cycles of two broods that sing together."
     </p>
   }
+}
+
+// A duet that a reserve has made takes the next letter, so that the others keep theirs.
+fn letter_for(pair: Pair) -> Letter {
+  duets = listener.atlas.county.duets
+  post[(duets.find_where(duet => duet.pair() == pair) else duets.size) % post.size]
 }
 
 view Request(pair: Pair, letter: Letter) {
@@ -92,7 +95,7 @@ view Request(pair: Pair, letter: Letter) {
 }
 
 fn explain_miss(recording: Recording) -> Text {
-  county = listener.atlas.county
+  county = listener.county
   on_tape = match recording.take_in(county) {
     :only(species) => "only the {species.title} was singing there in {recording.year}."
     else => "neither was singing there in {recording.year}."

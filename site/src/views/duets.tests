@@ -1,7 +1,11 @@
 import test_tabs { BrowserTab, css, wait }
 import ../rules/duet { Pair }
 import ../rules/requests { Recording }
-import ./visits { arrive, change_in_another_tab, listen_in, pixel_of, stand_at, year_shown }
+import ../rules/samples { reserve_at }
+import ./visits {
+  arrive, change_in_another_tab, found_reserve, learn_every_cycle, listen_in, open_section,
+  pixel_of, shelf_saved, stand_at, year_shown,
+}
 
 with test_tabs
 
@@ -85,4 +89,56 @@ test "a miss isn't counted against a duet that another tab has just recorded" {
     is_heard: false,
   )
   expect record_in(tab, 1962) == "Recorded in 1936, on take 1."
+}
+
+test "a take that missed answers its letter for as long as she keeps a reserve" {
+  set_time_limit(2m)
+  tab = learn_two_cycles()
+  stand_at(tab, 24.5, 32.5)
+  open_section(tab, "Duets")
+  miss = record_in(tab, 1936)
+  expect miss.starts_with("Take 1: neither was singing there in 1936. The year is right")
+  found_reserve(tab, 24.5, 32.5, 1932)
+  expect tab.texts(css(".fund")) == ["$91 left of $200"]
+  open_section(tab, "Duets")
+  expect tab.texts(css(".outcome")) == ["Recorded in 1936, on take 1."]
+  expect tab.texts(css(".pin")) == ["♫ 1936"] and tab.is_visible("1 of 4 duets")
+
+  open_section(tab, "Woods")
+  tab.click("Give up 1932, near Hollis Hollow")
+  open_section(tab, "Duets")
+  expect tab.texts(css(".outcome")) == [miss]
+  expect tab.count(css(".pin")) == 0 and tab.is_visible("0 of 4 duets")
+}
+
+test "two broods that meet only in a reserve are a duet, for as long as she keeps it" {
+  set_time_limit(2m)
+  tab = arrive("/?county=51")
+  learn_every_cycle(tab, 51)
+  open_section(tab, "Duets")
+  letters = tab.texts(css(".letters blockquote"))
+  change_in_another_tab(tab, 51, :found(reserve_at(26.5, 22.5, 2004)))
+  expect tab.texts(css(".letters blockquote")) == letters and tab.is_visible("0 of 4 duets")
+
+  open_section(tab, "Woods")
+  tab.click("2004, near Fenn Ridge")
+  wait(1s)
+  tab.click("A year earlier")
+  tab.click("Plan a reserve")
+  tab.click("Found it")
+  expect shelf_saved(tab).notebook(51).reserves.last() == reserve_at(26.5, 22.5, 2003)
+  expect tab.is_visible("A letter asks for the Vesper and the Grinder together.")
+  open_section(tab, "Duets")
+  expect tab.texts(css(".letters li:not(#duet-vesper-grinder) blockquote")) == letters
+  expect not letters.has(tab.texts(css("#duet-vesper-grinder blockquote")).join(""))
+  tab.type("Year", "2029")
+  tab.click(css("#duet-vesper-grinder button"))
+  expect tab.texts(css("#duet-vesper-grinder .outcome")) == ["Recorded in 2029, on take 1."]
+  expect tab.is_visible("1 of 5 duets")
+
+  open_section(tab, "Woods")
+  tab.click("Give up 2003, near Fenn Ridge")
+  open_section(tab, "Duets")
+  expect tab.texts(css(".letters blockquote")) == letters and tab.is_visible("0 of 4 duets")
+  expect shelf_saved(tab).notebook(51).recordings.size == 1
 }

@@ -7,14 +7,14 @@ import ../state/listener
 import ../state/recorder
 
 pub view Guide(on.travel) {
-  live step = next_step(listener.atlas.county, journal.notebook)
+  live step = next_step(listener.county, journal.notebook)
   live cycles = Species.all.count(species => journal.notebook.knows_cycle(species))
   live charts = journal.notebook.entries.count(entry => entry.is_charted)
 
   <div class="tally">
     <Count done={@cycles} total={Species.all.size} noun="cycles"/>
     <Count done={@charts} total={Species.all.size} noun="charts"/>
-    <Count done={recorder.successes.size} total={listener.atlas.county.duets.size} noun="duets"/>
+    <Count done={recorder.successes.size} total={listener.county.duets.size} noun="duets"/>
   </div>
   if @step == :finished {
     <Ending on.travel={on.travel()}/>
@@ -43,7 +43,7 @@ fn suggest(step: Step) -> Text {
 }
 
 view Ending(on.travel) {
-  live miss = nearest_miss(listener.atlas.county)
+  live miss = nearest_miss(listener.county)
 
   <section class="ending" on.mount={Window.scroll_into_view("ending")} id="ending">
     <h2>"The survey is complete"</h2>

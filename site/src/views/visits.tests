@@ -42,6 +42,19 @@ pub fn change_in_another_tab(
   tab.store(:local, "notebooks", json.encode(shelf), is_heard: is_heard)
 }
 
+// Another tab hears each brood in its first two years, and guesses right.
+pub fn learn_every_cycle(tab: BrowserTab, county: CountyNumber) {
+  atlas = Atlas(county)
+  var shelf = Shelf()
+  for brood in atlas.county.broods {
+    ear = Ear { at: atlas.rumor(brood.species).wood.at, reach: 1.0 }
+    for year in brood.rhythm.years()[..2] { shelf.write(atlas, :listen(ear, year)) }
+    shelf.write(atlas, :guess(brood.species, brood.rhythm.cycle))
+  }
+
+  tab.store(:local, "notebooks", json.encode(shelf))
+}
+
 // The warnings that are showing, without their buttons.
 pub fn notices(tab: BrowserTab) -> List<Text> {
   tab.texts(css(".toast[data-kind=warning]")).map(text => text.replace(" ×", ""))
