@@ -48,19 +48,20 @@ pub fn Grade.passes(self) -> Bool { @covered >= least_covered and @astray <= mos
 // What Check tells her, in the year that was on the dial when she pressed it.
 pub data Verdict { grade: Grade, year: Year, is_year_enough: Bool }
 
-pub fn judge(sketch: Set<Spot>, brood: Brood, land: Land, year: Year) -> Verdict {
+// The territory is as it is on `land`, which has no reserves. The year's chorus is on `land_now`.
+pub fn judge(sketch: Set<Spot>, brood: Brood, land: Land, land_now: Land, year: Year) -> Verdict {
   claim result.grade == grade(sketch, brood, land) and result.year == year
 
   // A year is enough exactly when her sketch and that year's chorus have seven tenths between them.
   spec ground = brood.territory(land)
-  spec within_reach = ground.count(spot => sketch.has(spot) or brood.sings(land, spot, year))
+  spec within_reach = ground.count(spot => sketch.has(spot) or brood.sings(land_now, spot, year))
   claim result.is_year_enough == (ground.size > 0 and 10 * within_reach >= 7 * ground.size)
 
-  traced = sketch.union(Set.of(brood.chorus(land, year)))
+  traced = sketch.union(Set.of(brood.chorus(land_now, year)))
   proof count_same(
     ground,
     spot => traced.has(spot),
-    spot => sketch.has(spot) or brood.sings(land, spot, year),
+    spot => sketch.has(spot) or brood.sings(land_now, spot, year),
   )
   Verdict {
     grade: grade(sketch, brood, land),
@@ -75,15 +76,16 @@ pub proof fn no_good_year_is_dismissed(
   finished: Set<Spot>,
   brood: Brood,
   land: Land,
+  land_now: Land,
   year: Year,
 ) {
-  require every spot in finished { sketch.has(spot) or brood.sings(land, spot, year) }
+  require every spot in finished { sketch.has(spot) or brood.sings(land_now, spot, year) }
   require grade(finished, brood, land).passes()
-  claim judge(sketch, brood, land, year).is_year_enough
+  claim judge(sketch, brood, land, land_now, year).is_year_enough
 
   ground = brood.territory(land)
   prove ground.count(spot => finished.has(spot))
-    <= ground.count(spot => sketch.has(spot) or brood.sings(land, spot, year))
+    <= ground.count(spot => sketch.has(spot) or brood.sings(land_now, spot, year))
 }
 
 // Someone who traces a territory exactly is never turned away.

@@ -1,5 +1,7 @@
+import ../invent/atlas { Atlas }
 import ./land { Clearing, every_spot, long_ago }
-import ./samples { band, sample_county }
+import ./reserve { Reserve, land_with }
+import ./samples { band, plot_at, reserve_at, sample_county }
 
 // The Pharaoh has columns 0 to 9, of ten plots each.
 fn grade_of(spots: [Spot]) -> (Int, Int, Bool) {
@@ -37,7 +39,7 @@ fn is_enough(spots: [Spot], year: Year) -> Bool {
   county = sample_county()
   var land = copy county.land
   for spot in band(22, 24) { land[spot].clearing = Clearing { cause: :farm, from: 1950 } }
-  judge(Set.of(spots), county.brood(:drover), land, year).is_year_enough
+  judge(Set.of(spots), county.brood(:drover), land, land, year).is_year_enough
 }
 
 test is_enough {
@@ -48,6 +50,23 @@ test is_enough {
   band(22, 23)[1..], 1962 => false
   band(26, 40), 1962      => false
   band(16, 22), 1948      => false
+}
+
+// For the Grinder of county 1 in 2021, with one plot shaded: the plots where it sings, how many of
+// those are among its territory's 265, and whether that's enough.
+fn grinders_outlook(reserves: [Reserve]) -> (Int, Int, Bool) {
+  county = Atlas(1).county
+  (grinder, land_now) = (county.brood(:grinder), land_with(reserves, county.land))
+  (territory, chorus) = (grinder.territory(county.land), grinder.chorus(land_now, 2021))
+  expect territory.size == 265
+  verdict = judge(Set.of([plot_at(35.5, 26.5)]), grinder, county.land, land_now, 2021)
+  (chorus.size, chorus.count(spot => territory.has(spot)), verdict.is_year_enough)
+}
+
+test grinders_outlook {
+  []                             => (171, 171, false)
+  [reserve_at(27.5, 24.5, 1930)] => (189, 174, false)
+  [reserve_at(31.5, 36.5, 1930)] => (189, 188, true)
 }
 
 test "a quick stroke leaves no gaps" {

@@ -4,6 +4,7 @@ import ../rules/changes { Change }
 import ../rules/land { Point, Spot }
 import ../rules/sketch { Verdict, judge, swept }
 import ../rules/species { Species }
+import ../rules/years { Year }
 import ./journal
 import ./listener
 
@@ -18,8 +19,10 @@ data Stroke { last: Point, spots: Set<Spot> }
 
 pub var subject: Species? = none
 pub var tool = Tool.pencil
-pub var verdict: Verdict? = none
 var stroke: Stroke? = none
+
+// The year that was on the dial when her sketch last fell short.
+var checked_in: Year? = none
 
 // For each of her strokes, the change that would take it back.
 var history: List<Change> = []
@@ -29,6 +32,14 @@ var known_sketch: List<Spot> = []
 
 pub live is_drawing = @subject is not none and @tool != :hand
 pub live can_undo = not @history.is_empty()
+
+// This follows the reserves, so that advice that's still showing is still true.
+pub live verdict: Verdict? = if @subject is some(species) and @checked_in is some(year) {
+  (sketch, county) = (Set.of(journal.notebook.entry(species).sketch), listener.atlas.county)
+  judge(sketch, county.brood(species), county.land, listener.county.land, year)
+} else {
+  none
+}
 
 // The brush is about the same size on the screen at any zoom, and always covers a plot's middle.
 pub live radius = max(listener.camera.span * 0.075, 0.75)
@@ -107,11 +118,11 @@ pub fn catch_up() {
 
 fn forget_history() {
   @history.clear()
-  @verdict = none
+  @checked_in = none
 }
 
 fn save(species: Species, change: Change) {
-  @verdict = none
+  @checked_in = none
   journal.write(change)
   @known_sketch = journal.notebook.entry(species).sketch
 }
@@ -120,11 +131,9 @@ fn save(species: Species, change: Change) {
 pub fn check() {
   species = @subject else return
   finish_stroke()
-  county = listener.atlas.county
   journal.write(:hand_in(species))
-  entry = journal.notebook.entry(species)
-  if not entry.is_charted {
-    @verdict = judge(Set.of(entry.sketch), county.brood(species), county.land, listener.year)
+  if not journal.notebook.entry(species).is_charted {
+    @checked_in = listener.year
     return
   }
 

@@ -6,9 +6,11 @@ import ../rules/duet { Pair }
 import ../rules/hearing { Ear }
 import ../rules/land { Spot, every_spot }
 import ../rules/requests { Recording }
+import ../rules/samples { plot_at, reserve_at }
 import ../rules/years { Year, first_year, last_year }
 import ./visits {
-  arrive, change_in_another_tab, ear_in_hollis_hollow, listen_in, pixel_of, shelf_saved, year_shown,
+  arrive, change_in_another_tab, ear_in_hollis_hollow, listen_in, open_section, pixel_of,
+  shelf_saved, year_shown,
 }
 
 with test_tabs
@@ -110,14 +112,19 @@ fn years_that_are_enough(sketch: [Spot]) -> List<Year> {
   })
 }
 
-// The sketch grows from the one plot at (35.5, 26.5). With 24 rows, 2021 falls one plot short.
-test "whatever the sketch and the year, Check says truly whether that year is enough" {
-  set_time_limit(2m)
+fn start_sketching_the_grinder() -> BrowserTab {
   tab = arrive()
   wait(1s)
   change_in_another_tab(tab, 1, :listen(Ear { ..ear_in_hollis_hollow, reach: 60.0 }, 2004))
   tab.click(css("#brood-grinder .heading"))
   tab.click(css("#brood-grinder button", showing: "Sketch its territory"))
+  tab
+}
+
+// The sketch grows from the one plot at (35.5, 26.5). With 24 rows, 2021 falls one plot short.
+test "whatever the sketch and the year, Check says truly whether that year is enough" {
+  set_time_limit(2m)
+  tab = start_sketching_the_grinder()
   var sketch: List<Spot> = [26 * 64 + 35]
   expect years_that_are_enough(sketch).has(2004) and not years_that_are_enough(sketch).has(2021)
   for rows in [0, 24, 27, 30] {
@@ -131,6 +138,35 @@ test "whatever the sketch and the year, Check says truly whether that year is en
       expect advice.words().list().count(word => word.bytes.count(c => c.is_digit()) == 4) == 1
     }
   }
+}
+
+test "Check's advice counts what a reserve saves of the territory, and follows her reserves" {
+  set_time_limit(2m)
+  tab = start_sketching_the_grinder()
+  change_in_another_tab(tab, 1, :shade(:grinder, [plot_at(35.5, 26.5)]))
+  short = "You have 0% of its ground, and need 70%."
+  not_enough = "{short} 2021 isn't enough, so listen in its other years."
+  expect advice_in(tab, 2021) == not_enough
+  change_in_another_tab(tab, 1, :found(reserve_at(27.5, 24.5, 1930)))
+  expect advice_after_check(tab) == not_enough
+  change_in_another_tab(tab, 1, :give_up(reserve_at(27.5, 24.5, 1930)))
+  change_in_another_tab(tab, 1, :found(reserve_at(31.5, 36.5, 1930)))
+  expect advice_after_check(tab) == "{short} There's enough still to be found in 2021."
+  open_section(tab, "Woods")
+  tab.click(css(".reserves li button", text: "Give up"))
+  expect tab.texts(css(".toolbar p")) == [not_enough]
+}
+
+// The fields round (22.5, 30.5) are in the Pharaoh's home, but it never sings there by itself.
+test "a chart is of the territory without reserves" {
+  set_time_limit(2m)
+  tab = start_sketching()
+  change_in_another_tab(tab, 1, :found(reserve_at(21.5, 28.5, 1900)))
+  tab.type("Year", "1961")
+  sketch_well(tab)
+  tab.click("Check")
+  expect tab.count(css(".toolbar")) == 0
+  expect is_shaded(tab, 20.5, 28.5) and not is_shaded(tab, 22.5, 30.5)
 }
 
 test "Check's advice stays about the year in which she pressed it" {
