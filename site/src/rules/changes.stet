@@ -5,6 +5,7 @@ import ./entry { Entry, more_years_keep_it_confirmed }
 import ./hearing { Ear, hear, is_in_earshot }
 import ./land { Spot }
 import ./notebook { Notebook }
+import ./petition { Attempt }
 import ./requests { Recording }
 import ./reserve { Reserve, land_with }
 import ./sketch { grade, is_good_sketch }
@@ -18,6 +19,7 @@ pub type Change =
   | erase(Species, List<Spot>)
   | hand_in(Species)
   | record(Recording)
+  | attempt(Attempt)
   | found(Reserve)
   | give_up(Reserve)
 
@@ -110,6 +112,9 @@ pub fn apply(edit notebook: Notebook, change: Change, county: County) {
       old notebook.recordings
     }
 
+  claim notebook.attempts
+    == if change is :attempt(attempt) { old notebook.attempts + [attempt] } else { old notebook.attempts }
+
   // A reserve is founded exactly when it's new and she can pay, and stays until she gives it up.
   claim notebook.reserves == match change {
     :found(added)
@@ -139,6 +144,7 @@ pub fn apply(edit notebook: Notebook, change: Change, county: County) {
       }
     }
     :record(recording) => notebook.recordings.push(recording)
+    :attempt(attempt) => notebook.attempts.push(attempt)
     :found(reserve) => {
       if not notebook.reserves.has(reserve) and reserve.price() <= notebook.money_left() {
         notebook.reserves.push(reserve)

@@ -1,6 +1,7 @@
 // All that the listener has found in one county.
 import json { Json }
 import ./entry { Entry }
+import ./petition { Attempt }
 import ./requests { Recording }
 import ./reserve { Reserves, cost_of, fund }
 import ./species { Species }
@@ -12,6 +13,7 @@ pub data Notebook {
   entries: Entries = List.filled(Species.all.size, Entry {}),
   recordings: List<Recording> = [],
   reserves: Reserves = [],
+  attempts: List<Attempt> = [],
 }
 
 Notebook is Json
