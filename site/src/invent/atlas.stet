@@ -3,9 +3,11 @@ import random { Rng }
 import ../rules/brood { Brood }
 import ../rules/county { County }
 import ../rules/land { Land, Point, middle_of, spots_around }
+import ../rules/petition { Petition }
 import ../rules/species { Species }
 import ../rules/years { Year }
 import ./broods
+import ./petitions
 import ./terrain { Terrain }
 
 pub const last_county = 99
@@ -38,6 +40,7 @@ pub data Atlas {
   river: List<Point>,
   places: List<Place>,
   rumors: List<Rumor>,
+  petitions: List<Petition>,
 }
 
 pub fn Atlas.new(number: CountyNumber) -> Atlas {
@@ -54,7 +57,7 @@ pub fn Atlas.new(number: CountyNumber) -> Atlas {
 
   var places = rumors.map(rumor => rumor.wood)
   for landmark in landmarks(terrain, names[6..]) { places.push(moved_clear_of(places, landmark)) }
-  Atlas { number, name: county_name(number), county, river: terrain.river_course(), places, rumors }
+  Atlas { number, name: county_name(number), county, river: terrain.river_course(), places, rumors, petitions: petitions.choose(county, edit rng) }
 }
 
 // No two counties have the same name.

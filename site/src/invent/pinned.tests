@@ -36,3 +36,17 @@ fn home_of(brood: Brood) -> Text {
 }
 
 fn digest(lines: [Text]) -> Text { codec.hex(sha256(lines.join("\n"))[..4]) }
+
+const pinned_petitions: Str = embed "pinned_petitions.txt"
+
+test "every county has the petitions that saved attempts and reserves were made for" {
+  set_time_limit(5m)
+  lines = pinned_petitions.lines()
+  expect lines.size == last_county
+  for number in 1..=last_county { expect petitions_of(number) == lines[number - 1] }
+}
+
+fn petitions_of(number: CountyNumber) -> Text {
+  asked = Atlas(number).petitions.map(it => "{it.species.name} at {it.spot} in {it.year}")
+  "{number.zero_pad(2)}: {asked.join(", ")}"
+}

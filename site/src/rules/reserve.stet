@@ -9,7 +9,7 @@ part reserve_proofs
 pub const fund = 200
 
 // A square reaches this many plots to each side of its middle one.
-const square_reach = 2
+pub const square_reach = 2
 
 pub const years_to_regrow = 5
 
