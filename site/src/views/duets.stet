@@ -1,35 +1,35 @@
 // The notebook's letters, each of which asks for a duet.
-import icons { Icon }
 import ../paint/colors
 import ../rules/duet { Pair }
 import ../rules/requests { Recording }
 import ../state/listener
 import ../state/recorder
+import ./letter { Letter }
 
-data Letter { words: Text, sender: Text }
+data Mail { words: Text, sender: Text }
 
-const post: List<Letter> = [
-  Letter {
+const post: List<Mail> = [
+  Mail {
     words: "My grandmother swore she once heard these two at once. Nobody believed her.",
     sender: "Ida Pell, postmistress",
   },
-  Letter {
+  Mail {
     words: "I've written one part of a duet from each, and must know if they fit.",
     sender: "Otis Crane, organist",
   },
-  Letter {
+  Mail {
     words: "My class says that these two can never meet. Please prove them wrong.",
     sender: "Miss Okafor, the schoolhouse",
   },
-  Letter {
+  Mail {
     words: "We've five minutes of air to fill on Sunday. These two would do nicely.",
     sender: "Ray Dunn, county radio",
   },
-  Letter {
+  Mail {
     words: "They'll meet only once in 221 years, and I'd hate to sleep through it.",
     sender: "Dr. Amaya Voss, retired",
   },
-  Letter {
+  Mail {
     words: "We can't agree on a song for the wedding, so we'd like both.",
     sender: "June and Teo",
   },
@@ -40,7 +40,7 @@ pub view Duets() {
 
   <ul class="letters">
     for pair in recorder.letters key "{pair.first.name}-{pair.second.name}" {
-      <Request pair={pair} letter={letter_for(pair)}/>
+      <Request pair={pair} mail={mail_for(pair)}/>
     }
   </ul>
   if to_come > 0 {
@@ -52,46 +52,38 @@ pub view Duets() {
 }
 
 // A duet that a reserve has made takes the next letter, so that the others keep theirs.
-fn letter_for(pair: Pair) -> Letter {
+fn mail_for(pair: Pair) -> Mail {
   duets = listener.atlas.county.duets
   post[(duets.find_where(duet => duet.pair() == pair) else duets.size) % post.size]
 }
 
-view Request(pair: Pair, letter: Letter) {
-  takes = recorder.takes_of(pair)
+view Request(pair: Pair, mail: Mail) {
   found = recorder.successes.first_where(it => it.pair == pair)
 
-  <li id="duet-{pair.first.name}-{pair.second.name}" class.answered={found is not none}>
-    <h2>
+  <Letter
+    id="duet-{pair.first.name}-{pair.second.name}"
+    sender={mail.sender}
+    is_answered={found is not none}
+    outcome={describe_takes(recorder.takes_of(pair), found)}
+    on.record={recorder.record(pair)}
+    on.revisit={if found is some(recording) { recorder.revisit(recording) }}
+  >
+    view title() {
       <span style.color={colors.ink(pair.first)}>{pair.first.title}</span>
       " & "
       <span style.color={colors.ink(pair.second)}>{pair.second.title}</span>
-    </h2>
-    <blockquote>"“{letter.words}”"<small>{letter.sender}</small></blockquote>
-    <button
-      class="small"
-      class.primary={found is none}
-      on.click={
-        if found is some(recording) { recorder.revisit(recording) } else { recorder.record(pair) }
-      }
-    >
-      if found is none {
-        <Icon name={icons.mic}/>
-        "Record here in {listener.year}"
-      } else {
-        <Icon name={icons.headphones}/>
-        "Listen again"
-      }
-    </button>
-    <p class="outcome" role="status">
-      if found is some(recording) {
-        earlier = takes.find(recording) else panic("a success is one of its pair's takes")
-        "Recorded in {recording.year}, on take {earlier + 1}."
-      } else if takes.last() is some(latest) {
-        "Take {takes.size}: {explain_miss(latest)}"
-      }
-    </p>
-  </li>
+    }
+    view words() { {mail.words} }
+  </Letter>
+}
+
+fn describe_takes(takes: [Recording], found: Recording?) -> Text {
+  if found is some(recording) {
+    earlier = takes.find(recording) else panic("a success is one of its pair's takes")
+    return "Recorded in {recording.year}, on take {earlier + 1}."
+  }
+
+  "Take {takes.size}: {explain_miss(takes.last() else return "")}"
 }
 
 fn explain_miss(recording: Recording) -> Text {

@@ -42,6 +42,7 @@ test "a letter comes, each miss is explained, and the right place and year answe
   expect tab.is_visible("A letter asks for the Pharaoh and the Grinder together.")
   tab.click(css("[role=tab]", showing: "Duets"))
   expect tab.texts(css(".letters h2")) == ["Pharaoh & Grinder"]
+  expect tab.texts(css(".recorder small")) == ["Only the plot under the ring's center is recorded."]
   expect record_in(tab, 1962)
     == "Take 1: neither was singing there in 1962. Look on the dial for a year when both are due."
   expect record_in(tab, 1936)
