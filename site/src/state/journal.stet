@@ -4,6 +4,7 @@ import widgets/toasts
 import ../invent/atlas { CountyNumber, county_name }
 import ../rules/changes { Change }
 import ../rules/notebook { Notebook }
+import ../rules/petition { arrived }
 import ../rules/requests { requests }
 import ../rules/species { Species }
 import ../rules/years { Cycle }
@@ -105,7 +106,7 @@ pub fn guess(species: Species, cycle: Cycle) {
   announce_since(before)
 }
 
-// Tells her of the cycles that have just been confirmed, and the letters that have just come.
+// Tells her of the cycles that have just been confirmed, and the mail that has just come.
 pub fn announce_since(before: Notebook) {
   for species in Species.all {
     if before.knows_cycle(species) or not @notebook.knows_cycle(species) { continue }
@@ -117,5 +118,10 @@ pub fn announce_since(before: Notebook) {
   for pair in requests(listener.county, @notebook) {
     if earlier.has(pair) { continue }
     toasts.show("A letter asks for the {pair.first.title} and the {pair.second.title} together.")
+  }
+
+  for petition in arrived(listener.atlas.petitions, @notebook) {
+    if before.knows_cycle(petition.species) { continue }
+    toasts.show("A petition asks for the {petition.species.title}. It's under Woods.")
   }
 }

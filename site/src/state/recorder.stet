@@ -1,8 +1,10 @@
-// Answering the letters that ask for duets.
+// Answering the letters that ask for duets, and the petitions.
 import widgets/toasts
 import ../rules/duet { Pair }
-import ../rules/land { middle_of, spot_at }
+import ../rules/land { Spot, middle_of, spot_at }
+import ../rules/petition { Attempt, Petition, arrived }
 import ../rules/requests { Recording, requests, success }
+import ../rules/years { Year }
 import ./journal
 import ./listener
 import ./pencil
@@ -15,6 +17,9 @@ pub live letters = requests(listener.county, journal.notebook)
 pub live successes = @letters.filter_map(pair => success(listener.county, journal.notebook, pair))
 
 pub live unanswered = @letters.filter(pair => not @successes.any(found => found.pair == pair))
+
+pub live petitions = arrived(listener.atlas.petitions, journal.notebook)
+pub live granted = @petitions.filter(it => it.is_granted(listener.county, journal.notebook))
 
 pub fn takes_of(pair: Pair) -> List<Recording> {
   journal.notebook.recordings.filter(tried => tried.pair == pair)
@@ -29,12 +34,23 @@ pub fn record(pair: Pair) {
   journal.write(:record(recording))
   if recording.take_in(listener.county) == :both {
     toasts.show("The {pair.first.title} and the {pair.second.title}, together!", kind: :success)
-    revisit(recording)
+    revisit(spot, recording.year)
   }
 }
 
-pub fn revisit(recording: Recording) {
+pub fn record_for(petition: Petition) {
+  spot = spot_at(listener.ear.at) else return
+  attempt = Attempt { species: petition.species, spot, year: listener.year }
+  if @granted.has(petition) or petition.attempts(journal.notebook).last() == attempt { return }
+  journal.write(:attempt(attempt))
+  if petition.judge(attempt, listener.county) == :granted {
+    toasts.show("The petition for the {petition.species.title} is granted!", kind: :success)
+    revisit(spot, attempt.year)
+  }
+}
+
+pub fn revisit(spot: Spot, year: Year) {
   pencil.put_down()
-  listener.turn_to(recording.year)
-  listener.go_close_to(middle_of(recording.spot), duet_span)
+  listener.turn_to(year)
+  listener.go_close_to(middle_of(spot), duet_span)
 }

@@ -66,7 +66,7 @@ view Request(pair: Pair, mail: Mail) {
     is_answered={found is not none}
     outcome={describe_takes(recorder.takes_of(pair), found)}
     on.record={recorder.record(pair)}
-    on.revisit={if found is some(recording) { recorder.revisit(recording) }}
+    on.revisit={if found is some(recording) { recorder.revisit(recording.spot, recording.year) }}
   >
     view title() {
       <span style.color={colors.ink(pair.first)}>{pair.first.title}</span>

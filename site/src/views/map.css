@@ -49,7 +49,7 @@
 .place-water { color: #d3eef5 }
 .place-burn { color: #f0c3a4 }
 
-.pin {
+.pin, .plea {
   position: absolute;
   translate: -50% 0.6rem;
   padding: 0.05rem 0.45rem;
@@ -60,6 +60,8 @@
   white-space: nowrap;
   pointer-events: none;
 }
+
+.plea { background: var(--glass) }
 
 /* A dark edge keeps the line clear over fields as well as woods. */
 .square {

@@ -4,7 +4,9 @@ import extra/gestures
 import extra/zoomable/buttons { Buttons }
 import ../invent/atlas { Place }
 import ../rules/camera { closest_span, widest_span }
+import ../paint/colors
 import ../rules/land { Point, middle_of }
+import ../rules/petition { Petition }
 import ../rules/requests { Recording }
 import ../state/listener
 import ../state/pencil
@@ -45,6 +47,7 @@ pub view CountyMap() {
         if place.since <= listener.year { <PlaceName place={place}/> }
       }
       for i, recording in recorder.successes key i { <Pin recording={recording}/> }
+      for i, petition in recorder.petitions key i { <PetitionMark petition={petition}/> }
     </div>
     <Readout/>
     if pencil.subject is some(species) { <Toolbar species={species}/> }
@@ -126,6 +129,19 @@ view Pin(recording: Recording) {
   (x, y) = listener.lens.pixel_of(middle_of(recording.spot))
 
   <span class="pin" style.left="{x}px" style.top="{y}px">"♫ {recording.year}"</span>
+}
+
+view PetitionMark(petition: Petition) {
+  at = middle_of(petition.spot)
+  corners = (Point { x: at.x - 0.5, y: at.y - 0.5 }, Point { x: at.x + 0.5, y: at.y + 0.5 })
+  (x, y) = listener.lens.pixel_of(Point { x: at.x, y: at.y + 0.5 })
+  glow = colors.glow(petition.species)
+
+  <Square class="petition" corners={corners} style.border-color={glow}/>
+  <span class="plea" style.left="{x}px" style.top="{y}px" style.color={glow}>
+    if recorder.granted.has(petition) { "♫ " }
+    "{petition.species.title}, {petition.decade()}s"
+  </span>
 }
 
 view Square(corners: (Point, Point), ...div) {

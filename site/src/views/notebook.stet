@@ -9,6 +9,7 @@ import ./broods { Broods }
 import ./counties { Counties }
 import ./duets { Duets }
 import ./guide { Guide }
+import ./petitions { Petitions }
 import ./reserves { Reserves }
 
 table Section | title: Str {
@@ -69,7 +70,10 @@ pub view NotebookPanel() {
       match @section {
         :broods => <Broods/>
         :duets => <Duets/>
-        :woods => <Reserves/>
+        :woods => {
+          <Reserves/>
+          <Petitions/>
+        }
       }
     </tabs.Panel>
     if @is_traveling { <Counties on.close={@is_traveling = false}/> }

@@ -1,0 +1,78 @@
+// The notebook's petitions, each of which asks for a brood where it has fallen silent.
+import ../paint/colors
+import ../rules/land { middle_of }
+import ../rules/petition { Petition }
+import ../state/journal
+import ../state/listener
+import ../state/recorder
+import ./letter { Letter }
+
+data Petitioner { name: Text, perch: Text }
+
+const petitioners: List<Petitioner> = [
+  Petitioner { name: "Hattie Boone, beekeeper", perch: "porch" },
+  Petitioner { name: "Walter Eng, night watchman", perch: "window" },
+  Petitioner { name: "Lula Reyes, seamstress", perch: "back step" },
+]
+
+pub view Petitions() {
+  to_come = listener.atlas.petitions.size - recorder.petitions.size
+
+  <section id="petitions" aria-label="Petitions">
+    <h2>"Petitions"</h2>
+    <ul>
+      for i, petition in listener.atlas.petitions key i {
+        if recorder.petitions.has(petition) { <Plea petition={petition} from={petitioners[i]}/> }
+      }
+    </ul>
+    if to_come > 0 {
+      <p class="to-come">
+        "{to_come.with_noun("petition is", "petitions are")} still to come. One arrives when you know "
+        "its brood's cycle."
+      </p>
+    }
+  </section>
+}
+
+view Plea(petition: Petition, from: Petitioner) {
+  species = petition.species
+
+  <Letter
+    id="petition-{species.name}"
+    sender={from.name}
+    is_answered={recorder.granted.has(petition)}
+    outcome={describe_attempts(petition)}
+    on.record={recorder.record_for(petition)}
+    on.revisit={recorder.revisit(petition.spot, petition.year)}
+  >
+    view title() {
+      <span style.color={colors.ink(species)}>{species.title}</span>
+    }
+    view words() {
+      "Let me hear the {species.title} from "
+      <button
+        class="link"
+        aria-label="Walk to my {from.perch}"
+        on.click={listener.walk_to(middle_of(petition.spot))}
+      >
+        "my {from.perch}"
+      </button>
+      " in the {petition.decade()}s."
+    }
+  </Letter>
+}
+
+// A miss names no year but her own, so it gives away neither the petition's nor a reserve's.
+fn describe_attempts(petition: Petition) -> Text {
+  attempts = petition.attempts(journal.notebook)
+  outcomes = attempts.map(attempt => petition.judge(attempt, listener.county))
+  index = outcomes.find(:granted) else attempts.size - 1
+  year = (attempts.get(index) else return "").year
+  match outcomes[index] {
+    :granted => "Granted in {year}, on take {index + 1}."
+    :wrong_plot => "Take {index + 1}: wrong plot. Put the ring's center on the one that's marked."
+    :wrong_year => "Take {index + 1}: the plot is right, but {year} is the wrong year."
+    :woods_too_young =>
+      "Take {index + 1}: the plot and the year are right, but the woods haven't stood long enough."
+  }
+}
