@@ -1,4 +1,4 @@
-.tally { display: grid; grid-template-columns: repeat(3, 1fr); gap: 0.7rem }
+.tally { display: grid; grid-template-columns: 1fr 1fr; gap: 0.3rem 0.7rem }
 
 .tally p {
   margin: 0;
@@ -21,4 +21,5 @@
 
 .ending { padding: 0.9rem; scroll-margin: 8rem }
 h2 { margin: 0; font: italic 1.35rem var(--font-heading) }
+.link { font: inherit; text-decoration: underline }
 .ending p { margin: 0.3rem 0 0.7rem }

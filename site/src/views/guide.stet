@@ -6,7 +6,7 @@ import ../state/journal
 import ../state/listener
 import ../state/recorder
 
-pub view Guide(on.travel) {
+pub view Guide(on.travel, on.see_petitions) {
   live step = next_step(listener.county, journal.notebook)
   live cycles = Species.all.count(species => journal.notebook.knows_cycle(species))
   live charts = journal.notebook.entries.count(entry => entry.is_charted)
@@ -15,9 +15,10 @@ pub view Guide(on.travel) {
     <Count done={@cycles} total={Species.all.size} noun="cycles"/>
     <Count done={@charts} total={Species.all.size} noun="charts"/>
     <Count done={recorder.successes.size} total={listener.county.duets.size} noun="duets"/>
+    <Count done={recorder.granted.size} total={listener.atlas.petitions.size} noun="petitions"/>
   </div>
   if @step == :finished {
-    <Ending on.travel={on.travel()}/>
+    <Ending on.travel={on.travel()} on.see_petitions={on.see_petitions()}/>
   } else {
     <p class="next">{suggest(@step)}</p>
   }
@@ -42,8 +43,9 @@ fn suggest(step: Step) -> Text {
   }
 }
 
-view Ending(on.travel) {
+view Ending(on.travel, on.see_petitions) {
   live miss = nearest_miss(listener.county)
+  live waiting = listener.atlas.petitions.size - recorder.granted.size
 
   <section class="ending" on.mount={Window.scroll_into_view("ending")} id="ending">
     <h2>"The survey is complete"</h2>
@@ -54,6 +56,14 @@ view Ending(on.travel) {
         "due together until {next.year}. Someone else will have to listen for that."
       }
     </p>
+    if @waiting > 0 {
+      <p>
+        <button class="link" on.click={on.see_petitions()}>
+          "{@waiting.with_noun("petition is", "petitions are")} still waiting"
+        </button>
+        " for you to save some woods."
+      </p>
+    }
     <div class="row">
       <button class="primary small" on.click={listener.watch_all_years()}>
         <Icon name={icons.play}/>

@@ -1,5 +1,8 @@
 import test_tabs { BrowserTab, css, wait }
-import ./visits { arrive, listen_in, stand_at, year_shown }
+import ../invent/atlas { Atlas }
+import ../rules/petition { Attempt }
+import ../rules/reserve { Reserve }
+import ./visits { arrive, change_in_another_tab, listen_in, stand_at, year_shown }
 
 with test_tabs
 
@@ -8,9 +11,11 @@ test "the guide follows her first steps" {
   wait(1s)
   expect tab.has_text(css(".next"), "Does the Pharaoh return every 13 years, or 17?")
   tab.click("13 years")
-  expect tab.texts(css(".tally p")) == ["0 of 6 cycles", "0 of 6 charts", "0 of 4 duets"]
+  expect tab.texts(css(".tally p"))
+    == ["0 of 6 cycles", "0 of 6 charts", "0 of 4 duets", "0 of 3 petitions"]
   listen_in(tab, 1949)
-  expect tab.texts(css(".tally p")) == ["1 of 6 cycles", "0 of 6 charts", "0 of 4 duets"]
+  expect tab.texts(css(".tally p"))
+    == ["1 of 6 cycles", "0 of 6 charts", "0 of 4 duets", "0 of 3 petitions"]
   expect tab.has_text(css(".next"), "Sketch where the Pharaoh sings.")
 }
 
@@ -34,8 +39,7 @@ fn record(tab: BrowserTab, duet: Str, x: F64, y: F64, year: Int) {
   wait(1s)
 }
 
-test "the last duet completes the survey, and the years can be played through" {
-  set_time_limit(2m)
+fn record_all_but_one_duet() -> BrowserTab {
   tab = arrive()
   tab.store(:local, "notebooks", surveyed)
   expect tab.texts(css(".badge")) == ["4 to record"]
@@ -43,7 +47,14 @@ test "the last duet completes the survey, and the years can be played through" {
   record(tab, "pharaoh-grinder", 24.5, 27.5, 1936)
   record(tab, "drover-grinder", 34.5, 22.5, 2004)
   record(tab, "tambourine-grinder", 39.5, 28.5, 1953)
-  expect tab.texts(css(".tally p")) == ["6 of 6 cycles", "6 of 6 charts", "3 of 4 duets"]
+  tab
+}
+
+test "the last duet completes the survey, and the years can be played through" {
+  set_time_limit(2m)
+  tab = record_all_but_one_duet()
+  expect tab.texts(css(".tally p"))
+    == ["6 of 6 cycles", "6 of 6 charts", "3 of 4 duets", "0 of 3 petitions"]
   expect not tab.is_visible("The survey is complete")
   record(tab, "tambourine-kettle", 48.5, 20.5, 2031)
   expect tab.is_visible("The survey is complete")
@@ -54,6 +65,28 @@ test "the last duet completes the survey, and the years can be played through" {
   tab.click("Play it all from 1900")
   wait(2.5s)
   expect year_shown(tab) == "1902"
+}
+
+test "petitions have their own tally, and the ending leads to those that are left" {
+  set_time_limit(2m)
+  tab = record_all_but_one_duet()
+  record(tab, "tambourine-kettle", 48.5, 20.5, 2031)
+  tab.click("3 petitions are still waiting")
+  wait(1s)
+  expect tab.count(css("#petitions li")) == 3
+  expect tab.bounding_box(css("#petitions")).y < tab.bounding_box(css(".notebook")).height / 2.0
+
+  atlas = Atlas(1)
+  for done, petition in atlas.petitions {
+    expect tab.has_text(css(".ending"), "{3 - done} petition")
+    (species, spot, year) = (petition.species, petition.spot, petition.year)
+    change_in_another_tab(tab, 1, :attempt(Attempt { species, spot, year }))
+    deadline = petition.deadline(atlas.county) else never
+    change_in_another_tab(tab, 1, :found(Reserve { spot, year: deadline }))
+    expect tab.is_visible("{done + 1} of 3 petitions")
+  }
+
+  expect tab.is_visible("The survey is complete") and not tab.has_text(css(".ending"), "petition")
 }
 
 test "a notebook that can't be read is set aside, and the page still works" {

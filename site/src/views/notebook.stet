@@ -28,6 +28,11 @@ pub view NotebookPanel() {
     if section != :woods { warden.set_planning(false) }
   }
 
+  fn see_petitions() {
+    turn_to(:woods)
+    Window.scroll_into_view("petitions")
+  }
+
   <aside class="notebook" aria-label="Notebook">
     <header>
       <hgroup>
@@ -51,7 +56,7 @@ pub view NotebookPanel() {
         <Icon name={icons.circle_question_mark}/>
       </button>
     </header>
-    <Guide on.travel={@is_traveling = true}/>
+    <Guide on.travel={@is_traveling = true} on.see_petitions={see_petitions()}/>
     <tabs.Tabs
       id="sections"
       aria-label="Sections"
