@@ -64,13 +64,17 @@ input::-moz-range-thumb { width: 16px; height: 5rem; border: 0 }
 }
 
 @media (max-width: 60rem), (max-height: 32rem) {
-  .dial { --knob-size: 5.6rem; --lane-height: 8px; padding: 0.4rem 1.1rem 0.2rem 0.5rem }
-  .scale { margin-left: 0 }
-  .steps { gap: 0; margin-left: -0.6rem }
+  .dial { --knob-size: 5.6rem; --lane-height: 10px; gap: 0 0.1rem; padding: 0.3rem 1.1rem 0 0.5rem }
+  .scale { margin-left: 3.7rem }
+  .steps { gap: 0; margin-left: 0.3rem }
   .steps button { height: 2rem; min-height: 0 }
   .decade { font-size: 0.62rem }
 }
 
 @media (max-width: 30rem) {
   .words { position: absolute; width: 1px; height: 1px; overflow: hidden; clip-path: inset(50%) }
+}
+
+@media (max-width: 22rem) {
+  .decade:nth-child(4n + 3) { color: transparent }
 }

@@ -23,6 +23,6 @@ i {
 .lane-unsure .expected { border-style: dotted; opacity: 0.75 }
 
 @media (max-width: 60rem), (max-height: 32rem) {
-  .name { display: none }
-  i { border-width: 1px }
+  .name { right: calc(100% + 0.35rem); font-size: 0.62rem }
+  i { width: 5.5px; border-width: 1px }
 }
