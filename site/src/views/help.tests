@@ -31,3 +31,16 @@ test "the help opens from its button, and closes again" {
   tab.click("Close")
   expect not tab.is_visible("Undo a stroke")
 }
+
+test "the help explains reserves, the fund and petitions" {
+  tab = arrive()
+  tab.click("How to play")
+  for words in [
+    "the 5 by 5 plots round the ring's center",
+    "Each county gives you $200. A reserve costs $1 for each year from its own through 2040",
+    "each arrives when you know its brood's cycle",
+    "Every take is judged on the land as it now is",
+  ] {
+    expect tab.has_text(css(".help"), words)
+  }
+}
