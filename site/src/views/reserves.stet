@@ -76,13 +76,18 @@ fn cancel() {
   Window.focus("plan-a-reserve")
 }
 
+fn give_up(reserve: Reserve) {
+  warden.give_up(reserve)
+  Window.focus("plan-a-reserve")
+}
+
 view Kept(reserve: Reserve) {
   name = "{reserve.year}, near {nearest_wood(reserve)}"
 
   <li>
     <button class="link" on.click={warden.visit(reserve)}>{name}</button>
     <span class="muted">"${reserve.price()}"</span>
-    <button class="ghost small" aria-label="Give up {name}" on.click={warden.give_up(reserve)}>
+    <button class="ghost small" aria-label="Give up {name}" on.click={give_up(reserve)}>
       "Give up"
     </button>
   </li>

@@ -128,6 +128,7 @@ test "the fund pays for a reserve once, refuses what it can't pay for, and refun
   expect listed(tab) == ["1900, near Harlan Knob", "1982, near Ives Woods"]
   expect text_of(tab, ".fund") == "$0 left of $200"
   tab.click("Give up 1900, near Harlan Knob")
+  expect tab.is_focused("Plan a reserve")
   expect listed(tab) == ["1982, near Ives Woods"] and text_of(tab, ".fund") == "$141 left of $200"
 
   tab.click("Another county")
