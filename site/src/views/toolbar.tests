@@ -5,6 +5,7 @@ import ../rules/changes { Change }
 import ../rules/duet { Pair }
 import ../rules/hearing { Ear }
 import ../rules/land { Spot, every_spot }
+import ../rules/petition { Attempt }
 import ../rules/requests { Recording }
 import ../rules/samples { plot_at, reserve_at }
 import ../rules/years { Year, first_year, last_year }
@@ -302,6 +303,9 @@ const changes_elsewhere: List<(CountyNumber, Change)> = [
   (1, :erase(:vesper, [2])),
   (1, :hand_in(:pharaoh)),
   (1, :record(Recording { pair: Pair { first: :pharaoh, second: :grinder }, spot: 0, year: 1936 })),
+  (1, :attempt(Attempt { species: :pharaoh, spot: 0, year: 2014 })),
+  (1, :found(reserve_at(21.5, 28.5, 1991))),
+  (1, :give_up(reserve_at(21.5, 28.5, 1991))),
   (2, :shade(:pharaoh, [1, 2, 3])),
 ]
 
