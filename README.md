@@ -23,6 +23,9 @@ it has only been tried in Chromium.
    says whether the year on the dial has enough left to find, or you need the brood's other years.
 4. **Predict.** Letters ask for duets. Find the year on the dial and the place on the map, put the
    ring's center there, and record.
+5. **Save the woods.** Under Woods, spend the county's $200 on reserves, which change the land's
+   history from a year that you choose. Three petitions each ask for a brood where it would be silent.
+   Work out the year, found a reserve in time, and record on the marked plot.
 
 Press `?` for the keys. The ring and the captions show what's heard, so it can be played without
 sound, which needs https or localhost. There are 99 counties, and `?county=12` links to one. The
@@ -77,16 +80,38 @@ Where the brief was silent, this is what was decided:
   she can switch it on again.
 - A take counts only for the letter or the petition whose button made it.
 - Going to a reserve also turns the dial to its year. Walking to a petition leaves the dial alone.
+- Check's advice, while it's showing, follows the reserves that she founds or gives up.
+- The ending leads to the petitions that are left, and the next-step hint keeps to the survey.
 - No petition is for 2040, since "the 2040s" would give the year away.
 
 ## What's proved
 
 These hold for any land and any broods. No claim says what the page draws, or that it passes these
-functions the year and the place that it shows. That's left to the page tests.
+functions the year and the place that it shows, or the land with or without her reserves as the rules
+ask. That's left to the page tests.
 
 **Singing.** A brood sings on a plot exactly when the year fits its cycle, the plot is in its home,
 and there were trees there in every year since its last emergence. So it never comes back in under
 13 years, and never sings from cleared ground, or from trees that have been back for under 13.
+
+**Reserves.**
+- A plot has trees in a year exactly when it would have had them anyway, or a reserve that covers it
+  has spared or regrown them, by the rule above. A reserve covers the plots within two rows and two
+  columns of its own. That its outline goes round just those is only tested.
+- Whichever others there are, a reserve changes no plot outside its square, and no trees before its
+  year. Adding reserves never silences a brood on any plot in any year.
+- A reserve is founded exactly when it's new and she can pay $1 for each of its years. It stays until
+  she gives it up. What she has left is $200 less the prices of those that she keeps, and is never
+  below zero. That a second tab goes by the newest notebook is only tested.
+- Founding one or giving it up changes no noted year, guess, sketch, chart or take.
+
+**Petitions.**
+- One has arrived exactly when its brood's cycle is confirmed.
+- It's granted exactly when she has made a take for it on its plot in its year, and the brood sings
+  there then. A miss is put down to the plot first, then the year, and otherwise the woods. Its words
+  are only tested.
+- The last year that works is worked out exactly: a reserve on the petition's plot lets the brood sing
+  there if it's founded in that year or before, and not if it's later. Choosing three is only tested.
 
 **Hearing.**
 - A brood is heard exactly when it sings on a plot in earshot. It's listed once, and its strength is
@@ -109,8 +134,9 @@ and there were trees there in every year since its last emergence. So it never c
 
 **The notebook.**
 - Listening notes a year for exactly the broods in earshot, and no other change notes or removes one.
-  So unless it's edited by hand, every year in a notebook is true, and a confirmed cycle is the
-  brood's own. The right guess is confirmed by any two years.
+  So unless it's edited by hand, every year in a notebook is one in which the brood sings, or would
+  with some reserves, and a confirmed cycle is the brood's own. The right guess is confirmed by any
+  two years.
 - Her latest guess is kept until the cycle is confirmed, and then it stays confirmed.
 - Shading or erasing changes just the plots that it names, nothing else changes a sketch, and a
   charted one never changes. That a stroke and its Undo name the right plots is only tested.
@@ -118,10 +144,11 @@ and there were trees there in every year since its last emergence. So it never c
   that's outside the brood's home, rounded up. It passes exactly when the unrounded shares are at
   least 70% and at most 20%. The true territory always passes, and a sketch that's over a quarter
   larger than the brood's home never does.
-- Check finds a year enough exactly when her sketch and that year's chorus cover 70% between them. So
-  it never sends her away from a year in which she could finish by shading what she hears. Its words,
-  and that they name only the year in which she pressed it, are only tested.
-- A brood becomes charted exactly when its saved sketch is checked and passes.
+- Check finds a year enough exactly when her sketch and that year's chorus, on the land as it now is,
+  cover 70% of the territory between them. So it never sends her away from a year in which she could
+  finish by shading what she hears. Its words, and that they name only the year in which she pressed
+  it, are only tested.
+- A brood becomes charted exactly when its saved sketch is checked and passes, whatever her reserves.
 - When notebooks are rescued from a damaged text, those listed as lost are exactly those that aren't
   kept. That the notice appears, and names them, is only tested.
 - A change goes into its own county's notebook, and no other. The compiler checks that nothing saves
@@ -130,10 +157,11 @@ and there were trees there in every year since its last emergence. So it never c
 
 ## What's checked as it runs
 
-A saved notebook is set aside if it can't be read, or has a year that's off the dial or a plot that's
-off the map. The other counties' notebooks are kept, unless the damage leaves the saved text no longer
-JSON. The browser keeps a copy of that text under "notebooks.replaced", until there's another like it,
-or under "notebooks.unread" if none of it could be read. Recordings are always judged afresh.
+A saved notebook is set aside if it can't be read, or has a year that's off the dial, a plot that's off
+the map, or reserves that cost more than the fund. The other counties' notebooks are kept, unless the
+damage leaves the saved text no longer JSON. The browser keeps a copy of that text under
+"notebooks.replaced", until there's another like it, or under "notebooks.unread" if none of it could be
+read. Recordings are always judged afresh.
 
 A notice names each county that was set aside, or says that all were, and stays until it's dismissed.
 It comes as the page opens, or when an open tab meets the damage. A reload brings it back only until
@@ -146,6 +174,9 @@ but goes on from its own copy of the notes.
   checked both as native code and as JavaScript. No other browser's JavaScript has been tried.
 - Each has at least four duets and true rumors, and no brood that's charted by shading the whole map.
   For three of them, the duets and what's heard are compared with a plain search of every plot.
+- Each keeps its three petitions, which are pinned in the same way in invent/pinned_petitions.txt. In
+  all 99, they follow the rules above, and the fund grants them together, by a search of every year.
+- That a notebook from before there were reserves opens with none.
 - The captions, the camera, and the ending's note about a pair that meets after 2040.
 - The sound, in three stretches. Page tests follow the year, the place, the zoom, the pencil, the
   volume, the switch and a hidden tab to what the audio is told to play. Other tests follow that to
@@ -156,7 +187,8 @@ but goes on from its own copy of the notes.
 - The page, in Chromium: gestures and their interruptions, the marks on the dial, what's on the
   canvases, that the ring is drawn where earshot ends, saving, damaged notebooks and their notice,
   the county that the bare address opens, two tabs, a tab that has missed another's save, and small
-  screens.
+  screens. So are the reserves and petitions as she sees them, and that the map, the captions, the
+  sound and the letters follow her reserves.
 
 ## Limits
 
@@ -164,13 +196,15 @@ but goes on from its own copy of the notes.
   confirmed, or an unearned chart.
 - The notebooks are in the browser's plain storage. A browser that's killed can lose the last minute,
   and of two tabs that save within a few milliseconds, one can lose that change.
+- A tab that's still running the page from before there were reserves drops all reserves, and the
+  takes for petitions, when it saves.
 
 ## The code
 
 | In site/src | |
 |-|-|
-| rules/ | Years, land, broods, duets, hearing and the notebook, with no page in them |
-| invent/ | Makes a county from its number. Saved notebooks rely on that staying the same |
+| rules/ | Years, land, reserves, broods, duets, petitions, hearing and the notebook, with no page in them |
+| invent/ | Makes a county and its petitions from its number. Saved notebooks rely on those staying the same |
 | song/ | The calls, and the mixer that runs on the audio thread |
 | paint/ | Draws on the canvases |
 | state/ | The vars, what changes them, the saved notebooks and the browser's audio |
@@ -181,4 +215,5 @@ extra/zoomable's buttons. It leaves out `Zoomable` itself, which enlarges a fini
 its edges at the frame's, where this map is painted afresh for each zoom and lets the listener walk to
 the county line. It also leaves out widgets/range_slider, since the dial has one thumb. It leaves out
 extra/undo, which brings back a whole earlier sketch, and so would overwrite another tab's strokes.
-There's no table, so no extra/data_table.
+It leaves out extra/data_table, since the reserves are a short list of links in a narrow column, with
+nothing to sort, search or page through.
