@@ -57,7 +57,15 @@ pub fn Atlas.new(number: CountyNumber) -> Atlas {
 
   var places = rumors.map(rumor => rumor.wood)
   for landmark in landmarks(terrain, names[6..]) { places.push(moved_clear_of(places, landmark)) }
-  Atlas { number, name: county_name(number), county, river: terrain.river_course(), places, rumors, petitions: petitions.choose(county, edit rng) }
+  Atlas {
+    number,
+    name: county_name(number),
+    county,
+    river: terrain.river_course(),
+    places,
+    rumors,
+    petitions: petitions.choose(county, edit rng),
+  }
 }
 
 // No two counties have the same name.

@@ -16,7 +16,11 @@ const picture_density = 32
 pub data Scene { atlas: read Atlas, reserves: [Reserve], land: read Land }
 
 // `pictured` is the county's number, the reserves and the year that the picture shows.
-pub type Landscape { crowns: Crowns, picture: HTMLCanvasElement, pictured: (Int, List<Reserve>, Int)? = none }
+pub type Landscape {
+  crowns: Crowns,
+  picture: HTMLCanvasElement,
+  pictured: (Int, List<Reserve>, Int)? = none,
+}
 
 pub fn Landscape.new() -> Landscape {
   picture = document.create_element("canvas")

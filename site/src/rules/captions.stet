@@ -19,7 +19,11 @@ pub fn describe_chorus(chorus: Chorus) -> Text {
 // This only tells of what has happened by `year`.
 pub fn describe_ground(plot: Plot, year: Int, reserved_since: Int? = none) -> Text {
   cover = describe_cover(plot, year)
-  if reserved_since is some(since) and since <= year { "{cover}, in a reserve from {since}" } else { cover }
+  if reserved_since is some(since) and since <= year {
+    "{cover}, in a reserve from {since}"
+  } else {
+    cover
+  }
 }
 
 fn describe_cover(plot: Plot, year: Int) -> Text {

@@ -113,7 +113,11 @@ pub fn apply(edit notebook: Notebook, change: Change, county: County) {
     }
 
   claim notebook.attempts
-    == if change is :attempt(attempt) { old notebook.attempts + [attempt] } else { old notebook.attempts }
+    == if change is :attempt(attempt) {
+      old notebook.attempts + [attempt]
+    } else {
+      old notebook.attempts
+    }
 
   // A reserve is founded exactly when it's new and she can pay, and stays until she gives it up.
   claim notebook.reserves == match change {

@@ -89,8 +89,9 @@ spec fn has_trees_in_reserve(plot: Plot, since: Year, year: Int) -> Bool {
 pub fn plot_with(reserves: [Reserve], land: Land, spot: Spot) -> Plot {
   // An earlier reserve does all that a later one would.
   claim every year: Int {
-    result.is_wooded(year) == (land[spot].is_wooded(year)
-      or reserves.any(it => it.covers(spot) and has_trees_in_reserve(land[spot], it.year, year)))
+    result.is_wooded(year)
+      == (land[spot].is_wooded(year)
+        or reserves.any(it => it.covers(spot) and has_trees_in_reserve(land[spot], it.year, year)))
   }
 
   protected(land[spot], reserved_since(reserves, spot) else return land[spot])

@@ -24,7 +24,8 @@ pub fn set_planning(is_planning: Bool) {
   @declined = none
 }
 
-// Only the newest notebook can say whether she can pay, so this asks even if it seems that she can't.
+// Only the newest notebook can say whether she can pay, so this asks even if it seems that she
+// can't.
 pub fn found() {
   reserve = @plan else return
   before = journal.notebook
@@ -41,7 +42,9 @@ pub fn found() {
 
 pub fn give_up(reserve: Reserve) {
   journal.write(:give_up(reserve))
-  toasts.show("The reserve of {reserve.year} is given up, and you have ${journal.notebook.money_left()}.")
+  toasts.show(
+    "The reserve of {reserve.year} is given up, and you have ${journal.notebook.money_left()}."
+  )
 }
 
 pub fn visit(reserve: Reserve) {

@@ -53,7 +53,12 @@ live is_quiet =
 // This one moves for as long as anything sings.
 pub view SongLayer() {
   task paint_songs {
-    restart on listener.lens, listener.ear, listener.year, listener.county_number, listener.reserves, @is_quiet
+    restart on listener.lens,
+      listener.ear,
+      listener.year,
+      listener.county_number,
+      listener.reserves,
+      @is_quiet
 
     await next_draw()
     loop {

@@ -10,7 +10,7 @@ pub view Letter(
   outcome: Str,
   on.record,
   on.revisit,
-  ...li
+  ...li,
 ) {
   <li class.answered={is_answered} ...>
     <h2>title()</h2>
@@ -29,7 +29,9 @@ pub view Letter(
           "Record here in {listener.year}"
         }
       </button>
-      if not is_answered { <small>"Only the plot under the ring's center is recorded."</small> }
+      if not is_answered {
+        <small>"Only the plot under the ring's center is recorded."</small>
+      }
     </div>
     <p class="outcome" role="status">{outcome}</p>
   </li>

@@ -15,7 +15,7 @@ import ./reserves { Reserves }
 table Section | title: Str {
   broods      | "Broods"
   duets       | "Duets"
-  woods | "Woods"
+  woods       | "Woods"
 }
 
 pub view NotebookPanel() {
