@@ -4,7 +4,7 @@ import widgets/toasts
 import ../invent/atlas { CountyNumber, county_name }
 import ../rules/changes { Change }
 import ../rules/notebook { Notebook }
-import ../rules/petition { arrived }
+import ../rules/petition { Petition, arrived }
 import ../rules/requests { requests }
 import ../rules/species { Species }
 import ../rules/years { Cycle }
@@ -14,6 +14,8 @@ import ./shelf { Loss, Shelf, loss_in, read_shelf }
 
 // A year that's only spun past isn't written down.
 const time_to_notice = 600ms
+
+const toast_time = 5s
 
 const shelf_key = "notebooks"
 
@@ -121,7 +123,15 @@ pub fn announce_since(before: Notebook) {
   }
 
   for petition in arrived(listener.atlas.petitions, @notebook) {
-    if before.knows_cycle(petition.species) { continue }
-    toasts.show("A petition asks for the {petition.species.title}. It's under Woods.")
+    if not before.knows_cycle(petition.species) { announce_petition(petition) }
   }
+}
+
+// Only three toasts show at once, so this waits for the news of the cycle and its letters to go.
+action announce_petition(petition: Petition) {
+  overlap if running
+
+  await sleep(toast_time)
+  if not listener.atlas.petitions.has(petition) { return }  // She has left the county.
+  toasts.show("A petition asks for the {petition.species.title}. It's under Woods.")
 }

@@ -56,6 +56,11 @@ test "two cycles that are confirmed at once bring their letter once" {
   ] {
     expect tab.screen().split_text(news).size == 2
   }
+
+  wait(5s)
+  for brood in ["Pharaoh", "Grinder"] {
+    expect tab.screen().split_text("A petition asks for the {brood}.").size == 2
+  }
 }
 
 test "a wrong guess leads to a silent year, and the right one is confirmed by listening" {

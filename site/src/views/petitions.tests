@@ -38,11 +38,12 @@ test "a petition arrives with its brood's cycle, and its plot is marked" {
   expect tab.count(css("#petitions li")) == 0 and tab.count(css(".petition")) == 0
   expect tab.has_text(css(".to-come"), "3 petitions are still to come.")
   listen_in(tab, 1975)
-  expect tab.is_visible("A petition asks for the Pharaoh. It's under Woods.")
   expect tab.texts(css("#petitions blockquote"))
     == ["“Let me hear the Pharaoh from my porch in the 2010s.” Hattie Boone, beekeeper"]
   expect tab.texts(css(".recorder small")) == ["Only the plot under the ring's center is recorded."]
   expect tab.has_text(css(".to-come"), "2 petitions are still to come.")
+  wait(5s)
+  expect tab.is_visible("A petition asks for the Pharaoh. It's under Woods.")
 
   walk_to(tab, "porch")
   expect year_shown(tab) == "1975" and tab.texts(css(".plea")) == ["Pharaoh, 2010s"]
