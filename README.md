@@ -43,6 +43,20 @@ closing the welcome, or that you last chose under "Another county", in any tab.
 - A reserve changes nothing before its year or outside its square, and never silences a brood.
 - Her reserves in a county never cost more than its fund, even with two tabs, and every county's three
   petitions can be granted together within it.
+- Playing a call from the notebook never notes a year, confirms a cycle or counts in a take.
+- One call plays at a time, and only of a brood that she has heard in this county.
+- When no call is playing, nothing is added to the sound of the woods, and nothing is turned down.
+
+Playing a call:
+
+- "Play its call" plays one insect of that brood, in the middle, over and over for ten seconds, at
+  least 15 dB over the wind. It follows the volume, and works in any year and place. It puts nothing in
+  the captions, on the ring or on the map.
+- Meanwhile the broods in earshot are turned down by 10 dB, and the wind stays as it is. **A faint brood
+  is turned down by less,** since it's still in the captions and so has to be as loud as the wind. It
+  stops at 4 dB over the wind's mean, which is the faintest that a brood ever is.
+- It ends early if she presses "Stop", plays another, switches the sound off or goes to another county.
+- If the sound is off, the button switches it on. Where the page can't make sound, it's disabled.
 
 Reserves and petitions:
 
@@ -83,6 +97,9 @@ Where the brief was silent, this is what was decided:
 - Check's advice, while it's showing, follows the reserves that she founds or gives up.
 - The ending leads to the petitions that are left, and the next-step hint keeps to the survey.
 - No petition is for 2040, since "the 2040s" would give the year away.
+- A call starts from its beginning, and goes on if she folds its entry or turns to another section.
+- In a hidden tab a call is silent, like the woods, and its ten seconds run on.
+- A call ends if the browser withholds the sound, or if her notes on that brood are set aside.
 
 ## What's proved
 
