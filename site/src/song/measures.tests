@@ -31,18 +31,23 @@ pub fn Tape.mono(self) -> List<F64> { List.filled_by(@left.size, i => @left[i] +
 
 pub fn volume(samples: [F64]) -> F64 { (samples.sum(x => x * x) / F64(samples.size)).sqrt() }
 
-// This is none for the wind.
+// This is none for the wind, and for a call from the notebook.
 pub fn singer_of(part: Part) -> Species? {
   match part.source {
     :crowd(singer, _) | :insect(singer, _) => singer
-    :wind(_) => none
+    :wind(_) | :playback(_) => none
   }
 }
 
 // One brood's own sound, or the wind's, for ten seconds from a time on the page's clock.
 pub fn tape_of(singer: Species?, parts: [Part], start: F64 = 0.0) -> Tape {
+  woods = parts.filter(part => part.source is not :playback(_))
+  ten_seconds_of(woods.filter(part => singer_of(part) == singer), start)
+}
+
+pub fn ten_seconds_of(parts: [Part], start: F64 = 0.0) -> Tape {
   var mixer = Mixer(F64(rate))
-  mixer.play(parts.filter(part => singer_of(part) == singer), start)
+  mixer.play(parts, start)
   tape(edit mixer, 10)
 }
 

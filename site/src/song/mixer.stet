@@ -27,7 +27,10 @@ pub fn Mixer.play(edit self, parts: [Part], now: F64) {
   }
 
   while @voices.size > most_voices {
-    oldest = @voices.find_where(voice => voice.part.level == 0.0) else break
+    // A playback is too loud to cut short without a click.
+    oldest = @voices.find_where(
+      voice => voice.part.level == 0.0 and voice.part.source is not :playback(_)
+    ) else break
     @voices.remove(oldest)
   }
 }

@@ -1,11 +1,12 @@
 import ../rules/species { Species }
 import ./calls { timbre_of }
-import ./measures { mixer_playing, power_near, tape, volume }
+import ./measures { mixer_playing, power_near, tape, ten_seconds_of, volume }
 
-test "each species sounds at its own pitch, alone and in a crowd" {
+test "each species sounds at its own pitch, alone, in a crowd and from the notebook" {
   species = each(Species.all)
-  var mixer =
-    mixer_playing([Part { source: each(:insect(species, 3), :crowd(species, 0)), level: 0.3 }])
+  var mixer = mixer_playing([
+    Part { source: each(:insect(species, 3), :crowd(species, 0), :playback(species)), level: 0.3 },
+  ])
   samples = tape(edit mixer, 5).left
   expect Species.all.max_by(other => power_near(samples, timbre_of(other).pitch)) == species
 }
@@ -13,7 +14,7 @@ test "each species sounds at its own pitch, alone and in a crowd" {
 test "a part's samples have the power that the score counts on" {
   species = each(Species.all)
   part = Part {
-    source: each(:insect(species, 7), :crowd(species, 1), :wind(1)),
+    source: each(:insect(species, 7), :crowd(species, 1), :wind(1), :playback(species)),
     level: 0.1,
     pan: 0.4,
   }
@@ -52,4 +53,42 @@ test "a rush past hundreds of insects neither piles up voices nor clips" {
 
   expect mixer.voices.size == 64 and mixer.voices.count(voice => voice.part.level == 1.0) == 10
   expect tape(edit mixer, 1).left.all(sample => sample.abs() <= 1.0)
+}
+
+fn playback_of(species: Species) -> Part { Part { source: :playback(species), level: 0.3 } }
+
+test "a playback starts from the beginning of its call whatever the time, and calls over and over" {
+  recorded = ten_seconds_of([playback_of(:pharaoh)], each(0.0, 3.0, 1234.5)).left
+
+  // The Pharaoh sings for 2.8 seconds in every 3.6, and each piece here is 0.4 seconds.
+  heard = recorded.chunks(6400).map(piece => if volume(piece) > 0.01 { "#" } else { "." })
+  expect heard.join("") == "#######..#######..#######"
+}
+
+// A click is a jump in loudness, so this compares the two milliseconds after a change with the
+// call's own loudness.
+test "a playback fades in and out without a click, and is gone in a quarter of a second" {
+  var mixer = mixer_playing([playback_of(each(Species.all))])
+  start = tape(edit mixer, 1).left
+  expect volume(start[..32]) < 0.02 * volume(start)
+
+  var unstopped = copy mixer
+  going_on = tape(edit unstopped, 1).left
+  mixer.play([], 1.0)
+  end = tape(edit mixer, 1).left
+  expect volume(end[..32]) > 0.9 * volume(going_on[..32])
+  expect volume(end[1600..]) < 0.02 * volume(going_on) and end[4000..].all(sample => sample == 0.0)
+}
+
+test "a playback that ends during a rush past hundreds of insects still fades out" {
+  var mixer = mixer_playing([playback_of(:pharaoh)])
+  _ = tape(edit mixer, 1)
+  for step in 0..50 {
+    mixer.play(
+      List.filled_by(10, i => Part { source: :insect(:grinder, step * 10 + i), level: 1.0 }),
+      1.0,
+    )
+  }
+
+  expect mixer.voices.size == 64 and mixer.voices[0].part.source == :playback(:pharaoh)
 }

@@ -53,6 +53,7 @@ spec fn comes_from(source: Source, choruses: [Chorus]) -> Bool {
   match source {
     :wind(_) => true
     :crowd(species, _) | :insect(species, _) => choruses.any(it => it.species == species)
+    :playback(_) => false
   }
 }
 

@@ -1,10 +1,11 @@
 // One source of sound, made a sample at a time.
 import math { tau }
 import ../rules/species { Species }
-import ./calls { Note, Timbre, insect_note, timbre_of }
+import ./calls { Note, Timbre, insect_note, note_at, timbre_of }
 
 // A crowd is thousands of insects, too far off to tell apart. The numbers tell one from another.
-pub type Source = wind(Int) | crowd(Species, Int) | insect(Species, Int)
+// A playback is the one insect that the notebook plays, which is nowhere in the woods.
+pub type Source = wind(Int) | crowd(Species, Int) | insect(Species, Int) | playback(Species)
 
 // A source, how loud it is, and where it is from -1 on the left to 1 on the right.
 pub data Part { source: Source, level: F64, pan: F64 = 0.0 }
@@ -12,9 +13,13 @@ pub data Part { source: Source, level: F64, pan: F64 = 0.0 }
 // A chorus takes about this long to swell or to die away.
 const swell_seconds = 0.22
 
+// A playback is quicker, so that one is gone as the next begins, but not so quick that it clicks.
+const playback_fade_seconds = 0.03
+
 pub type Voice {
   pub part: Part,
   noise: u32,
+  age: F64 = 0.0,
   level: F64 = 0.0,
   left: F64 = 0.0,
   right: F64 = 0.0,
@@ -35,13 +40,17 @@ pub fn Voice.has_died_away(self) -> Bool { @part.level == 0.0 and @level < 0.001
 pub spec fn is_call_of(source: Source, species: Species) -> Bool {
   match source {
     :wind(_) => false
-    :crowd(singer, _) | :insect(singer, _) => singer == species
+    :crowd(singer, _) | :insect(singer, _) | :playback(singer) => singer == species
   }
 }
 
 fn Source.sound_at(self, seconds: F64) -> (Timbre, Note) {
   match self {
     :insect(species, number) => (timbre_of(species), insect_note(species, number, seconds))
+    :playback(species) => {
+      timbre = timbre_of(species)
+      (timbre, note_at(species, seconds.floor_mod(timbre.period)))
+    }
     :crowd(species, number) => {
       surge = (seconds * 1.1 + F64(Int(species)) + F64(number) * 0.8).sin()
       (
@@ -65,7 +74,7 @@ const wind_power = mean_power(:wind(0))
 // The mean square of its samples in the long run, with both channels added. The pan doesn't matter.
 pub fn Part.power(self) -> F64 {
   @level * @level * match @source {
-    :insect(species, _) => call_powers[Int(species)]
+    :insect(species, _) | :playback(species) => call_powers[Int(species)]
     :crowd(species, _) => crowd_powers[Int(species)]
     :wind(_) => wind_power
   }
@@ -87,8 +96,17 @@ fn mean_power(source: Source) -> F64 {
 // Adds this voice to a block of a few milliseconds, whose samples are left and right in turn.
 pub fn Voice.add_to(edit self, edit block: [F32], seconds: F64, rate: F64) {
   frames = block.size / 2
-  (timbre, note) = @part.source.sound_at(seconds)
-  @level += (@part.level - @level) * min(F64(frames) / rate / swell_seconds, 1.0)
+
+  // A playback keeps its own time, so that it starts from the beginning of its call.
+  (clock, fade_seconds) = if @part.source is :playback(_) {
+    (@age, playback_fade_seconds)
+  } else {
+    (seconds, swell_seconds)
+  }
+
+  @age += F64(frames) / rate
+  (timbre, note) = @part.source.sound_at(clock)
+  @level += (@part.level - @level) * min(F64(frames) / rate / fade_seconds, 1.0)
   gain = @level * note.loudness
   left_step = (gain * ((1.0 - @part.pan) / 2.0).sqrt() - @left) / F64(frames)
   right_step = (gain * ((1.0 + @part.pan) / 2.0).sqrt() - @right) / F64(frames)
