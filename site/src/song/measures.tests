@@ -58,6 +58,12 @@ pub fn decibels_over_wind(species: Species, parts: [Part], start: F64 = 0.0) -> 
   tape_of(species, parts, start).decibels() - tape_of(none, parts, start).decibels()
 }
 
+pub fn playbacks(parts: [Part]) -> List<Part> { parts.filter(part => part.source is :playback(_)) }
+
+pub fn playback_over_wind(parts: [Part], start: F64 = 0.0) -> F64 {
+  ten_seconds_of(playbacks(parts), start).decibels() - tape_of(none, parts, start).decibels()
+}
+
 // How much of the sound is within a tenth of a pitch, since a rasping call has no one frequency.
 pub fn power_near(samples: [F64], pitch: F64) -> F64 {
   reach = (pitch / 1000.0).to_int() else never

@@ -17,12 +17,24 @@ const wind_parts: List<Part> = [
   Part { source: :wind(1), level: 0.03, pan: 0.7 },
 ]
 
-// In ten seconds the wind can be half as strong again as its mean, and a call weaker than its own.
-const least_power = 2.5 * wind_parts.sum(part => part.power())
+const wind_power = wind_parts.sum(part => part.power())
 
-// `volume` is from 0 to 1.
-pub fn score(choruses: [Chorus], insects: [Insect], ear: Ear, volume: F64) -> List<Part> {
-  claim every part in result { comes_from(part.source, choruses) }
+// In ten seconds the wind can be half as strong again as its mean, and a call weaker than its own.
+const least_power = 2.5 * wind_power
+
+// This is 19 dB over the wind's mean, which leaves 15 in a gust and with its peaks rounded off.
+const playback_power = 80.0 * wind_power
+
+// `volume` is from 0 to 1. `playback` is the brood whose call is being played from the notebook.
+pub fn score(
+  choruses: [Chorus],
+  insects: [Insect],
+  ear: Ear,
+  volume: F64,
+  playback: Species? = none,
+) -> List<Part> {
+  claim every part in result { comes_from(part.source, choruses, playback) }
+  claim result.count(part => part.source is :playback(_)) == if playback is none { 0 } else { 1 }
   claim every chorus in choruses { result.any(part => part.source == :crowd(chorus.species, 0)) }
 
   soloists = insects[..min(insects.size, most_soloists)]
@@ -33,9 +45,11 @@ pub fn score(choruses: [Chorus], insects: [Insect], ear: Ear, volume: F64) -> Li
     }
 
     solos = soloists.filter(it => it.species == chorus.species).map(it => solo(it, ear))
-    parts.append(over_the_wind(roar(chorus, 1.0 - 0.93 * ear.closeness) + solos))
+    brood = over_the_wind(roar(chorus, 1.0 - 0.93 * ear.closeness) + solos)
+    parts.append(if playback is none { brood } else { turned_down(brood) })
   }
 
+  if playback is some(species) { parts.push(from_the_notebook(species)) }
   scaled(parts, volume)
 }
 
@@ -45,28 +59,42 @@ fn over_the_wind(parts: [Part]) -> List<Part> {
   scaled(parts, (1.0 + least_power / parts.sum(part => part.power())).sqrt())
 }
 
+// Turns one brood down by 10 dB. It's still in the captions, so it stops short of the wind.
+fn turned_down(parts: [Part]) -> List<Part> {
+  scaled(parts, max(0.1, least_power / parts.sum(part => part.power())).sqrt())
+}
+
+fn from_the_notebook(species: Species) -> Part {
+  part = Part { source: :playback(species), level: 1.0 }
+  Part { ..part, level: (playback_power / part.power()).sqrt() }
+}
+
 fn scaled(parts: [Part], gain: F64) -> List<Part> {
   parts.map(part => Part { ..part, level: part.level * gain })
 }
 
-spec fn comes_from(source: Source, choruses: [Chorus]) -> Bool {
+spec fn comes_from(source: Source, choruses: [Chorus], playback: Species?) -> Bool {
   match source {
     :wind(_) => true
     :crowd(species, _) | :insect(species, _) => choruses.any(it => it.species == species)
-    :playback(_) => false
+    :playback(species) => playback == species
   }
 }
 
-// No call is played for a brood that's underground. Just the broods in earshot have one.
+// No call is played for a brood that's underground, unless it's from the notebook. Just the broods
+// in earshot have one.
 pub proof fn just_the_singers_are_played(
   county: County,
   ear: Ear,
   year: Year,
   volume: F64,
+  playback: Species?,
   species: Species,
 ) {
-  spec parts = score(hear(county, ear, year), insects_near(county, ear, year), ear, volume)
-  spec is_played = parts.any(part => is_call_of(part.source, species))
+  spec parts =
+    score(hear(county, ear, year), insects_near(county, ear, year), ear, volume, playback: playback)
+  spec is_played =
+    parts.any(part => is_call_of(part.source, species) and part.source is not :playback(_))
   claim if is_played {
     any spot: Spot { county.sings(species, spot, year) }
   }

@@ -10,10 +10,13 @@ import ../rules/samples { band, sample_county }
 import ../rules/species { Species }
 import ../rules/years { Rhythm, Year }
 import ./calls { timbre_of }
-import ./measures { Tape, decibels_over_wind, mixer_playing, power_near, tape, tape_of, volume }
+import ./measures {
+  Tape, decibels_over_wind, mixer_playing, playback_over_wind, playbacks, power_near, tape, tape_of,
+  ten_seconds_of, volume,
+}
 
-fn parts_heard(county: County, ear: Ear, year: Year) -> List<Part> {
-  score(hear(county, ear, year), insects_near(county, ear, year), ear, 1.0)
+fn parts_heard(county: County, ear: Ear, year: Year, playback: Species? = none) -> List<Part> {
+  score(hear(county, ear, year), insects_near(county, ear, year), ear, 1.0, playback: playback)
 }
 
 fn parts_at(x: F64, year: Year, span: F64 = 20.0) -> List<Part> {
@@ -86,11 +89,14 @@ fn ear_at(at: Point, span: F64, is_pencil: Bool) -> Ear {
   if is_pencil { Ear { ..ear, reach: max(span * 0.075, 0.75) } } else { ear }
 }
 
-// The wind gusts, so `start` says which ten seconds are measured.
+// The wind gusts, so `start` says which ten seconds are measured. This listens with a call playing
+// from the notebook, and without.
 fn drowned_out(county: County, ear: Ear, year: Year, start: F64) -> List<Species> {
-  parts = parts_heard(county, ear, year)
+  scores = [parts_heard(county, ear, year), parts_heard(county, ear, year, playback: :drover)]
   captioned = hear(county, ear, year).map(chorus => chorus.species)
-  captioned.filter(species => not (decibels_over_wind(species, parts, start) >= 0.0))
+  captioned.filter(
+    species => not scores.all(parts => decibels_over_wind(species, parts, start) >= 0.0)
+  )
 }
 
 test "every brood in the captions is as strong as the wind, all the way out of earshot" (
@@ -165,4 +171,65 @@ test "every species swells close up too, where it's mostly single insects" {
   expect tape_of(species, inside).decibels() > tape_of(species, edge).decibels() + 3.0
   solos = inside.filter(part => part.source is :insect(_, 0..))
   expect tape_of(species, solos).decibels() > tape_of(species, inside).decibels() - 0.5
+}
+
+fn parts_in_county_1(
+  x: F64,
+  y: F64,
+  span: F64,
+  year: Year,
+  playback: Species? = none,
+) -> List<Part> {
+  parts_heard(Atlas(1).county, ear_at(Point { x, y }, span, false), year, playback: playback)
+}
+
+// The wind is at its strongest in the ten seconds from here.
+const worst_gust = 262.0
+
+test "a playback is one insect in the middle, at least 15 dB over the wind even in a gust" {
+  species = each(Species.all)
+  parts = parts_in_county_1(16.5, 30.5, 26.0, 1964, playback: species)
+  expect parts.map(part => part.source) == [:wind(0), :wind(1), :playback(species)]
+  expect playback_over_wind(parts, worst_gust) >= 15.0
+  call = ten_seconds_of(playbacks(parts))
+  expect call.left == call.right
+
+  // The mixer rounds off the call's peaks, and that mustn't squash the wind.
+  mixed = ten_seconds_of(playbacks(parts) + parts[..2])
+  added = List.filled_by(call.left.size, i => mixed.left[i] - call.left[i])
+  expect (20.0 * (volume(added) / volume(tape_of(none, parts).left)).log10()).is_near(0.0, 0.2)
+}
+
+test "a playback turns each brood down by 10 dB, near or far, and leaves the wind as it is" {
+  span = each(4.0, 26.0)
+  before = parts_in_county_1(24.5, 27.5, span, 1936)
+  during = parts_in_county_1(24.5, 27.5, span, 1936, playback: :grinder)
+  expect during.size == before.size + 1 and during[..2] == before[..2]
+  for i in 2..before.size {
+    expect during[i].source == before[i].source and during[i].pan == before[i].pan
+    expect (20.0 * (during[i].level / before[i].level).log10()).is_near(-10.0, 0.001)
+  }
+}
+
+test "a playback turns a faint brood down only as far as keeps it as strong as the wind" {
+  for x in [24.5, 26.5, 28.5, 30.5, 31.5] {
+    before = decibels_over_wind(:pharaoh, parts_in_county_1(x, 30.5, 26.0, 1962), worst_gust)
+    parts = parts_in_county_1(x, 30.5, 26.0, 1962, playback: :pharaoh)
+    during = decibels_over_wind(:pharaoh, parts, worst_gust)
+    expect 0.0 <= during <= before and during.is_near(max(before - 10.0, 2.0), 0.5)
+  }
+}
+
+// These sums were taken from the page as it was before it could play a call.
+test "with no playback, the woods and the wind sound as they always have" {
+  (x, y, span, year, left, right) = each(
+    (16.5, 30.5, 26.0, 1962, 3146.356, 3222.891),
+    (16.5, 30.5, 26.0, 1964, 288.743, 292.070),
+    (31.5, 30.5, 26.0, 1962, 726.702, 334.880),
+    (24.5, 27.5, 4.0, 1936, 2925.912, 3150.204),
+  )
+  var mixer = mixer_playing(parts_in_county_1(x, y, span, year))
+  recorded = tape(edit mixer, 2)
+  expect recorded.left.sum(sample => sample.abs()).is_near(left, 0.001)
+  expect recorded.right.sum(sample => sample.abs()).is_near(right, 0.001)
 }
