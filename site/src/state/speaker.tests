@@ -2,9 +2,12 @@
 import test_tabs { BrowserTab, css, open_tab, wait }
 import ../rules/samples { reserve_at }
 import ../rules/species { Species }
-import ../song/measures { decibels_over_wind, singer_of }
-import ../song/voice { Part }
-import ../views/visits { arrive, change_in_another_tab, pixel_of, stand_at }
+import ../song/measures { decibels_over_wind, playback_over_wind, playbacks, singer_of }
+import ../song/voice { Part, Source }
+import ../views/visits {
+  arrive, change_in_another_tab, learn_every_cycle, listen_in, open_section, pixel_of, stand_at,
+  years_saved,
+}
 
 type FakeAudio {}
 
@@ -197,4 +200,213 @@ test "once the sound has started, the switch shows each refusal and works when t
       expect singers() == [:pharaoh]
     }
   }
+}
+
+// The Pharaoh has been noted, and its entry is open.
+fn note_the_pharaoh() -> BrowserTab {
+  tab = start_listening()
+  wait(1s)
+  tab
+}
+
+fn open_entry(tab: BrowserTab, species: Species) {
+  if tab.count(css("#brood-{species.name} .notes")) == 0 {
+    tab.click(css("#brood-{species.name} .heading"))
+  }
+}
+
+fn play_call(tab: BrowserTab, species: Species) {
+  open_entry(tab, species)
+  tab.click("Play its call")
+}
+
+fn calls() -> List<Source> { playbacks(playing()).map(part => part.source) }
+
+fn call_buttons(tab: BrowserTab) -> List<Text> { tab.texts(css(".call button")) }
+
+fn is_over_wind(species: Species, decibels: F64) -> Bool {
+  decibels_over_wind(species, playing()).is_near(decibels, 1.0)
+}
+
+fn travel(tab: BrowserTab, number: Int) {
+  tab.click("Another county")
+  tab.type("County, from 1 to 99", "{number}")
+  tab.click("Go there")
+}
+
+test "a brood's call plays for ten seconds, over a quieter chorus, and a rumor has none" {
+  tab = note_the_pharaoh()
+  expect call_buttons(tab) == ["Play its call"] and tab.count(css(".rumor")) == 5
+  before = playing()
+  expect is_over_wind(:pharaoh, 20.0)
+  tab.click("Play its call")
+  expect call_buttons(tab) == ["Stop"] and tab.is_focused("Stop")
+  expect calls() == [:playback(:pharaoh)] and is_over_wind(:pharaoh, 10.0)
+  expect tab.texts(css(".heard")) == ["Pharaoh loud, all around"]
+  wait(9.9s)
+  expect call_buttons(tab) == ["Stop"]
+  wait(0.1s)
+  expect call_buttons(tab) == ["Play its call"] and playing() == before
+}
+
+test "a call plays in a silent year, and is neither captioned nor noted" {
+  tab = note_the_pharaoh()
+  tab.click("13 years")
+  listen_in(tab, 1964)
+  saved = tab.stored(:local, "notebooks")
+  tab.click("Play its call")
+  expect playing().map(part => part.source) == [:wind(0), :wind(1), :playback(:pharaoh)]
+  expect playing()[2].pan == 0.0 and playback_over_wind(playing()) >= 15.0
+  wait(5s)
+  expect tab.texts(css(".heard")) == ["Only the wind"]
+  wait(6s)
+  expect tab.stored(:local, "notebooks") == saved
+
+  // A page that's unloading can't reach the fake audio, so it's hushed first.
+  tab.hide()
+  tab.reload()
+  expect years_saved(tab, 1, :pharaoh) == [1962]
+  expect tab.texts(css("#brood-pharaoh small")) == ["Cycle unknown, uncharted"]
+}
+
+test "the woods are still heard and noted during a call" {
+  tab = note_the_pharaoh()
+  tab.click("13 years")
+  listen_in(tab, 1964)
+  tab.click("Play its call")
+  wait(3s)
+  listen_in(tab, 1975)
+  expect calls() == [:playback(:pharaoh)] and is_over_wind(:pharaoh, 10.0)
+  expect years_saved(tab, 1, :pharaoh) == [1962, 1975]
+  expect tab.texts(css("#brood-pharaoh small")) == ["Every 13 years, uncharted"]
+  wait(5s)
+  expect calls() == [] and is_over_wind(:pharaoh, 20.0)
+}
+
+test "a second call ends the first and has its own ten seconds, and Stop brings the duet back" {
+  set_time_limit(2m)
+  tab = note_the_pharaoh()
+  stand_at(tab, 24.5, 27.5)
+  listen_in(tab, 1936)
+  expect is_over_wind(:pharaoh, 18.0) and is_over_wind(:grinder, 15.0)
+  play_call(tab, :grinder)
+  expect calls() == [:playback(:grinder)]
+  expect is_over_wind(:pharaoh, 8.0) and is_over_wind(:grinder, 5.0)
+  wait(4s)
+  open_entry(tab, :pharaoh)
+  expect calls() == [:playback(:grinder)] and call_buttons(tab) == ["Play its call"]
+  tab.click("Play its call")
+  wait(9.9s)
+  expect calls() == [:playback(:pharaoh)]
+  expect is_over_wind(:pharaoh, 8.0) and is_over_wind(:grinder, 5.0)
+  if each(true, false) { tab.click("Stop") } else { wait(0.1s) }
+  expect calls() == [] and is_over_wind(:pharaoh, 18.0) and is_over_wind(:grinder, 15.0)
+}
+
+test "a call doesn't count in a take" {
+  set_time_limit(2m)
+  tab = note_the_pharaoh()
+  learn_every_cycle(tab, 1)
+  is_playing = each(true, false)
+  if is_playing { play_call(tab, :grinder) }
+  open_section(tab, "Duets")
+  tab.click(css("#duet-pharaoh-grinder .recorder button"))
+  expect calls().has(:playback(:grinder)) == is_playing
+  expect tab.texts(css("#duet-pharaoh-grinder .outcome")) == [
+    "Take 1: only the Pharaoh was singing there in 1962. Look on the dial for a year when both are due.",
+  ]
+}
+
+test "a call switches the sound on for good, and switching it off ends the call for good" {
+  tab = arrive()
+  wait(1s)
+  tab.click("Play its call")
+  expect calls() == [:playback(:pharaoh)]
+  wait(10s)
+  expect calls() == [] and singers() == [:pharaoh]
+  expect tab.attribute("Sound", "aria-pressed") == "true"
+  tab.click("Play its call")
+  tab.click("Sound")
+  expect call_buttons(tab) == ["Play its call"] and playing().is_empty()
+  tab.click("Sound")
+  expect calls() == [] and singers() == [:pharaoh]
+}
+
+test "a call ends when she goes to another county, even one where she has heard that brood" {
+  set_time_limit(2m)
+  tab = start_listening()
+  if each(true, false) { learn_every_cycle(tab, 2) }
+  wait(1s)
+  play_call(tab, :pharaoh)
+  travel(tab, 1)
+  expect calls() == [:playback(:pharaoh)]
+  travel(tab, 2)
+  expect calls() == []
+  wait(1s)
+  expect calls() == []
+  travel(tab, 1)
+  expect calls() == []
+}
+
+test "a call follows the volume, and goes on while she walks, zooms and sketches" {
+  set_time_limit(2m)
+  tab = note_the_pharaoh()
+  tab.type("Volume", "100")
+  tab.click("Play its call")
+  full = playing()
+  tab.type("Volume", "50")
+  expect playing() == full.map(part => Part { ..part, level: part.level / 4.0 })
+  call = playbacks(playing())
+  stand_at(tab, 20.5, 28.5)
+  tab.click("Zoom in")
+  wait(1s)
+  tab.click("Sketch its territory")
+  tab.press("space")
+  expect tab.is_enabled("Check") and call.size == 1 and playbacks(playing()) == call
+}
+
+test "a call is silent in a hidden tab, where its ten seconds run on" {
+  tab = note_the_pharaoh()
+  tab.click("Play its call")
+  tab.hide()
+  expect playing().is_empty()
+  wait(6s)
+  tab.show()
+  expect calls() == [:playback(:pharaoh)]
+  wait(4s)
+  expect calls() == []
+}
+
+test "a call that the browser withholds doesn't come back with the sound" {
+  tab = note_the_pharaoh()
+  was_on = each(true, false)
+  if not was_on { tab.click("Sound") }
+  Audio.resume.answer_next(:refused)
+  tab.click("Play its call")
+  if was_on {
+    tab.hide()
+    tab.show()
+  }
+
+  expect call_buttons(tab) == ["Play its call"] and playing().is_empty()
+  tab.click("Sound")
+  expect calls() == [] and singers() == [:pharaoh]
+}
+
+test "a call ends if another tab loses her notes on that brood" {
+  tab = note_the_pharaoh()
+  tab.click("Play its call")
+  tab.store(:local, "notebooks", `{"notebooks":[]}`)
+  expect calls() == [] and tab.count(css(".rumor")) == 6
+  listen_in(tab, 1975)
+  expect calls() == [] and call_buttons(tab) == ["Play its call"]
+}
+
+test "a call can't be played once the sound has failed to start" {
+  if each(true, false) { Audio.open.answer_next(false) } else { Audio.resume.answer_next(:refused) }
+  is_first_try = each(true, false)
+  tab = if is_first_try { arrive() } else { start_listening() }
+  wait(1s)
+  if is_first_try { tab.click("Play its call") }
+  expect tab.is_disabled("Play its call") and playing().is_empty()
 }

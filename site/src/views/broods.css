@@ -24,4 +24,8 @@ p { margin: 0 }
 .title small { color: var(--muted-foreground); font-weight: 400 }
 
 .notes { display: grid; gap: 0.7rem; padding-bottom: 0.9rem }
-.call { font: italic 1rem var(--font-heading) }
+.call { display: flex; align-items: center; justify-content: space-between; gap: 0.6rem }
+.call p { font: italic 1rem var(--font-heading) }
+
+/* It's as wide for "Stop", so that the description doesn't shift when it's pressed. */
+.call button { flex: none; min-width: 7.25rem }

@@ -7,6 +7,7 @@ import ../song/calls { note_at, timbre_of }
 import ../state/journal
 import ../state/listener
 import ../state/pencil
+import ../state/speaker
 import ./cycle { CycleNotes }
 
 pub view Broods() {
@@ -68,9 +69,25 @@ fn summary(entry: Entry) -> Text {
 
 view Notes(species: Species, entry: Entry) {
   <div class="notes">
-    <p class="call">"{species.sounds_like}."</p>
+    <Call species={species}/>
     <CycleNotes species={species} entry={entry}/>
     <GroundNotes species={species} entry={entry}/>
+  </div>
+}
+
+view Call(species: Species) {
+  is_playing = speaker.playback == species
+
+  <div class="call">
+    <p>"{species.sounds_like}."</p>
+    <button
+      class="small"
+      disabled={speaker.status == :unavailable}
+      on.click={if is_playing { speaker.stop_playback() } else { speaker.start_playback(species) }}
+    >
+      <Icon name={if is_playing { icons.square } else { icons.play }}/>
+      if is_playing { "Stop" } else { "Play its call" }
+    </button>
   </div>
 }
 
