@@ -5,6 +5,9 @@ import ../song/mixer { Mixer }
 import ../song/voice { Part }
 
 pub port Audio {
+  // This can be asked before any click. It's false where there's no audio thread, as without https.
+  is_supported() -> Bool
+
   // A browser allows this only after a click or a key press. It's false if there's no sound here.
   open() -> Bool
 
@@ -24,6 +27,10 @@ var wanted: List<Part> = []
 pub data BrowserAudio {}
 
 pub BrowserAudio is Audio {
+  fn is_supported(self) -> Bool {
+    window.supports("AudioContext") and window.supports("AudioWorklet")
+  }
+
   fn open(self) -> Bool { open_context() }
 
   fn resume(self) -> Audio.resume { await resume_context() }

@@ -12,9 +12,13 @@ pub type Status = off | on | unavailable
 pub var status = Status.off
 pub var volume = 70
 
+var is_supported = Audio.is_supported()
 var is_open = false
 var has_started = false
 var is_page_visible = true
+
+// The status only tells of this once she has tried to switch the sound on.
+pub live can_make_sound = @is_supported and @status != :unavailable
 
 // The brood whose call she has asked the notebook for.
 var asked_for: Species? = none

@@ -12,6 +12,8 @@ import ../views/visits {
 type FakeAudio {}
 
 FakeAudio is Audio {
+  fn is_supported(self) -> Bool { true }
+
   fn open(self) -> Bool { true }
 
   fn resume(self) -> Audio.resume { :resumed }
@@ -409,4 +411,11 @@ test "a call can't be played once the sound has failed to start" {
   wait(1s)
   if is_first_try { tab.click("Play its call") }
   expect tab.is_disabled("Play its call") and playing().is_empty()
+}
+
+test "a call can't be played in a browser that has no sound, even before she has tried the switch" {
+  Audio.is_supported.answer_next(false)
+  tab = arrive()
+  wait(1s)
+  expect tab.is_disabled("Play its call") and Audio.open.calls.is_empty()
 }

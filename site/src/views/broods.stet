@@ -82,7 +82,7 @@ view Call(species: Species) {
     <p>"{species.sounds_like}."</p>
     <button
       class="small"
-      disabled={speaker.status == :unavailable}
+      disabled={not speaker.can_make_sound}
       on.click={if is_playing { speaker.stop_playback() } else { speaker.start_playback(species) }}
     >
       <Icon name={if is_playing { icons.square } else { icons.play }}/>
