@@ -101,6 +101,7 @@ def listen(tab, address):
     tab.visit(address, TAP)
     tab.click("Start listening")
     tab.wait_for("the Pharaoh in 1962", f"{near(PHARAOH_HZ)} && volume(0) > 0.02")
+    tab.wait_for("the Pharaoh's entry to open", "shows('Play its call')")
     tab.click("A year earlier")
     tab.wait_for("only the wind in 1961", "pitch() < 500 && volume(0) > 0 && volume(0) < 0.01")
     tab.click("A year later")
@@ -120,10 +121,26 @@ def listen(tab, address):
     tab.click("Sound")
     tab.wait_for("the Pharaoh again", near(PHARAOH_HZ))
 
+    # The notebook's call switches the sound on, in a year when the woods are silent.
+    tab.click("Sound")
+    tab.click("A year earlier")
+    tab.wait_for("silence", "volume(0) === 0 && volume(1) === 0")
+    tab.click("Play its call")
+    in_the_middle = "volume(0) > 0.03 && Math.abs(volume(0) / volume(1) - 1) < 0.05"
+    tab.wait_for("one Pharaoh in the middle", f"{near(PHARAOH_HZ)} && {in_the_middle}")
+    tab.wait_for("the call to end", "button('Play its call') !== undefined")
+    tab.wait_for("the wind after the call", "pitch() < 500 && volume(0) > 0 && volume(0) < 0.01")
+
     # This is how a browser looks to a page that has no https.
     tab.visit(address, "delete BaseAudioContext.prototype.audioWorklet")
     tab.click("Start listening")
     tab.wait_for("a notice that there's no sound", "shows('No sound in this browser.')")
+
+    # Such a page lacks this too, which shows before she has asked for any sound.
+    tab.visit(address, "delete window.AudioWorklet")
+    tab.click("Play without sound")
+    tab.run("document.querySelector('#brood-pharaoh .heading').click()")
+    tab.wait_for("a call that can't be played", "button('Play its call')?.disabled === true")
 
 
 class QuietHandler(http.server.SimpleHTTPRequestHandler):
