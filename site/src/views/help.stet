@@ -17,6 +17,11 @@ pub view Help(on.close) {
       "or pinch to zoom. Stop for a moment in a year, and what you hear is noted down."
     </p>
     <p>
+      <b>"To hear a brood again, "</b>
+      "open its entry and press “Play its call”, in any year and place. One insect calls for ten "
+      "seconds, while the woods are turned down. It's only a sample, so it's never noted or recorded."
+    </p>
+    <p>
       <b>"A brood keeps its cycle exactly, "</b>
       "and sings only where trees have stood ever since it last came up. A fire, an axe or a dam "
       "silences that ground until the trees have been back for a whole cycle."

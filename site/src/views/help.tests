@@ -44,3 +44,9 @@ test "the help explains reserves, the fund and petitions" {
     expect tab.has_text(css(".help"), words)
   }
 }
+
+test "the help explains how to play a call" {
+  tab = arrive()
+  tab.click("How to play")
+  expect tab.has_text(css(".help"), "open its entry and press “Play its call”")
+}
