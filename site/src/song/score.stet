@@ -40,6 +40,7 @@ pub fn score(
   soloists = insects[..min(insects.size, most_soloists)]
   var parts = wind_parts
   for done, chorus in choruses {
+    invariant every part in parts { comes_from(part.source, choruses, none) }
     invariant every earlier in choruses[..done] {
       parts.any(part => part.source == :crowd(earlier.species, 0))
     }
@@ -93,8 +94,7 @@ pub proof fn just_the_singers_are_played(
 ) {
   spec parts =
     score(hear(county, ear, year), insects_near(county, ear, year), ear, volume, playback: playback)
-  spec is_played =
-    parts.any(part => is_call_of(part.source, species) and part.source is not :playback(_))
+  spec is_played = parts.any(part => is_call_of(part.source, species))
   claim if is_played {
     any spot: Spot { county.sings(species, spot, year) }
   }

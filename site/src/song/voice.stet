@@ -37,10 +37,11 @@ pub fn Voice.new(part: Part, seed: u32) -> Voice {
 
 pub fn Voice.has_died_away(self) -> Bool { @part.level == 0.0 and @level < 0.001 }
 
+// This is for the brood in the woods, which a playback isn't.
 pub spec fn is_call_of(source: Source, species: Species) -> Bool {
   match source {
-    :wind(_) => false
-    :crowd(singer, _) | :insect(singer, _) | :playback(singer) => singer == species
+    :wind(_) | :playback(_) => false
+    :crowd(singer, _) | :insect(singer, _) => singer == species
   }
 }
 
