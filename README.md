@@ -16,6 +16,7 @@ it has only been tried in Chromium.
 
 1. **Listen.** Drag or click the map to walk, and turn the dial from 1900 to 2040. The ring is your
    earshot. Zoom in, and the roar parts into single insects. The notebook's rumors say where to look.
+   Once you've heard a brood, "Play its call" in its entry lets you hear it again anywhere.
 2. **Count.** Stop in a year, and what you hear is noted. Guess a brood's cycle, and hear it in a
    second year to confirm that.
 3. **Sketch.** Shade its territory, listening through the pencil. A sketch is charted once it has
@@ -138,9 +139,13 @@ and there were trees there in every year since its last emergence. So it never c
   out of earshot is only tested, and so are loudness and direction.
 - A single insect is only placed for a plot where its brood sings. That it perches on that plot, and
   that she hears just those inside the ring, is only tested.
-- The parts for the mixer have a call for exactly the broods in earshot, and so none for a brood that
-  sings nowhere that year. Given new parts, the mixer sets every other voice to fade out. The proof
-  stops at which parts there are, so their levels and their samples are only tested.
+- Apart from a call that's played from the notebook, the parts for the mixer have a call for exactly
+  the broods in earshot, and so none for a brood that sings nowhere that year. Given new parts, the
+  mixer sets every other voice to fade out. The proof stops at which parts there are, so their levels
+  and their samples are only tested.
+- Those parts have exactly one call from the notebook when one is asked for, which is that brood's, and
+  otherwise none. That the page asks only for a brood that she has heard, and when it stops asking, is
+  only tested.
 
 **Duets.**
 - A county's duets are exactly the pairs of broods that sing on one plot in a year on the dial, once
@@ -201,6 +206,10 @@ but goes on from its own copy of the notes.
   right, and silence. Nobody has judged it by ear, and a phone call has only been faked.
 - That a captioned brood is as loud as the wind, and swells as she walks in. This is measured on the
   samples, in drawn counties, places, zooms and gusts, through the pencil, and with six broods at once.
+  It's as loud as the wind during a call from the notebook too.
+- Playing a call: each species' level in the worst gust, the 10 dB, the fades, each way that it ends,
+  and that it changes no caption, note or take. With none playing, the samples at four places and years
+  add up as they did before there were calls. test/listen.py hears one in the built site.
 - The page, in Chromium: gestures and their interruptions, the marks on the dial, what's on the
   canvases, that the ring is drawn where earshot ends, saving, damaged notebooks and their notice,
   the county that the bare address opens, two tabs, a tab that has missed another's save, and small
