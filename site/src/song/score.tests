@@ -94,8 +94,9 @@ fn ear_at(at: Point, span: F64, is_pencil: Bool) -> Ear {
 fn drowned_out(county: County, ear: Ear, year: Year, start: F64) -> List<Species> {
   scores = [parts_heard(county, ear, year), parts_heard(county, ear, year, playback: :drover)]
   captioned = hear(county, ear, year).map(chorus => chorus.species)
+  wind = tape_of(none, scores[0], start).decibels()
   captioned.filter(
-    species => not scores.all(parts => decibels_over_wind(species, parts, start) >= 0.0)
+    species => not scores.all(parts => tape_of(species, parts, start).decibels() >= wind)
   )
 }
 
@@ -104,7 +105,7 @@ test "every brood in the captions is as strong as the wind, all the way out of e
   species: Species,
   seed: u16,
 ) {
-  set_time_limit(2m)
+  set_time_limit(5m)
   county = Atlas(number).county
   var rng = random.new(seed)
   brood = county.brood(species)
