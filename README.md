@@ -104,9 +104,15 @@ Where the brief was silent, this is what was decided:
 
 ## What's proved
 
-These hold for any land and any broods. No claim says what the page draws, or that it passes these
-functions the year and the place that it shows, or the land with or without her reserves as the rules
-ask. That's left to the page tests.
+The rules below are proved for any land and any broods. The proofs stop short of the page itself, which
+leaves four things that are only tested:
+
+- What's drawn, and the words of every caption, message and piece of advice.
+- That a press acts on the brood, reserve, year and place that she meant. REVIEWS.md has a bug here:
+  a double click on "Give up" gives up the next reserve too.
+- That the page gives each rule the right land, with or without her reserves.
+- That a change is saved, and that a second tab goes by the newest notebook. Where a rule says that
+  something stays in the notebook, the browser can still lose it, as "Limits" says.
 
 **Singing.** A brood sings on a plot exactly when the year fits its cycle, the plot is in its home,
 and there were trees there in every year since its last emergence. So it never comes back in under
@@ -115,37 +121,34 @@ and there were trees there in every year since its last emergence. So it never c
 **Reserves.**
 - A plot has trees in a year exactly when it would have had them anyway, or a reserve that covers it
   has spared or regrown them, by the rule above. A reserve covers the plots within two rows and two
-  columns of its own. That its outline goes round just those is only tested.
-- Whichever others there are, a reserve changes no plot outside its square, and no trees before its
-  year. Adding reserves never silences a brood on any plot in any year.
+  columns of its own.
+- A reserve changes no plot outside its square, and no trees before its year, whatever other reserves
+  she has. Adding reserves never silences a brood on any plot in any year.
 - A reserve is founded exactly when it's new and she can pay $1 for each of its years. It stays until
   she gives it up. What she has left is $200 less the prices of those that she keeps, and is never
-  below zero. That a second tab goes by the newest notebook is only tested.
+  below zero.
 - Founding one or giving it up changes no noted year, guess, sketch, chart or take.
 
 **Petitions.**
 - One has arrived exactly when its brood's cycle is confirmed.
 - It's granted exactly when she has made a take for it on its plot in its year, and the brood sings
-  there then. A miss is put down to the plot first, then the year, and otherwise the woods. Its words
-  are only tested.
-- The last year that works is worked out exactly: a reserve on the petition's plot lets the brood sing
-  there if it's founded in that year or before, and not if it's later. Choosing three is only tested.
+  there then. A miss is put down to the plot first, then the year, and otherwise the woods.
+- A petition's deadline is exact: a reserve on its plot lets the brood sing there if it's founded in
+  that year or before, and not if it's later. That a county's three petitions can all be granted within
+  the fund is only tested.
 
 **Hearing.**
-- A brood is heard exactly when it sings on a plot in earshot. It's listed once, and its strength is
-  never zero.
-- Any plot with a point inside the ring, by more than a rounding, is in earshot. A plot in earshot
-  has its middle within about half a plot of the square round the ring. That the square's corners are
-  out of earshot is only tested, and so are loudness and direction.
+- A brood is heard exactly when it sings on a plot in earshot, and is listed once. How loud it is, and
+  from which side, is only tested.
+- Every plot that's partly inside the ring is in earshot, and no plot beyond the square round the ring
+  is, give or take a rounding. That the corners of that square are out of earshot is only tested.
 - A single insect is only placed for a plot where its brood sings. That it perches on that plot, and
   that she hears just those inside the ring, is only tested.
-- Apart from a call that's played from the notebook, the parts for the mixer have a call for exactly
-  the broods in earshot, and so none for a brood that sings nowhere that year. Given new parts, the
-  mixer sets every other voice to fade out. The proof stops at which parts there are, so their levels
-  and their samples are only tested.
-- Those parts have exactly one call from the notebook when one is asked for, which is that brood's, and
-  otherwise none. That the page asks only for a brood that she has heard, and when it stops asking, is
-  only tested.
+- The list of sounds to play has exactly the broods in earshot, apart from the wind and a call from the
+  notebook. Any sound that leaves the list is set to fade out. That those on it are really played, and
+  how loudly, is only tested.
+- The list has one call from the notebook while one is asked for, which is that brood's, and otherwise
+  none. That only a brood that she has heard can be played, and when its call ends, is only tested.
 
 **Duets.**
 - A county's duets are exactly the pairs of broods that sing on one plot in a year on the dial, once
@@ -168,14 +171,12 @@ and there were trees there in every year since its last emergence. So it never c
   larger than the brood's home never does.
 - Check finds a year enough exactly when her sketch and that year's chorus, on the land as it now is,
   cover 70% of the territory between them. So it never sends her away from a year in which she could
-  finish by shading what she hears. Its words, and that they name only the year in which she pressed
-  it, are only tested.
+  finish by shading what she hears.
 - A brood becomes charted exactly when its saved sketch is checked and passes, whatever her reserves.
 - When notebooks are rescued from a damaged text, those listed as lost are exactly those that aren't
-  kept. That the notice appears, and names them, is only tested.
-- A change goes into its own county's notebook, and no other. The compiler checks that nothing saves
-  to the browser but `journal.write`, and the function that remembers the county's number. That the
-  few lines of `journal.write` save the change, for the county that she's in, is only tested.
+  kept. That the undamaged ones are kept, and unchanged, is only tested.
+- A change goes into its own county's notebook, and no other. The compiler checks that the page saves
+  in just two places: one for the notebooks, and one for the county's number.
 
 ## What's checked as it runs
 
