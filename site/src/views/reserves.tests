@@ -1,8 +1,8 @@
 import test_tabs { BrowserTab, TestColor, css, wait }
 import ../rules/samples { reserve_at }
 import ./visits {
-  arrive, change_in_another_tab, found_reserve, land_along, open_section, pixel_of, plan_reserve,
-  shelf_saved, stand_at, year_shown,
+  arrive, arrive_by_phone, change_in_another_tab, found_reserve, land_along, open_section, pixel_of,
+  plan_reserve, shelf_saved, stand_at, year_shown,
 }
 
 with test_tabs
@@ -169,4 +169,83 @@ test "two open tabs share one fund" {
   expect text_of(other, ".refusal") == ""
   other.click("Found it")
   expect listed(one) == ["1931, near Hollis Hollow"] and text_of(one, ".fund") == "$90 left of $200"
+}
+
+// She doesn't walk, so they're all on one plot.
+fn found_in(tab: BrowserTab, years: [Int]) {
+  open_section(tab, "Woods")
+  for year in years {
+    tab.type("Year", "{year}")
+    tab.click("Plan a reserve")
+    tab.click("Found it")
+  }
+
+  wait(6s)  // On a phone, the toasts lie over the list.
+}
+
+fn give_up_button(year: Int) -> Text { "Give up {year}, near Hollis Hollow" }
+
+fn years_kept(tab: BrowserTab) -> List<Int> {
+  shelf_saved(tab).notebook(1).reserves.map(reserve => Int(reserve.year))
+}
+
+fn middle_of_target(tab: BrowserTab, target: Str) -> (F64, F64) {
+  tab.focus(target)  // This scrolls it into view.
+  box = tab.bounding_box(target)
+  (box.x + box.width / 2.0, box.y + box.height / 2.0)
+}
+
+type Pointer = mouse | finger
+
+// Presses a point of the window, whatever is there by now.
+fn press_at(tab: BrowserTab, pointer: Pointer, x: F64, y: F64) {
+  if pointer == :finger {
+    tab.finger_down(css(".page"), x, y)
+    tab.finger_up()
+  } else {
+    tab.point_at(css(".page"), x, y)
+    tab.pointer_down()
+    tab.pointer_up()
+  }
+}
+
+test "a double click or a double tap on Give up gives up one reserve" {
+  set_time_limit(2m)
+  (pointer, gap) = each((Pointer.mouse, 120ms), (Pointer.mouse, 400ms), (Pointer.finger, 150ms))
+  tab = if pointer == :finger { arrive_by_phone(390, 800) } else { arrive() }
+  found_in(tab, [2000, 1990, 2010])
+  expect text_of(tab, ".fund") == "$77 left of $200"
+  (x, y) = middle_of_target(tab, give_up_button(2000))
+  press_at(tab, pointer, x, y)
+  expect years_kept(tab) == [1990, 2010]
+  wait(gap)
+  press_at(tab, pointer, x, y)
+  tab.reload()
+  tab.click("Play without sound")
+  open_section(tab, "Woods")
+  expect listed(tab) == ["1990, near Hollis Hollow", "2010, near Hollis Hollow"]
+  expect text_of(tab, ".fund") == "$118 left of $200"
+}
+
+test "presses on Give up a second apart each count, and so do quick ones on the year and the zoom" {
+  set_time_limit(2m)
+  tab = arrive()
+  found_in(tab, [2000, 1990, 2010])
+  (x, y) = middle_of_target(tab, give_up_button(2000))
+  for _ in 0..2 {
+    press_at(tab, :mouse, x, y)
+    wait(1s)
+  }
+
+  expect years_kept(tab) == [2010] and text_of(tab, ".fund") == "$169 left of $200"
+  width = tab.bounding_box(css(".reserve")).width
+  for button in ["A year later", "Zoom in"] {
+    tab.click(button)
+    wait(120ms)
+    tab.click(button)
+  }
+
+  wait(1s)
+  expect year_shown(tab) == "2012"
+  expect tab.bounding_box(css(".reserve")).width.is_near(4.0 * width, 1.0)
 }

@@ -1,6 +1,6 @@
 // Steps that the page tests share. They visit county 1, whose broods are in atlas.tests.
 import json
-import test_tabs { BrowserTab, TestColor, css, open_tab, wait }
+import test_tabs { BrowserTab, TestColor, css, open_blank_tab, open_tab, wait }
 import ../invent/atlas { Atlas, CountyNumber }
 import ../rules/changes { Change }
 import ../rules/hearing { Ear }
@@ -16,6 +16,17 @@ pub fn arrive(address: Str = "/") -> BrowserTab {
   tab = open_tab(address)
   tab.set_frame_rate(4)
   tab.click("Play without sound")
+  tab
+}
+
+// The same on a touch screen, with the sound on.
+pub fn arrive_by_phone(width: Int, height: Int) -> BrowserTab {
+  tab = open_blank_tab()
+  tab.add_touch_screen()
+  tab.resize(width, height)
+  tab.visit("/")
+  tab.set_frame_rate(4)
+  tab.tap("Start listening")
   tab
 }
 
