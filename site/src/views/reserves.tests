@@ -1,5 +1,6 @@
 import test_tabs { BrowserTab, TestColor, css, wait }
 import ../rules/samples { reserve_at }
+import ../rules/years { Year }
 import ./visits {
   arrive, arrive_by_phone, change_in_another_tab, found_reserve, land_along, open_section, pixel_of,
   plan_reserve, shelf_saved, stand_at, year_shown,
@@ -248,4 +249,56 @@ test "presses on Give up a second apart each count, and so do quick ones on the 
   wait(1s)
   expect year_shown(tab) == "2012"
   expect tab.bounding_box(css(".reserve")).width.is_near(4.0 * width, 1.0)
+}
+
+type Row = Int where 0 <= it < 4
+type Gap = Int where 0 <= it < 480
+type Drift = Int where -6 <= it <= 6
+
+const years_listed = [2000, 1990, 2010, 2030]
+
+test "two presses in one place within half a second give up just the reserve beside the first" (
+  pointer: Pointer,
+  row: Row,
+  gap: Gap,
+  drift: Drift,
+) {
+  set_time_limit(5m)
+  tab = if pointer == :finger { arrive_by_phone(390, 800) } else { arrive() }
+  found_in(tab, years_listed)
+  (x, y) = middle_of_target(tab, give_up_button(years_listed[row]))
+  press_at(tab, pointer, x, y)
+  wait(Duration.from_ms(gap))
+  press_at(tab, pointer, x + F64(drift), y + F64(drift))
+  expect years_kept(tab) == years_listed.filter(year => year != years_listed[row])
+}
+
+test "quick presses in different places each give up their own reserve" {
+  set_time_limit(2m)
+  tab = arrive()
+  found_in(tab, years_listed)
+  for year in [2010, 1990] { tab.click(give_up_button(year)) }
+  tab.double_click(give_up_button(2030))
+  tab.press_in(give_up_button(2000), "enter")
+  expect years_kept(tab) == []
+}
+
+test "a press gives up no reserve but the one that she aimed at, even if the list moves meanwhile" {
+  set_time_limit(2m)
+  (aimed_at, gone) = each((1990, 2000), (1990, 1990), (2000, 2010))
+  is_key = each(true, false)
+  tab = arrive()
+  found_in(tab, years_listed)
+  if is_key {
+    tab.focus(give_up_button(aimed_at))
+  } else {
+    tab.hover(give_up_button(aimed_at))
+    tab.pointer_down()
+  }
+
+  change_in_another_tab(tab, 1, :give_up(reserve_at(16.5, 30.5, Year(gone))))
+  if is_key { tab.press("enter") } else { tab.pointer_up() }
+  for year in years_listed {
+    expect years_kept(tab).has(year) or year == aimed_at or year == gone
+  }
 }
