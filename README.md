@@ -44,6 +44,7 @@ closing the welcome, or that you last chose under "Another county", in any tab.
 - A reserve changes nothing before its year or outside its square, and never silences a brood.
 - Her reserves in a county never cost more than its fund, even with two tabs, and every county's three
   petitions can be granted together within it.
+- She never loses a reserve that she didn't choose to give up.
 - Playing a call from the notebook never notes a year, confirms a cycle or counts in a take.
 - One call plays at a time, and only of a brood that she has heard in this county.
 - When no call is playing, nothing is added to the sound of the woods, and nothing is turned down.
@@ -68,6 +69,8 @@ Reserves and petitions:
 - Each county gives her $200, and a reserve costs $1 for each year from its own through 2040. One
   that she can't afford is refused, and the same plot and year again changes nothing. Giving one up
   refunds it all, and loses no noted year, confirmed cycle, chart or take.
+- "Give up" works at once, without asking. It ignores a press that comes within half a second and 20
+  pixels of the one before, wherever on the page that was. Quick presses on other buttons each count.
 - Each county has three petitions, for different broods, and one comes when its brood's cycle is
   confirmed. It names a plot and a decade. It's granted by a recording of the brood on that plot, in
   its year of that decade, when it would be silent there without a reserve.
@@ -108,8 +111,7 @@ The rules below are proved for any land and any broods. The proofs stop short of
 leaves four things that are only tested:
 
 - What's drawn, and the words of every caption, message and piece of advice.
-- That a press acts on the brood, reserve, year and place that she meant. REVIEWS.md has a bug here:
-  a double click on "Give up" gives up the next reserve too.
+- That a press acts on the brood, reserve, year and place that she meant.
 - That the page gives each rule the right land, with or without her reserves.
 - That a change is saved, and that a second tab goes by the newest notebook. Where a rule says that
   something stays in the notebook, the browser can still lose it, as "Limits" says.
@@ -200,6 +202,8 @@ but goes on from its own copy of the notes.
 - Each keeps its three petitions, which are pinned in the same way in invent/pinned_petitions.txt. In
   all 99, they follow the rules above, and the fund grants them together, by a search of every year.
 - That a notebook from before there were reserves opens with none.
+- That a press gives up only the reserve that she aimed at: for each row, by mouse and finger, and
+  when another tab moves the list under her.
 - The captions, the camera, and the ending's note about a pair that meets after 2040.
 - The sound, in three stretches. Page tests follow the year, the place, the zoom, the pencil, the
   volume, the switch and a hidden tab to what the audio is told to play. Other tests follow that to

@@ -5,6 +5,7 @@ import ./state/audio { Audio, BrowserAudio }
 import ./state/journal
 import ./state/keys
 import ./state/listener
+import ./state/presses
 import ./views/dial { Dial }
 import ./views/help { Help }
 import ./views/map { CountyMap }
@@ -17,7 +18,7 @@ with Audio = BrowserAudio {}
 claim never uses Storage.set except [journal.write, listener.remember_county]
 
 view Page() {
-  <div class="page light" on.keydown={keys.press(event)}>
+  <div class="page light" on.keydown={keys.press(event)} on.pointerdown={presses.note(event)}>
     <main class="field dark">
       <CountyMap/>
       <Dial/>

@@ -4,6 +4,7 @@ import ../rules/land { middle_of, spots_in }
 import ../rules/reserve { Reserve, fund }
 import ../state/journal
 import ../state/listener
+import ../state/presses
 import ../state/warden
 
 pub view Reserves() {
@@ -25,7 +26,10 @@ pub view Reserves() {
     </header>
     if warden.is_planning { <Plan/> }
     <ul>
-      for i, reserve in listener.reserves key i { <Kept reserve={reserve}/> }
+      // A button stays with its reserve, since the list can move while she's pressing it.
+      for reserve in listener.reserves key "{reserve.spot}-{reserve.year}" {
+        <Kept reserve={reserve}/>
+      }
     </ul>
     if listener.reserves.is_empty() and not warden.is_planning {
       <p class="muted">"A reserve keeps its woods from the axe, and lets its fields grow back."</p>
@@ -76,7 +80,9 @@ fn cancel() {
   Window.focus("plan-a-reserve")
 }
 
-fn give_up(reserve: Reserve) {
+// The first half of a double press may have put this reserve under her hand.
+fn give_up(reserve: Reserve, click: PointerEvent) {
+  if presses.is_repeat(click) { return }
   warden.give_up(reserve)
   Window.focus("plan-a-reserve")
 }
@@ -87,7 +93,7 @@ view Kept(reserve: Reserve) {
   <li>
     <button class="link" on.click={warden.visit(reserve)}>{name}</button>
     <span class="muted">"${reserve.price()}"</span>
-    <button class="ghost small" aria-label="Give up {name}" on.click={give_up(reserve)}>
+    <button class="ghost small" aria-label="Give up {name}" on.click={give_up(reserve, event)}>
       "Give up"
     </button>
   </li>
