@@ -1,0 +1,74 @@
+// That the dial, the sound switch and the sketching tools can be used on a small screen.
+import test_tabs { BoundingBox, BrowserTab, css, wait }
+import ./visits { arrive_by_phone, shelf_saved }
+
+with test_tabs
+
+fn is_inside(box: BoundingBox, outer: BoundingBox) -> Bool {
+  outer.x - 0.5 <= box.x
+    and outer.y - 0.5 <= box.y
+    and box.x + box.width <= outer.x + outer.width + 0.5
+    and box.y + box.height <= outer.y + outer.height + 0.5
+}
+
+// The panel is in the window and clear of the notebook, and all its parts are in it and apart.
+fn expect_whole(tab: BrowserTab, panel: Str, parts: Str) {
+  outer = tab.bounding_box(css(panel))
+  expect is_inside(outer, tab.bounding_box(css(".page")))
+  expect not outer.overlaps(tab.bounding_box(css(".notebook")))
+  boxes = tab.bounding_boxes(css("{panel} :is({parts})"))
+  for i, box in boxes {
+    expect is_inside(box, outer) and box.width >= 24.0
+    expect not boxes[..i].any(other => other.overlaps(box))
+  }
+
+  expect not tab.overflows_horizontally(css("{panel} :is({parts})"))
+}
+
+fn expect_a_whole_dial(tab: BrowserTab) {
+  expect_whole(tab, ".dial", "button, small, .knob, .volume input")
+  years = tab.bounding_boxes(css(".decade"))
+  expect years.size >= 4 and years.all(year => is_inside(year, tab.bounding_box(css(".dial"))))
+  for i in 1..years.size {
+    expect years[i].x >= years[i - 1].x + years[i - 1].width + 4.0
+  }
+}
+
+fn expect_room_to_sketch(tab: BrowserTab) {
+  expect_whole(tab, ".toolbar", "button, p")
+  (map, tools) = (tab.bounding_box(css("#map")), tab.bounding_box(css(".toolbar")))
+  expect not tools.overlaps(tab.bounding_box(css(".dial")))
+  expect not tools.overlaps(tab.bounding_box("Zoom in"))
+
+  // The band is across the whole map, with the ring's center in its middle.
+  band = BoundingBox { ..map, y: map.y + map.height / 2.0 - 60.0, height: 120.0 }
+  expect is_inside(band, map) and not tools.overlaps(band)
+}
+
+test "on a phone held sideways, the dial is whole and the sound can be switched off" {
+  set_time_limit(2m)
+  (width, height) = each((640, 360), (640, 280), (667, 375), (568, 280))
+  tab = arrive_by_phone(width, height)
+  expect_a_whole_dial(tab)
+  expect tab.attribute("Sound", "aria-pressed") == "true"
+  tab.tap("Sound")
+  expect tab.attribute("Sound", "aria-pressed") == "false"
+}
+
+test "on a small phone she can see and shade the ring's center, and read Check's advice" {
+  set_time_limit(2m)
+  (width, height) =
+    each((640, 360), (640, 280), (667, 375), (568, 280), (844, 300), (360, 640), (320, 568))
+  tab = arrive_by_phone(width, height)
+  wait(1s)
+  tab.press_in("Sketch its territory", "enter")  // The new voice's toast may lie over it.
+  expect_room_to_sketch(tab)
+  tab.tap(css("#map"))
+  expect shelf_saved(tab).notebook(1).entry(:pharaoh).sketch.has(30 * 64 + 16)
+  tab.tap("Check")
+  expect tab.has_text(css(".toolbar p"), "There's enough still to be found in 1962.")
+  expect_room_to_sketch(tab)
+  expect not tab.bounding_box(css(".toast")).overlaps(tab.bounding_box(css(".toolbar")))
+  tab.tap("Done")
+  expect tab.count(css(".toolbar")) == 0
+}
