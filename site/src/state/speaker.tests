@@ -9,9 +9,9 @@ import ../views/visits {
   years_saved,
 }
 
-type FakeAudio {}
+pub data FakeAudio {}
 
-FakeAudio is Audio {
+pub FakeAudio is Audio {
   fn is_supported(self) -> Bool { true }
 
   fn open(self) -> Bool { true }

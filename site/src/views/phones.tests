@@ -1,8 +1,11 @@
 // That the dial, the sound switch and the sketching tools can be used on a small screen.
 import test_tabs { BoundingBox, BrowserTab, css, wait }
-import ./visits { arrive_by_phone, shelf_saved }
+import ../rules/land { every_spot }
+import ../state/audio { Audio }
+import ../state/speaker { FakeAudio }
+import ./visits { arrive, arrive_by_phone, change_in_another_tab, shelf_saved }
 
-with test_tabs
+with test_tabs, Audio = FakeAudio {}
 
 fn is_inside(box: BoundingBox, outer: BoundingBox) -> Bool {
   outer.x - 0.5 <= box.x
@@ -37,12 +40,11 @@ fn expect_a_whole_dial(tab: BrowserTab) {
 fn expect_room_to_sketch(tab: BrowserTab) {
   expect_whole(tab, ".toolbar", "button, p")
   (map, tools) = (tab.bounding_box(css("#map")), tab.bounding_box(css(".toolbar")))
-  expect not tools.overlaps(tab.bounding_box(css(".dial")))
-  expect not tools.overlaps(tab.bounding_box("Zoom in"))
 
   // The band is across the whole map, with the ring's center in its middle.
   band = BoundingBox { ..map, y: map.y + map.height / 2.0 - 60.0, height: 120.0 }
   expect is_inside(band, map) and not tools.overlaps(band)
+  expect [css(".dial"), "Zoom in"].all(other => not tools.overlaps(tab.bounding_box(other)))
 }
 
 test "on a phone held sideways, the dial is whole and the sound can be switched off" {
@@ -71,4 +73,32 @@ test "on a small phone she can see and shade the ring's center, and read Check's
   expect not tab.bounding_box(css(".toast")).overlaps(tab.bounding_box(css(".toolbar")))
   tab.tap("Done")
   expect tab.count(css(".toolbar")) == 0
+}
+
+// A layout is tightest just past a size at which it changes, so most of these are one over a rem.
+const widths = [320, 353, 390, 481, 545, 568, 625, 689, 769, 833, 849, 961, 1153]
+const heights = [280, 375, 513, 568, 705, 849]
+
+test "from the least sizes up, everything is whole and she has room, with the longest advice" {
+  set_time_limit(5m)
+  (has_touch, has_sound) = each((true, true), (true, false), (false, true))
+  if not has_sound { Audio.open.answer_next(false) }
+  tab = if has_touch { arrive_by_phone(1280, 800) } else { arrive() }
+  tab.set_reduced_motion(true)
+  wait(7s)
+  tab.click("Sketch its territory")
+  change_in_another_tab(tab, 1, :shade(:pharaoh, every_spot()[..200]))
+  tab.click("A year earlier")
+  tab.click("Check")
+  expect tab.has_text(css(".toolbar p"), "listen in its other years. But 100% of your sketch")
+  for width in widths {
+    for height in heights {
+      if width < 568 and height < 568 { continue }
+      tab.resize(width, height)
+      expect_room_to_sketch(tab)
+      expect_a_whole_dial(tab)
+      expect tab.bounding_box(css(".notebook")).height >= 44.0
+      expect not tab.overflows_horizontally(css("html, .notebook"))
+    }
+  }
 }
