@@ -33,6 +33,12 @@ sound, which needs https or localhost. There are 99 counties, and `?county=12` l
 browser keeps a notebook for each. The bare address opens the county where you last began playing, by
 closing the welcome, or that you last chose under "Another county", in any tab.
 
+The page fits any window from 568 by 280 pixels sideways, and from 320 by 568 upright. At those sizes
+and up, the dial's buttons, the sound switch and the sketching tools are whole, the dial's years don't
+touch, and at least 120 pixels of the map's height, round the ring's center, are clear of the tools. On
+a small screen the tools and the messages keep off the map, and take their room from the notebook,
+which scrolls.
+
 ## The rules
 
 - A brood sings only in years that fit its exact cycle, and only where woodland has stood since its
@@ -217,8 +223,8 @@ but goes on from its own copy of the notes.
   add up as they did before there were calls. test/listen.py hears one in the built site.
 - The page, in Chromium: gestures and their interruptions, the marks on the dial, what's on the
   canvases, that the ring is drawn where earshot ends, saving, damaged notebooks and their notice,
-  the county that the bare address opens, two tabs, a tab that has missed another's save, and small
-  screens. So are the reserves and petitions as she sees them, and that the map, the captions, the
+  the county that the bare address opens, two tabs, a tab that has missed another's save, and the
+  layout at some 70 sizes, on emulated phones. So are the reserves and petitions as she sees them, and that the map, the captions, the
   sound and the letters follow her reserves.
 
 ## Limits

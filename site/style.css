@@ -16,7 +16,7 @@ body { background: var(--night) }
 
 .page {
   display: grid;
-  grid-template: minmax(0, 1fr) / minmax(0, 1fr) var(--notebook-width);
+  grid-template: "field tools" auto "field notebook" minmax(0, 1fr) / minmax(0, 1fr) var(--notebook-width);
   height: 100dvh;
 }
 
@@ -32,6 +32,7 @@ body { background: var(--night) }
 dialog, .toast { background: var(--paper) }
 
 .field {
+  grid-area: field;
   display: grid;
   grid-template-rows: minmax(0, 1fr) auto;
   min-width: 0;
@@ -52,18 +53,24 @@ dialog, .toast { background: var(--paper) }
 .detail p { margin: 0; font-size: 0.85rem; line-height: 1.35 }
 
 .toasts { --toasts-inset: 0.75rem calc(var(--notebook-width) + 0.75rem) auto auto }
+.small-screen .toasts { --toasts-inset: auto 0.5rem 0.5rem auto }
 
 /* A notice may name every county, so it scrolls, and its button stays in view. */
 .toast[data-kind="warning"] { align-items: start; max-height: 6rem; overflow-y: auto }
 .toast[data-kind="warning"] button { position: sticky; top: 0 }
 
 @media (max-width: 60rem) {
-  :root { --notebook-width: 19.5rem }
+  :root { --notebook-width: min(19.5rem, 50vw) }
+}
+
+/* Toasts keep to the notebook, so that they don't cover the map or the dial. */
+@media (orientation: landscape) {
+  .small-screen .toasts { max-width: calc(var(--notebook-width) - 1rem) }
 }
 
 /* On a tall screen the notebook goes below, and scrolls by itself so that the map stays in view. */
 @media (max-width: 60rem) and (orientation: portrait) {
   :root { --notebook-width: 0rem }
-  .page { grid-template: minmax(0, 62fr) minmax(0, 38fr) / minmax(0, 1fr) }
+  .page { grid-template: "field" 62% "tools" auto "notebook" minmax(0, 1fr) / minmax(0, 1fr) }
   .toasts { --toasts-inset: auto 0.5rem 0.5rem auto }
 }

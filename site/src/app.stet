@@ -5,11 +5,14 @@ import ./state/audio { Audio, BrowserAudio }
 import ./state/journal
 import ./state/keys
 import ./state/listener
+import ./state/pencil
 import ./state/presses
+import ./state/screen
 import ./views/dial { Dial }
 import ./views/help { Help }
 import ./views/map { CountyMap }
 import ./views/notebook { NotebookPanel }
+import ./views/toolbar { Toolbar }
 import ./views/welcome { Welcome }
 
 with Audio = BrowserAudio {}
@@ -18,11 +21,17 @@ with Audio = BrowserAudio {}
 claim never uses Storage.set except [journal.write, listener.remember_county]
 
 view Page() {
-  <div class="page light" on.keydown={keys.press(event)} on.pointerdown={presses.note(event)}>
+  <div
+    class="page light"
+    class.small-screen={screen.is_small}
+    on.keydown={keys.press(event)}
+    on.pointerdown={presses.note(event)}
+  >
     <main class="field dark">
       <CountyMap/>
       <Dial/>
     </main>
+    if screen.is_small and pencil.subject is some(species) { <Toolbar species={species}/> }
     <NotebookPanel/>
     if not listener.has_begun { <Welcome on.close={begin()}/> }
     if keys.shows_help { <Help on.close={keys.show_help(false)}/> }

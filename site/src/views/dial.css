@@ -16,6 +16,7 @@
 
 /* There's a short tick for each of the 140 years, and each decade adds a long one. */
 .ruler {
+  container-type: inline-size;
   position: relative;
   height: 1.6rem;
   background: linear-gradient(90deg, #55645a 1px, transparent 1px) 0 0 / calc(100% / 140) 4px repeat-x;
@@ -25,10 +26,18 @@
   position: absolute;
   translate: -50%;
   padding-top: 9px;
-  background: linear-gradient(#a9b3a0, #a9b3a0) top / 1px 8px no-repeat;
   color: #a9b3a0;
   font-size: 0.7rem;
   line-height: 1.3;
+}
+
+/* The tick stays where there's no room for the year. */
+.decade::before {
+  content: "";
+  position: absolute;
+  inset: 0;
+  background: linear-gradient(#a9b3a0, #a9b3a0) top / 1px 8px no-repeat;
+  visibility: visible;
 }
 
 .cursor {
@@ -60,7 +69,11 @@ input::-moz-range-thumb { width: 16px; height: 5rem; border: 0 }
 .scale:has(:focus-visible) { outline: 2px solid var(--ring); outline-offset: 4px; border-radius: 2px }
 
 @media (max-width: 72rem) {
-  .decade:nth-child(even) { color: transparent }
+  .decade:nth-child(even) { visibility: hidden }
+}
+
+@media (max-width: 66rem) {
+  .steps { margin-left: -0.6rem }
 }
 
 @media (max-width: 60rem), (max-height: 32rem) {
@@ -75,6 +88,14 @@ input::-moz-range-thumb { width: 16px; height: 5rem; border: 0 }
   .words { position: absolute; width: 1px; height: 1px; overflow: hidden; clip-path: inset(50%) }
 }
 
-@media (max-width: 22rem) {
-  .decade:nth-child(4n + 3) { color: transparent }
+/* Beside the notebook, the buttons need the room under the knob too. */
+@media (max-width: 53rem) and (orientation: landscape) {
+  .dial { --knob-size: 4.8rem; grid-template-areas: "knob scale" "steps steps" }
+  .steps { margin: 0 -0.6rem 0 0 }
+  .steps .icon { flex: none; width: 2.25rem; min-width: 0 }
+  .steps .small { flex-shrink: 9; min-width: 5.75rem; padding: 0 0.4rem; line-height: 1; white-space: normal }
+}
+
+@container (max-width: 12.5rem) {
+  .decade:nth-child(4n + 3) { visibility: hidden }
 }

@@ -11,6 +11,7 @@ import ../rules/requests { Recording }
 import ../state/listener
 import ../state/pencil
 import ../state/recorder
+import ../state/screen
 import ../state/warden
 import ./layers { InkLayer, LandLayer, SongLayer }
 import ./readout { Readout }
@@ -50,7 +51,7 @@ pub view CountyMap() {
       for i, petition in recorder.petitions key i { <PetitionMark petition={petition}/> }
     </div>
     <Readout/>
-    if pencil.subject is some(species) { <Toolbar species={species}/> }
+    if not screen.is_small and pencil.subject is some(species) { <Toolbar species={species}/> }
     <Buttons
       can_zoom_in={listener.camera.span > closest_span}
       can_zoom_out={listener.camera.span < widest_span}

@@ -3,7 +3,9 @@ import test_tabs { BoundingBox, BrowserTab, css, wait }
 import ../rules/land { every_spot }
 import ../state/audio { Audio }
 import ../state/speaker { FakeAudio }
-import ./visits { arrive, arrive_by_phone, change_in_another_tab, shelf_saved }
+import ./visits {
+  arrive, arrive_by_phone, change_in_another_tab, learn_every_cycle, open_section, shelf_saved,
+}
 
 with test_tabs, Audio = FakeAudio {}
 
@@ -76,8 +78,8 @@ test "on a small phone she can see and shade the ring's center, and read Check's
 }
 
 // A layout is tightest just past a size at which it changes, so most of these are one over a rem.
-const widths = [320, 353, 390, 481, 545, 568, 625, 689, 769, 833, 849, 961, 1153]
-const heights = [280, 375, 513, 568, 705, 849]
+const widths = [320, 353, 390, 481, 545, 568, 625, 689, 769, 833, 849, 961, 1057, 1153]
+const heights = [280, 375, 513, 568, 577, 849]
 
 test "from the least sizes up, everything is whole and she has room, with the longest advice" {
   set_time_limit(5m)
@@ -101,4 +103,16 @@ test "from the least sizes up, everything is whole and she has room, with the lo
       expect not tab.overflows_horizontally(css("html, .notebook"))
     }
   }
+}
+
+test "the narrowest notebook has room for its tabs and its letters" {
+  set_time_limit(2m)
+  tab = arrive_by_phone(568, 280)
+  learn_every_cycle(tab, 1)
+  for section in ["Broods", "Duets", "Woods"] {
+    open_section(tab, section)
+    expect not tab.overflows_horizontally(css(".notebook, [role=tablist]"))
+  }
+
+  expect tab.is_visible("4 to record")
 }

@@ -14,10 +14,19 @@
 p { margin: 0; font-size: 0.85rem; line-height: 1.35 }
 b { color: var(--glow) }
 .tools { display: flex; flex-wrap: wrap; align-items: center; gap: 0.3rem }
-.primary { margin-left: auto }
+.finish { display: flex; gap: inherit; margin-left: auto }
 
-/* There's no room beside the zoom buttons, so it lies over them. A pinch still zooms. */
-@media (max-width: 34rem), (max-height: 32rem) {
-  .toolbar { z-index: 2; inset: auto 0 0; gap: 0.3rem; width: auto; padding: 0.4rem 0.5rem; border-radius: 0; background: var(--night) }
-  p { font-size: 0.78rem }
+/* The buttons come first, so that they stay put when the advice changes. */
+.docked {
+  position: static;
+  grid-area: tools;
+  gap: 0.3rem;
+  width: auto;
+  padding: 0.4rem 0.5rem;
+  border-radius: 0;
+  background: var(--night);
 }
+
+.docked .tools { order: -1; gap: 0.2rem 0.1rem }
+.docked button:not(.icon) { padding-inline: 0.35rem }
+.docked p { font-size: 0.78rem }

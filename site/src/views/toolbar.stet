@@ -1,13 +1,19 @@
-// The tools that lie on the map while the listener is sketching.
+// The tools for sketching. They lie on the map, or on a small screen above the notebook.
 import icons { Icon }
 import ../paint/colors
 import ../rules/sketch { Verdict, least_covered, most_astray }
 import ../rules/species { Species }
 import ../state/journal
 import ../state/pencil { Tool }
+import ../state/screen
 
 pub view Toolbar(species: Species) {
-  <section class="toolbar" aria-label="Sketching" style.--glow={colors.glow(species)}>
+  <section
+    class="toolbar dark"
+    class.docked={screen.is_small}
+    aria-label="Sketching"
+    style.--glow={colors.glow(species)}
+  >
     <p role="status">
       if pencil.verdict is some(verdict) {
         {advice(verdict)}
@@ -34,14 +40,16 @@ pub view Toolbar(species: Species) {
       >
         <Icon name={icons.undo_2}/>
       </button>
-      <button
-        class="primary small"
-        disabled={journal.notebook.entry(species).sketch.is_empty()}
-        on.click={pencil.check()}
-      >
-        "Check"
-      </button>
-      <button class="ghost small" on.click={pencil.put_down()}>"Done"</button>
+      <div class="finish">
+        <button
+          class="primary small"
+          disabled={journal.notebook.entry(species).sketch.is_empty()}
+          on.click={pencil.check()}
+        >
+          "Check"
+        </button>
+        <button class="ghost small" on.click={pencil.put_down()}>"Done"</button>
+      </div>
     </div>
   </section>
 }
