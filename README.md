@@ -10,7 +10,7 @@ it has only been tried in Chromium.
     stet test           # runs the tests, which need Node 22.15 or later, and Chromium
     stet release        # writes the site to site/dist
 
-`stet test --scripts` also runs the scripts in test/, one of which needs Python 3.
+`stet test --scripts` also runs the scripts in test/, which need Python 3.
 
 ## How to play
 

@@ -4,9 +4,8 @@
 Page tests stop at the Audio port. This covers the rest: the audio thread and its two channels.
 The sound is in real time, so each step waits until it's heard, up to a generous limit.
 """
-import functools, http.server, json, os, shutil, signal, subprocess, sys, tempfile, threading, time
+import chromium
 
-PATIENCE_SECONDS = 30
 PHARAOH_HZ, VESPER_HZ = 1175, 2349
 
 # Whatever is connected to the speakers is also connected to an analyser for each side.
@@ -33,64 +32,8 @@ window.pitch = () => {
   const hertz = sides[0].context.sampleRate / 32768;
   return bins.indexOf(Math.max(...bins)) * hertz;
 };
-window.button = name => [...document.querySelectorAll("button")]
-  .find(it => (it.ariaLabel ?? it.textContent.trim()) === name);
-window.shows = text => document.body.textContent.includes(text);
+window.report = () => `Heard ${pitch()} Hz, ${volume(0)} left, ${volume(1)} right.`;
 """
-
-
-class Tab:
-    """Chromium's one tab, driven through the DevTools protocol on file descriptors 3 and 4."""
-
-    def __init__(self, chromium, profile):
-        self.process = subprocess.Popen(
-            ["sh", "-c", 'exec "$@" 3<&0 4>&1 </dev/null >/dev/null 2>&1', "sh", chromium,
-             "--headless", "--no-sandbox", "--mute-audio", "--disable-background-networking",
-             "--window-size=1280,800", "--remote-debugging-pipe", f"--user-data-dir={profile}"],
-            stdin=subprocess.PIPE, stdout=subprocess.PIPE, start_new_session=True)
-        self.last_id, self.unread, self.session = 0, b"", {}
-
-    def open(self):
-        target = self.send("Target.createTarget", url="about:blank")
-        self.session = self.send("Target.attachToTarget", flatten=True, **target)
-        self.send("Page.enable")
-
-    def close(self):
-        os.killpg(self.process.pid, signal.SIGKILL)
-        self.process.wait()
-
-    def send(self, method, **params):
-        self.last_id += 1
-        request = {"id": self.last_id, "method": method, "params": params, **self.session}
-        self.process.stdin.write(json.dumps(request).encode() + b"\0")
-        self.process.stdin.flush()
-        while True:
-            while b"\0" not in self.unread:
-                self.unread += self.process.stdout.read1() or sys.exit("Chromium has stopped.")
-            text, self.unread = self.unread.split(b"\0", 1)
-            reply = json.loads(text)
-            if reply.get("id") == self.last_id:
-                return reply.get("result", {})
-
-    def run(self, script):
-        reply = self.send("Runtime.evaluate", expression=script, userGesture=True)
-        return reply.get("result", {}).get("value")
-
-    def wait_for(self, what, condition):
-        deadline = time.monotonic() + PATIENCE_SECONDS
-        while self.run(condition) is not True:
-            if time.monotonic() > deadline:
-                heard = self.run("`${pitch()} Hz, ${volume(0)} left, ${volume(1)} right`")
-                sys.exit(f"Expected {what}, but heard {heard}.")
-            time.sleep(0.1)
-
-    def click(self, name):
-        self.wait_for(f"a button for {name}", f"button('{name}') !== undefined")
-        self.run(f"button('{name}').click()")
-
-    def visit(self, address, first_script):
-        self.send("Page.addScriptToEvaluateOnNewDocument", source=first_script)
-        self.send("Page.navigate", url=address)
 
 
 def near(hertz):
@@ -143,30 +86,4 @@ def listen(tab, address):
     tab.wait_for("a call that can't be played", "button('Play its call')?.disabled === true")
 
 
-class QuietHandler(http.server.SimpleHTTPRequestHandler):
-    def log_message(self, *_):
-        pass
-
-
-def main():
-    chromium = os.environ.get("CHROME_PATH") or os.environ.get("CHROME") or shutil.which("chromium")
-    if not chromium:
-        with open(os.environ["SKIP_FILE"], "w") as reason:
-            reason.write("Chromium wasn't found.")
-        return
-
-    signal.signal(signal.SIGALRM, lambda *_: sys.exit("Chromium stopped answering."))
-    signal.alarm(300)
-    handler = functools.partial(QuietHandler, directory=os.environ["SITE"])
-    server = http.server.ThreadingHTTPServer(("127.0.0.1", 0), handler)
-    threading.Thread(target=server.serve_forever, daemon=True).start()
-    with tempfile.TemporaryDirectory(ignore_cleanup_errors=True) as profile:
-        tab = Tab(chromium, profile)
-        try:
-            tab.open()
-            listen(tab, f"http://127.0.0.1:{server.server_port}/")
-        finally:
-            tab.close()
-
-
-main()
+chromium.play(listen)
