@@ -10,9 +10,22 @@ import chromium
 FLAGS = ["--enable-gpu", "--use-gl=angle", "--use-angle=swiftshader", "--enable-unsafe-swiftshader",
          "--ignore-gpu-blocklist", "--enable-gpu-rasterization", "--disable-gpu-process-crash-limit"]
 
+# A canvas of the script's own tells when the graphics have gone, and when they're back.
 WATCH = """
-window.restored = 0;
-addEventListener("contextrestored", () => restored++, true);
+window.graphics = "as they were";
+window.witness = new OffscreenCanvas(512, 512);
+witness.oncontextlost = () => graphics = "gone";
+witness.oncontextrestored = () => graphics = "back";
+window.probe = () => { witness.getContext("2d").fillRect(0, 0, 1, 1); return graphics; };
+createImageBitmap((probe(), witness));
+"""
+
+# A browser may keep some canvases off the GPU. Then the page loses only those that aren't shown.
+SPARE_THE_LAYERS = """
+const getContext = HTMLCanvasElement.prototype.getContext;
+HTMLCanvasElement.prototype.getContext = function (kind, options) {
+  return getContext.call(this, kind, this.isConnected ? { willReadFrequently: true } : options);
+};
 """
 
 
@@ -40,15 +53,17 @@ def expect_picture(tab, what, expected):
         time.sleep(0.1)
 
 
-def reset(tab):
-    tab.run("restored = 0")
+def reset(tab, meanwhile=lambda tab: None):
+    tab.run(WATCH)
     tab.send("Browser.crashGpuProcess")
-    tab.wait_for("the graphics to come back", "restored > 0")
+    tab.wait_for("the graphics to go", "probe() !== 'as they were'")
+    meanwhile(tab)
+    tab.wait_for("the graphics to come back", "probe() === 'back'")
 
 
-def open_county(tab, address):
+def open_county_1(tab, address):
     tab.run("window.is_old = true")
-    tab.send("Page.navigate", url=address)
+    tab.send("Page.navigate", url=f"{address}?county=1")
     tab.wait_for("a new page", "!window.is_old")
     tab.click("Play without sound")
 
@@ -64,33 +79,48 @@ def press(*names):
     return lambda tab: [tab.click(name) for name in names]
 
 
-ONWARD = {
+# She begins far off, with a brood singing. Each view is reached from the one before.
+TOUR = {
+    "at first": press(),
     "in 1963": press("A year later"),
     "zoomed in": press("Zoom in", "Zoom in"),
+    "in a silent year": press("A year later"),
+    "zoomed out again": press("Zoom out", "Zoom out"),
     "in county 2": press("Another county", "Go there"),
 }
+
+
+def check_tour(tab, address):
+    """However the resets fall, each view has to look as it does when there are none."""
+    expected = {}
+    open_county_1(tab, address)
+    for where, go in TOUR.items():
+        go(tab)
+        expected[where] = settled_picture(tab)
+
+    open_county_1(tab, address)
+    for where, go in TOUR.items():
+        go(tab)
+        expect_picture(tab, f"{where}, as she comes to it", expected[where])
+        reset(tab)
+        expect_picture(tab, f"{where}, after a reset", expected[where])
+
+    open_county_1(tab, address)
+    for where, go in TOUR.items():
+        reset(tab, meanwhile=go)
+        expect_picture(tab, f"{where}, when she came to it during a reset", expected[where])
 
 
 def check(tab, address):
     # The ring and the insects then keep still.
     tab.send("Emulation.setEmulatedMedia",
              features=[{"name": "prefers-reduced-motion", "value": "reduce"}])
-    tab.visit(address, WATCH)
+    tab.send("Page.navigate", url=address)
     tab.click("Play without sound")
     mark_the_map(tab)
-    open_county(tab, f"{address}?county=1")
-    at_first, onward = settled_picture(tab), {}
-    for where, go in ONWARD.items():
-        go(tab)
-        onward[where] = settled_picture(tab)
-
-    open_county(tab, f"{address}?county=1")
-    expect_picture(tab, "after a reload", at_first)
-    reset(tab)
-    expect_picture(tab, "after a reset", at_first)
-    for where, go in ONWARD.items():
-        go(tab)
-        expect_picture(tab, f"{where}, after a reset", onward[where])
+    check_tour(tab, address)
+    tab.send("Page.addScriptToEvaluateOnNewDocument", source=SPARE_THE_LAYERS)
+    check_tour(tab, address)
 
 
 chromium.play(check, FLAGS)
