@@ -10,7 +10,8 @@ it has only been tried in Chromium.
     stet test           # runs the tests, which need Node 22.15 or later, and Chromium
     stet release        # writes the site to site/dist
 
-`stet test --scripts` also runs the scripts in test/, which need Python 3.
+`stet test --scripts` also runs the scripts in test/, which need Python 3. The gate leaves out
+slow/reset-graphics.sh, which is run by hand.
 
 ## How to play
 
@@ -51,6 +52,8 @@ which scrolls.
 - Her reserves in a county never cost more than its fund, even with two tabs, and every county's three
   petitions can be granted together within it.
 - She never loses a reserve that she didn't choose to give up.
+- The map shows the land as it now is, with her marks on it. If the browser resets its graphics, it's
+  all painted again as soon as they're back.
 - Playing a call from the notebook never notes a year, confirms a cycle or counts in a take.
 - One call plays at a time, and only of a brood that she has heard in this county.
 - When no call is playing, nothing is added to the sound of the woods, and nothing is turned down.
@@ -221,6 +224,9 @@ but goes on from its own copy of the notes.
 - Playing a call: each species' level in the worst gust, the 10 dB, the fades, each way that it ends,
   and that it changes no caption, note or take. With none playing, the samples at four places and years
   add up as they did before there were calls. test/listen.py hears one in the built site.
+- That the map looks the same after a graphics reset, far off and close up, in another year and in
+  another county. test/reset_graphics.py crashes Chromium's GPU process, and compares pictures. That
+  it's back within two seconds was only timed by hand.
 - The page, in Chromium: gestures and their interruptions, the marks on the dial, what's on the
   canvases, that the ring is drawn where earshot ends, saving, damaged notebooks and their notice,
   the county that the bare address opens, two tabs, a tab that has missed another's save, and the

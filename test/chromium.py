@@ -46,7 +46,7 @@ class Tab:
                 return reply.get("result", {})
 
     def run(self, script):
-        reply = self.send("Runtime.evaluate", expression=script, userGesture=True)
+        reply = self.send("Runtime.evaluate", expression=script, userGesture=True, awaitPromise=True)
         return reply.get("result", {}).get("value")
 
     def wait_for(self, what, condition):

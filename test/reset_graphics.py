@@ -6,6 +6,8 @@ A page test can't do this. It's in real time, so each step waits, up to a genero
 import sys, time
 import chromium
 
+IS_THOROUGH = "--thorough" in sys.argv
+
 # Only canvases that are on a GPU can be lost. This one is drawn in software.
 FLAGS = ["--enable-gpu", "--use-gl=angle", "--use-angle=swiftshader", "--enable-unsafe-swiftshader",
          "--ignore-gpu-blocklist", "--enable-gpu-rasterization", "--disable-gpu-process-crash-limit"]
@@ -20,13 +22,28 @@ window.probe = () => { witness.getContext("2d").fillRect(0, 0, 1, 1); return gra
 createImageBitmap((probe(), witness));
 """
 
-# A browser may keep some canvases off the GPU. Then the page loses only those that aren't shown.
-SPARE_THE_LAYERS = """
+# A browser may keep some canvases off the GPU. Then no element hears of the reset.
+SPARE_THE_ELEMENTS = """
 const getContext = HTMLCanvasElement.prototype.getContext;
-HTMLCanvasElement.prototype.getContext = function (kind, options) {
-  return getContext.call(this, kind, this.isConnected ? { willReadFrequently: true } : options);
+HTMLCanvasElement.prototype.getContext = function (kind) {
+  return getContext.call(this, kind, { willReadFrequently: true });
 };
 """
+
+# The most that any color of any pixel differs between two pictures, out of 255.
+DIFFERENCE = """async (...pictures) => {
+  const [one, other] = await Promise.all(pictures.map(async png => {
+    const image = await createImageBitmap(new Blob([Uint8Array.from(atob(png), c => c.charCodeAt())]));
+    const pen = new OffscreenCanvas(image.width, image.height)
+      .getContext("2d", { willReadFrequently: true });
+    pen.drawImage(image, 0, 0);
+    return pen.getImageData(0, 0, image.width, image.height).data;
+  }));
+  return one.reduce((most, value, i) => Math.max(most, Math.abs(value - other[i])), 0);
+}"""
+
+# Even with no reset, Chromium rounds some pixels differently when it paints only part of a picture.
+ROUNDING = 4
 
 
 def picture(tab):
@@ -47,9 +64,12 @@ def settled_picture(tab):
 
 def expect_picture(tab, what, expected):
     deadline = time.monotonic() + chromium.PATIENCE_SECONDS
-    while picture(tab) != expected:
+    while True:
+        difference = tab.run(f"({DIFFERENCE})('{picture(tab)}', '{expected}')")
+        if difference is not None and difference <= ROUNDING:
+            return
         if time.monotonic() > deadline:
-            sys.exit(f"The map is wrong {what}.")
+            sys.exit(f"The map is wrong {what}, by {difference} in 255.")
         time.sleep(0.1)
 
 
@@ -83,8 +103,7 @@ def press(*names):
 TOUR = {
     "at first": press(),
     "in 1963": press("A year later"),
-    "zoomed in": press("Zoom in", "Zoom in"),
-    "in a silent year": press("A year later"),
+    "zoomed in, where it's silent": press("Zoom in", "Zoom in"),
     "zoomed out again": press("Zoom out", "Zoom out"),
     "in county 2": press("Another county", "Go there"),
 }
@@ -105,6 +124,8 @@ def check_tour(tab, address):
         reset(tab)
         expect_picture(tab, f"{where}, after a reset", expected[where])
 
+    if not IS_THOROUGH:
+        return
     open_county_1(tab, address)
     for where, go in TOUR.items():
         reset(tab, meanwhile=go)
@@ -119,8 +140,9 @@ def check(tab, address):
     tab.click("Play without sound")
     mark_the_map(tab)
     check_tour(tab, address)
-    tab.send("Page.addScriptToEvaluateOnNewDocument", source=SPARE_THE_LAYERS)
-    check_tour(tab, address)
+    if IS_THOROUGH:
+        tab.send("Page.addScriptToEvaluateOnNewDocument", source=SPARE_THE_ELEMENTS)
+        check_tour(tab, address)
 
 
 chromium.play(check, FLAGS)

@@ -18,7 +18,7 @@ pub data Scene { atlas: read Atlas, reserves: [Reserve], land: read Land }
 // `pictured` is the county's number, the reserves and the year that the picture shows.
 pub type Landscape {
   crowns: Crowns,
-  picture: HTMLCanvasElement,
+  pub readonly picture: HTMLCanvasElement,
   pictured: (Int, List<Reserve>, Int)? = none,
 }
 
@@ -39,6 +39,8 @@ pub fn Landscape.paint(edit self, canvas: HTMLCanvasElement, lens: Lens, scene: 
   if @year_pictured(scene) != year { @paint_picture(scene, year) }
   pen.draw_image(@picture, -1, -1, columns + 2, rows + 2)
 }
+
+pub fn Landscape.forget_picture(edit self) { @pictured = none }
 
 // This is none if the picture is of other land.
 fn Landscape.year_pictured(self, scene: Scene) -> Int? {

@@ -21,7 +21,10 @@ pub fn Crowns.new() -> Crowns { Crowns { sheets: [32, 64, 128, 384].map(make_she
 
 fn make_sheet(side: Int) -> Sheet {
   picture = OffscreenCanvas(side * tints.size, side)
-  pen = picture.get_context("2d") else panic("a new canvas has a 2D context")
+
+  // This keeps it off the GPU, where a reset of the graphics would wipe it without a word.
+  pen = picture.get_context("2d", will_read_frequently: true)
+    else panic("a new canvas has a 2D context")
   for i, (hue, lightness) in tints {
     half = F64(side) / 2.0
     pen.set_transform(half, 0, 0, half, F64(i * side) + half, half)

@@ -1,4 +1,4 @@
-// The map's canvases. Each is painted only when what it shows has changed.
+// The map's canvases. Each is painted only when what it shows has changed, or has been wiped.
 import browser
 import ../paint/cicadas
 import ../paint/landscape { Landscape, Scene }
@@ -10,11 +10,26 @@ import ../state/journal
 import ../state/listener
 import ../state/pencil
 
+// A browser that resets its graphics gives each canvas back blank, in its own time.
+var wipes = 0
+
+view Layer(...canvas) {
+  <canvas aria-hidden="true" on.mount={element.on_contextrestored(_ => @wipes += 1)} ...></canvas>
+}
+
 pub view LandLayer() {
   var landscape = Landscape()
 
+  task watch_picture {
+    loop {
+      _ = await @landscape.picture.next_contextrestored()
+      @landscape.forget_picture()
+      @wipes += 1
+    }
+  }
+
   task paint_land {
-    restart on listener.lens, listener.year, listener.county_number, listener.reserves
+    restart on listener.lens, listener.year, listener.county_number, listener.reserves, @wipes
 
     await next_draw()
     canvas = document.element("canvas#land")
@@ -22,14 +37,14 @@ pub view LandLayer() {
     @landscape.paint(canvas, listener.lens, scene, listener.year)
   }
 
-  <canvas id="land" aria-hidden="true"></canvas>
+  <Layer id="land"/>
 }
 
 pub view InkLayer() {
   live foremost = pencil.subject else journal.unfolded
 
   task paint_ink {
-    restart on listener.lens, charts.washes, @foremost
+    restart on listener.lens, charts.washes, @foremost, @wipes
 
     await next_draw()
     pen = pen_for(document.element("canvas#ink"), listener.lens) else return
@@ -44,7 +59,7 @@ pub view InkLayer() {
     }
   }
 
-  <canvas id="ink" aria-hidden="true"></canvas>
+  <Layer id="ink"/>
 }
 
 live is_quiet =
@@ -58,7 +73,8 @@ pub view SongLayer() {
       listener.year,
       listener.county_number,
       listener.reserves,
-      @is_quiet
+      @is_quiet,
+      @wipes
 
     await next_draw()
     loop {
@@ -69,7 +85,7 @@ pub view SongLayer() {
     }
   }
 
-  <canvas id="song" aria-hidden="true"></canvas>
+  <Layer id="song"/>
 }
 
 fn paint_song(seconds: F64) {
