@@ -4,6 +4,7 @@
 Page tests stop at the Audio port. This covers the rest: the audio thread and its two channels.
 The sound is in real time, so each step waits until it's heard, up to a generous limit.
 """
+import time
 import chromium
 
 PHARAOH_HZ, VESPER_HZ = 1175, 2349
@@ -73,6 +74,21 @@ def listen(tab, address):
     tab.wait_for("one Pharaoh in the middle", f"{near(PHARAOH_HZ)} && {in_the_middle}")
     tab.wait_for("the call to end", "button('Play its call') !== undefined")
     tab.wait_for("the wind after the call", "pitch() < 500 && volume(0) > 0 && volume(0) < 0.01")
+
+    # The browser withholds the sound in the middle of a call, with the page in view.
+    tab.click("A year later")
+    for way_back in ["Sound", "Play its call"]:
+        tab.click("Play its call")
+        tab.wait_for("the Pharaoh's call", f"{near(PHARAOH_HZ)} && button('Stop') !== undefined")
+        tab.run("sides[0].context.suspend()")
+        tab.wait_for("the switch to go off", "button('Sound').ariaPressed === 'false'")
+        tab.wait_for("the call to end", "button('Play its call') !== undefined")
+        tab.click(way_back)
+        is_on = "button('Sound').ariaPressed === 'true' && sides[0].context.state === 'running'"
+        has_call = "!==" if way_back == "Play its call" else "==="
+        tab.wait_for(f"sound after {way_back}", f"{is_on} && button('Stop') {has_call} undefined")
+        time.sleep(1)  # The analysers still hold what they last heard.
+        tab.wait_for("the Pharaoh once more", f"{near(PHARAOH_HZ)} && volume(0) > 0.005")
 
     # This is how a browser looks to a page that has no https.
     tab.visit(address, "delete BaseAudioContext.prototype.audioWorklet")
