@@ -14,6 +14,7 @@ TAP = """
 const sides = [], connect = AudioNode.prototype.connect;
 AudioNode.prototype.connect = function (target, ...rest) {
   if (target instanceof AudioDestinationNode) {
+    window.mixer = this;
     const splitter = connect.call(this, new ChannelSplitterNode(this.context));
     for (const side of [0, 1]) {
       sides[side] = new AnalyserNode(this.context, { fftSize: 32768, smoothingTimeConstant: 0 });
@@ -32,6 +33,16 @@ window.pitch = () => {
   sides[0].getFloatFrequencyData(bins);
   const hertz = sides[0].context.sampleRate / 32768;
   return bins.indexOf(Math.max(...bins)) * hertz;
+};
+window.listen_afresh = () => {
+  const analyser = new AnalyserNode(mixer.context, { fftSize: 32768 });
+  const samples = new Float32Array(32768);
+  mixer.connect(analyser);
+  window.peak = 0;
+  setInterval(() => {
+    analyser.getFloatTimeDomainData(samples);
+    peak = Math.max(peak, ...samples);
+  }, 100);
 };
 window.report = () => `Heard ${pitch()} Hz, ${volume(0)} left, ${volume(1)} right.`;
 """
@@ -89,6 +100,27 @@ def listen(tab, address):
         tab.wait_for(f"sound after {way_back}", f"{is_on} && button('Stop') {has_call} undefined")
         time.sleep(1)  # The analysers still hold what they last heard.
         tab.wait_for("the Pharaoh once more", f"{near(PHARAOH_HZ)} && volume(0) > 0.005")
+
+    # A browser that won't allow sound can leave the page unanswered, and relent later.
+    tab.click("Sound")
+    tab.run("sides[0].context.suspend()")
+    tab.run("sides[0].context.resume = () => new Promise(answer => window.relent = answer)")
+    tab.click("Sound")
+    tab.wait_for("the switch to go off unanswered", "button('Sound').ariaPressed === 'false'")
+    tab.run("delete sides[0].context.resume; sides[0].context.resume().then(relent)")
+    tab.wait_for("the switch to come on with the sound", "button('Sound').ariaPressed === 'true'")
+
+    # Nothing of a call that was cut off is heard when the sound comes back, in a silent year.
+    tab.click("A year earlier")
+    tab.wait_for("only the wind", "pitch() < 500 && volume(0) > 0 && volume(0) < 0.01")
+    tab.click("Play its call")
+    tab.wait_for("the call at its height", "volume(0) > 0.04")
+    tab.run("sides[0].context.suspend()")
+    tab.wait_for("the switch to go off", "button('Sound').ariaPressed === 'false'")
+    tab.run("listen_afresh()")
+    tab.click("Sound")
+    tab.wait_for("the wind to come back", "peak > 0.005")
+    tab.wait_for("nothing louder than the wind", "peak < 0.05")
 
     # This is how a browser looks to a page that has no https.
     tab.visit(address, "delete BaseAudioContext.prototype.audioWorklet")

@@ -14,6 +14,9 @@ pub port Audio {
   // A phone suspends the audio for a call, and leaves it to the page to start it again.
   resume() within forever -> resumed | refused
 
+  // This is false until it has been resumed, and whenever the browser is withholding it.
+  is_running() -> Bool
+
   // These go on sounding until the next call.
   play(parts: [Part])
 }
@@ -35,6 +38,8 @@ pub BrowserAudio is Audio {
 
   fn resume(self) -> Audio.resume { await resume_context() }
 
+  fn is_running(self) -> Bool { is_context_running() }
+
   fn play(self, parts: [Part]) { want(parts) }
 }
 
@@ -48,6 +53,8 @@ fn resume_context() -> Audio.resume {
   await opened.resume() catch _ { return :refused }
   :resumed
 }
+
+fn is_context_running() -> Bool { @context is some(opened) and opened.state == :running }
 
 fn want(parts: [Part]) { @wanted = parts }
 

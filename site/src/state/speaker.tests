@@ -9,14 +9,19 @@ import ../views/visits {
   years_saved,
 }
 
-pub data FakeAudio {}
+pub shared data FakeAudio { is_suspended: Bool = true }
 
 pub FakeAudio is Audio {
   fn is_supported(self) -> Bool { true }
 
   fn open(self) -> Bool { true }
 
-  fn resume(self) -> Audio.resume { :resumed }
+  fn resume(edit self) -> Audio.resume {
+    @is_suspended = false
+    :resumed
+  }
+
+  fn is_running(self) -> Bool { not @is_suspended }
 
   fn play(self, _parts: [Part]) {}
 }
@@ -418,4 +423,44 @@ test "a call can't be played in a browser that has no sound, even before she has
   tab = arrive()
   wait(1s)
   expect tab.is_disabled("Play its call") and Audio.open.calls.is_empty()
+}
+
+fn is_switch_on(tab: BrowserTab) -> Bool { tab.attribute("Sound", "aria-pressed") == "true" }
+
+test "whenever the browser withholds the sound, the switch goes off, and one press brings it back" {
+  set_time_limit(2m)
+  way_back = each("Sound", "Play its call")
+  tab = note_the_pharaoh()
+  for moment in [0ms, 130ms, 900ms, 3s] {
+    if calls().is_empty() { tab.click("Play its call") }
+    wait(moment)
+    Audio.is_suspended = true
+    wait(2s)
+    expect not is_switch_on(tab) and call_buttons(tab) == ["Play its call"] and playing().is_empty()
+    tab.click(way_back)
+    wait(3s)
+    expect is_switch_on(tab) and not Audio.is_suspended and singers() == [:pharaoh]
+    expect calls().size == if way_back == "Sound" { 0 } else { 1 }
+  }
+}
+
+test "a call that's asked for just as the browser withholds the sound brings it back" {
+  tab = note_the_pharaoh()
+  Audio.is_suspended = true
+  tab.click("Play its call")
+  wait(3s)
+  expect is_switch_on(tab) and not Audio.is_suspended and calls().size == 1
+}
+
+test "sound that's suspended with a hidden tab, or just before, comes back with it" {
+  tab = note_the_pharaoh()
+  for lead in [0ms, 300ms, 600ms] {
+    Audio.is_suspended = true
+    wait(lead)
+    tab.hide()
+    wait(5s)
+    tab.show()
+    wait(3s)
+    expect is_switch_on(tab) and not Audio.is_suspended and singers() == [:pharaoh]
+  }
 }
