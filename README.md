@@ -54,6 +54,8 @@ which scrolls.
 - She never loses a reserve that she didn't choose to give up.
 - The map shows the land as it now is, with her marks on it. If the browser resets its graphics, it's
   all painted again as soon as they're back.
+- The switch shows whether the sound is on. If the browser withholds it with the page in view, the
+  switch goes off within two seconds, and one press of it, or of "Play its call", asks for it again.
 - Playing a call from the notebook never notes a year, confirms a cycle or counts in a take.
 - One call plays at a time, and only of a brood that she has heard in this county.
 - When no call is playing, nothing is added to the sound of the woods, and nothing is turned down.
@@ -103,8 +105,9 @@ Where the brief was silent, this is what was decided:
 - A recording is of the plot at the ring's center, which is under the pencil while she sketches.
 - A letter comes once both cycles are confirmed. A miss costs nothing but another take.
 - Undo goes back until she puts the pencil down, or another tab changes the same sketch.
-- If the browser withholds sound that has been playing, as for a phone call, the switch goes off, and
-  she can switch it on again.
+- The browser may withhold the sound for 1.2 seconds before the switch goes off. If she has asked for
+  it and the browser is only slow to answer, the switch comes back on with the sound. Otherwise it
+  stays off until she presses it.
 - A take counts only for the letter or the petition whose button made it.
 - Going to a reserve also turns the dial to its year. Walking to a petition leaves the dial alone.
 - Check's advice, while it's showing, follows the reserves that she founds or gives up.
@@ -217,7 +220,8 @@ but goes on from its own copy of the notes.
 - The sound, in three stretches. Page tests follow the year, the place, the zoom, the pencil, the
   volume, the switch and a hidden tab to what the audio is told to play. Other tests follow that to
   the samples. test/listen.py measures the built site's real output in Chromium, for pitch, left and
-  right, and silence. Nobody has judged it by ear, and a phone call has only been faked.
+  right, and silence, and suspends that audio. Nobody has judged it by ear, and no real phone call has
+  been tried.
 - That a captioned brood is as loud as the wind, and swells as she walks in. This is measured on the
   samples, in drawn counties, places, zooms and gusts, through the pencil, and with six broods at once.
   It's as loud as the wind during a call from the notebook too.

@@ -71,6 +71,12 @@ task mix {
   node.connect(opened.destination)
   loop {
     (playing, now) = (@wanted, window.performance.now() / 1000.0)
+
+    // Suspended voices can't fade out, and would be heard again when the sound came back.
+    if playing.is_empty() and not is_context_running() {
+      await mixer.run((edit it) => it = Mixer(rate))
+    }
+
     await mixer.run((edit it) => it.play(playing, now))
     await until @wanted != playing
   }

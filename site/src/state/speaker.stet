@@ -7,7 +7,11 @@ import ./listener
 
 const playback_time = 10s
 
-pub type Status = off | on | unavailable
+// A browser can take a moment to start the sound, and may suspend it just before it hides the tab.
+const silence_allowed = 1200ms
+
+// While it's `waiting`, she has asked for sound and the browser hasn't answered. The switch is off.
+pub type Status = off | waiting | on | unavailable
 
 pub var status = Status.off
 pub var volume = 70
@@ -53,7 +57,7 @@ pub fn switch_on() {
 pub fn toggle() {
   match @status {
     :on => @status = :off
-    :off => switch_on()
+    :off | :waiting => switch_on()
     :unavailable => return
   }
 }
@@ -61,7 +65,7 @@ pub fn toggle() {
 pub fn set_volume(percent: Int) { @volume = percent }
 
 pub fn start_playback(species: Species) {
-  if @status == :off { switch_on() }
+  if @can_make_sound and not (@status == :on and Audio.is_running()) { switch_on() }
   @asked_for = species
 }
 
@@ -82,9 +86,24 @@ action wake() {
   if not @is_open { return }
   if await Audio.resume() is :resumed {
     @has_started = true
-  } else if @status == :on {
+    if @status == :waiting { @status = :on }
+  } else if @status is :on | :waiting {
     @status = if @has_started { :off } else { :unavailable }
   }
+}
+
+// The switch doesn't stay on over silence. Each time that she asks again, the browser gets longer.
+task notice_silence {
+  run while @status == :on and @is_page_visible
+  restart on wake.running
+
+  loop {
+    while Audio.is_running() { await sleep(200ms) }
+    await sleep(silence_allowed)
+    if not Audio.is_running() { break }
+  }
+
+  @status = if wake.running { :waiting } else { :off }
 }
 
 task give_up {
