@@ -14,9 +14,12 @@ pub fn mixer_playing(parts: [Part]) -> Mixer {
   mixer
 }
 
-pub fn tape(edit mixer: Mixer, seconds: Int) -> Tape {
+pub fn tape(edit mixer: Mixer, seconds: Int) -> Tape { tape_for(edit mixer, 1s * seconds) }
+
+// The time is rounded down to whole blocks, of five milliseconds.
+pub fn tape_for(edit mixer: Mixer, time: Duration) -> Tape {
   var recorded = Tape {}, block = List.filled(160, F32(0.0))
-  for _ in 0..seconds * rate / 80 {
+  for _ in 0..time.ms() * rate / 80_000 {
     mixer.fill(edit block)
     for frame in block.chunks(2) {
       recorded.left.push(F64(frame[0]))

@@ -2,7 +2,10 @@
 import test_tabs { BrowserTab, css, open_tab, wait }
 import ../rules/samples { reserve_at }
 import ../rules/species { Species }
-import ../song/measures { decibels_over_wind, playback_over_wind, playbacks, singer_of }
+import ../song/measures {
+  decibels_over_wind, mixer_playing, playback_over_wind, playbacks, singer_of, tape_for, volume,
+}
+import ../song/mixer { Mixer }
 import ../song/voice { Part, Source }
 import ../views/visits {
   arrive, change_in_another_tab, learn_every_cycle, listen_in, open_section, pixel_of, stand_at,
@@ -463,4 +466,38 @@ test "sound that's suspended with a hidden tab, or just before, comes back with 
     wait(3s)
     expect is_switch_on(tab) and not Audio.is_suspended and singers() == [:pharaoh]
   }
+}
+
+// Gives a mixer the call that the page is now asking for, and listens to it as the time passes.
+fn listen_to_call(edit mixer: Mixer, time: Duration) -> List<F64> {
+  mixer.play(playbacks(playing()), 0.0)
+  wait(time)
+  tape_for(edit mixer, time).left
+}
+
+// It's a year when the woods are silent, and she has noted the Pharaoh and the Grinder.
+fn note_two_broods() -> BrowserTab {
+  tab = note_the_pharaoh()
+  stand_at(tab, 24.5, 27.5)
+  listen_in(tab, 1936)
+  listen_in(tab, 1964)
+  tab
+}
+
+test "a call that's played again a tenth of a second after it ended is sounding at once" {
+  set_time_limit(2m)
+  tab = note_two_broods()
+  var mixer = mixer_playing([])
+  play_call(tab, :pharaoh)
+  first = listen_to_call(edit mixer, 2.9s)
+  if each(true, false) { tab.click("Stop") } else { play_call(tab, :grinder) }
+  _ = listen_to_call(edit mixer, 100ms)
+  play_call(tab, :pharaoh)
+  again = listen_to_call(edit mixer, 9.9s)
+
+  // This is the twentieth of a second that ends a quarter of a second in.
+  expect (volume(again[3200..4000]) / volume(first[3200..4000])).is_near(1.0, 0.1)
+  expect call_buttons(tab) == ["Stop"]
+  wait(0.1s)
+  expect call_buttons(tab) == ["Play its call"]
 }
