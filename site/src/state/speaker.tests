@@ -1,5 +1,5 @@
 // These follow the sound from the page's controls to what the audio is told to play.
-import test_tabs { BrowserTab, css, open_tab, wait }
+import test_tabs { BrowserTab, becomes_true, css, open_tab, wait }
 import ../rules/samples { reserve_at }
 import ../rules/species { Species }
 import ../song/measures {
@@ -500,4 +500,43 @@ test "a call that's played again a tenth of a second after it ended is sounding 
   expect call_buttons(tab) == ["Stop"]
   wait(0.1s)
   expect call_buttons(tab) == ["Play its call"]
+}
+
+type Ending = stop | another_call | switch_off | time_up
+
+fn end_call(tab: BrowserTab, ending: Ending) {
+  match ending {
+    :stop => tab.click("Stop")
+    :another_call => play_call(tab, :grinder)
+    :switch_off => tab.click("Sound")
+    :time_up => { expect becomes_true(10s, () => calls().is_empty()) }
+  }
+}
+
+// How loud each tenth of a second is.
+fn contour(samples: [F64]) -> List<F64> { samples.chunks(1600).map(piece => volume(piece)) }
+
+// With no gap, the audio thread never hears of the ending, as when it's still busy with the last
+// list.
+test "however a call ends, and however soon the next begins, that starts over without a click" {
+  set_time_limit(3m)
+  ending = each(Ending.all)
+  tab = note_two_broods()
+  var mixer = mixer_playing([])
+  play_call(tab, :pharaoh)
+  first = listen_to_call(edit mixer, 4s)
+  for gap in [0ms, 5ms, 50ms, 150ms, 500ms] {
+    end_call(tab, ending)
+    if gap > 0ms { _ = listen_to_call(edit mixer, gap) }
+    var undisturbed = copy mixer
+    play_call(tab, :pharaoh)
+    again = listen_to_call(edit mixer, 4s)
+    for tenth in 2..40 {
+      expect contour(again)[tenth].is_near(contour(first)[tenth], 0.15 * volume(first))
+    }
+
+    // A click would be a jump, in the first millisecond, from what was about to be heard.
+    before = tape_for(edit undisturbed, 5ms).left
+    for i in 0..16 { expect again[i].is_near(before[i], 0.1 * volume(first)) }
+  }
 }
