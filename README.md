@@ -113,7 +113,7 @@ Where the brief was silent, this is what was decided:
 - Check's advice, while it's showing, follows the reserves that she founds or gives up.
 - The ending leads to the petitions that are left, and the next-step hint keeps to the survey.
 - No petition is for 2040, since "the 2040s" would give the year away.
-- A call starts from its beginning, and goes on if she folds its entry or turns to another section.
+- A call starts from its beginning, however soon after another, and goes on if she folds its entry or turns to another section.
 - In a hidden tab a call is silent, like the woods, and its ten seconds run on.
 - A call ends if the browser withholds the sound, or if her notes on that brood are set aside.
 
@@ -226,7 +226,7 @@ but goes on from its own copy of the notes.
   samples, in drawn counties, places, zooms and gusts, through the pencil, and with six broods at once.
   It's as loud as the wind during a call from the notebook too.
 - Playing a call: each species' level in the worst gust, the 10 dB, the fades, each way that it ends,
-  and that it changes no caption, note or take. With none playing, the samples at four places and years
+  that the next starts over without a click,  and that it changes no caption, note or take. With none playing, the samples at four places and years
   add up as they did before there were calls. test/listen.py hears one in the built site.
 - That the map looks the same after a graphics reset, far off and close up, in another year and in
   another county. test/reset_graphics.py crashes Chromium's GPU process, and compares pictures. That

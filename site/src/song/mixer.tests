@@ -1,11 +1,15 @@
 import ../rules/species { Species }
 import ./calls { timbre_of }
 import ./measures { mixer_playing, power_near, tape, ten_seconds_of, volume }
+import ./voice { Playback }
 
 test "each species sounds at its own pitch, alone, in a crowd and from the notebook" {
   species = each(Species.all)
   var mixer = mixer_playing([
-    Part { source: each(:insect(species, 3), :crowd(species, 0), :playback(species)), level: 0.3 },
+    Part {
+      source: each(:insect(species, 3), :crowd(species, 0), :playback(Playback { species })),
+      level: 0.3,
+    },
   ])
   samples = tape(edit mixer, 5).left
   expect Species.all.max_by(other => power_near(samples, timbre_of(other).pitch)) == species
@@ -14,7 +18,12 @@ test "each species sounds at its own pitch, alone, in a crowd and from the noteb
 test "a part's samples have the power that the score counts on" {
   species = each(Species.all)
   part = Part {
-    source: each(:insect(species, 7), :crowd(species, 1), :wind(1), :playback(species)),
+    source: each(
+      :insect(species, 7),
+      :crowd(species, 1),
+      :wind(1),
+      :playback(Playback { species }),
+    ),
     level: 0.1,
     pan: 0.4,
   }
@@ -55,7 +64,9 @@ test "a rush past hundreds of insects neither piles up voices nor clips" {
   expect tape(edit mixer, 1).left.all(sample => sample.abs() <= 1.0)
 }
 
-fn playback_of(species: Species) -> Part { Part { source: :playback(species), level: 0.3 } }
+fn playback_of(species: Species) -> Part {
+  Part { source: :playback(Playback { species }), level: 0.3 }
+}
 
 test "a playback starts from the beginning of its call whatever the time, and calls over and over" {
   recorded = ten_seconds_of([playback_of(:pharaoh)], each(0.0, 3.0, 1234.5)).left
@@ -90,5 +101,5 @@ test "a playback that ends during a rush past hundreds of insects still fades ou
     )
   }
 
-  expect mixer.voices.size == 64 and mixer.voices[0].part.source == :playback(:pharaoh)
+  expect mixer.voices.size == 64 and mixer.voices[0].part.source == playback_of(:pharaoh).source
 }

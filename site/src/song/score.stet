@@ -5,7 +5,7 @@ import ../rules/insects { Insect, insects_near }
 import ../rules/land { Spot }
 import ../rules/species { Species }
 import ../rules/years { Year }
-import ./voice { Part, Source, is_call_of }
+import ./voice { Part, Playback, Source, is_call_of }
 
 // A crowd alone is only a band of noise, so a few distant calls are mixed in to give it its tune.
 const choir_size = 5
@@ -25,13 +25,13 @@ const least_power = 2.5 * wind_power
 // This is 19 dB over the wind's mean, which leaves 15 in a gust and with its peaks rounded off.
 const playback_power = 80.0 * wind_power
 
-// `volume` is from 0 to 1. `playback` is the brood whose call is being played from the notebook.
+// `volume` is from 0 to 1. `playback` is the call that's being played from the notebook.
 pub fn score(
   choruses: [Chorus],
   insects: [Insect],
   ear: Ear,
   volume: F64,
-  playback: Species? = none,
+  playback: Playback? = none,
 ) -> List<Part> {
   claim every part in result { comes_from(part.source, choruses, playback) }
   claim result.count(part => part.source is :playback(_)) == if playback is none { 0 } else { 1 }
@@ -50,7 +50,7 @@ pub fn score(
     parts.append(if playback is none { brood } else { turned_down(brood) })
   }
 
-  if playback is some(species) { parts.push(from_the_notebook(species)) }
+  if playback is some(call) { parts.push(from_the_notebook(call)) }
   scaled(parts, volume)
 }
 
@@ -65,8 +65,8 @@ fn turned_down(parts: [Part]) -> List<Part> {
   scaled(parts, max(0.1, least_power / parts.sum(part => part.power())).sqrt())
 }
 
-fn from_the_notebook(species: Species) -> Part {
-  part = Part { source: :playback(species), level: 1.0 }
+fn from_the_notebook(call: Playback) -> Part {
+  part = Part { source: :playback(call), level: 1.0 }
   Part { ..part, level: (playback_power / part.power()).sqrt() }
 }
 
@@ -74,11 +74,11 @@ fn scaled(parts: [Part], gain: F64) -> List<Part> {
   parts.map(part => Part { ..part, level: part.level * gain })
 }
 
-spec fn comes_from(source: Source, choruses: [Chorus], playback: Species?) -> Bool {
+spec fn comes_from(source: Source, choruses: [Chorus], playback: Playback?) -> Bool {
   match source {
     :wind(_) => true
     :crowd(species, _) | :insect(species, _) => choruses.any(it => it.species == species)
-    :playback(species) => playback == species
+    :playback(call) => playback == call
   }
 }
 
@@ -89,7 +89,7 @@ pub proof fn just_the_singers_are_played(
   ear: Ear,
   year: Year,
   volume: F64,
-  playback: Species?,
+  playback: Playback?,
   species: Species,
 ) {
   spec parts =

@@ -16,7 +16,8 @@ import ./measures {
 }
 
 fn parts_heard(county: County, ear: Ear, year: Year, playback: Species? = none) -> List<Part> {
-  score(hear(county, ear, year), insects_near(county, ear, year), ear, 1.0, playback: playback)
+  call = playback.map(species => Playback { species })
+  score(hear(county, ear, year), insects_near(county, ear, year), ear, 1.0, playback: call)
 }
 
 fn parts_at(x: F64, year: Year, span: F64 = 20.0) -> List<Part> {
@@ -190,7 +191,7 @@ const worst_gust = 262.0
 test "a playback is one insect in the middle, at least 15 dB over the wind even in a gust" {
   species = each(Species.all)
   parts = parts_in_county_1(16.5, 30.5, 26.0, 1964, playback: species)
-  expect parts.map(part => part.source) == [:wind(0), :wind(1), :playback(species)]
+  expect parts.map(part => part.source) == [:wind(0), :wind(1), :playback(Playback { species })]
   expect playback_over_wind(parts, worst_gust) >= 15.0
   call = ten_seconds_of(playbacks(parts))
   expect call.left == call.right

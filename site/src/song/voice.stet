@@ -4,8 +4,11 @@ import ../rules/species { Species }
 import ./calls { Note, Timbre, insect_note, note_at, timbre_of }
 
 // A crowd is thousands of insects, too far off to tell apart. The numbers tell one from another.
-// A playback is the one insect that the notebook plays, which is nowhere in the woods.
-pub type Source = wind(Int) | crowd(Species, Int) | insect(Species, Int) | playback(Species)
+pub type Source = wind(Int) | crowd(Species, Int) | insect(Species, Int) | playback(Playback)
+
+// The one insect that the notebook plays, which is nowhere in the woods. Each that she asks for has
+// its own number, and so its own voice, even if the last one is still fading out.
+pub data Playback { species: Species, number: Int = 0 }
 
 // A source, how loud it is, and where it is from -1 on the left to 1 on the right.
 pub data Part { source: Source, level: F64, pan: F64 = 0.0 }
@@ -48,7 +51,7 @@ pub spec fn is_call_of(source: Source, species: Species) -> Bool {
 fn Source.sound_at(self, seconds: F64) -> (Timbre, Note) {
   match self {
     :insect(species, number) => (timbre_of(species), insect_note(species, number, seconds))
-    :playback(species) => {
+    :playback(Playback { species, .. }) => {
       timbre = timbre_of(species)
       (timbre, note_at(species, seconds.floor_mod(timbre.period)))
     }
@@ -75,7 +78,7 @@ const wind_power = mean_power(:wind(0))
 // The mean square of its samples in the long run, with both channels added. The pan doesn't matter.
 pub fn Part.power(self) -> F64 {
   @level * @level * match @source {
-    :insect(species, _) | :playback(species) => call_powers[Int(species)]
+    :insect(species, _) | :playback(Playback { species, .. }) => call_powers[Int(species)]
     :crowd(species, _) => crowd_powers[Int(species)]
     :wind(_) => wind_power
   }

@@ -1,6 +1,7 @@
 // What the page asks the audio to play, and when.
 import ../rules/species { Species }
 import ../song/score { score }
+import ../song/voice { Playback }
 import ./audio { Audio }
 import ./journal
 import ./listener
@@ -24,14 +25,15 @@ var is_page_visible = true
 // The status only tells of this once she has tried to switch the sound on.
 pub live can_make_sound = @is_supported and @status != :unavailable
 
-// The brood whose call she has asked the notebook for.
-var asked_for: Species? = none
+// The call that she has asked the notebook for.
+var asked_for: Playback? = none
+var calls_asked_for = 0
 
-// The brood whose call is playing. Her notes on it can be lost meanwhile, through another tab.
-pub live playback: Species? = if @status == :on
-    and @asked_for is some(species)
-    and journal.notebook.has_heard(species) {
-  species
+// The call that's playing. Her notes on its brood can be lost meanwhile, through another tab.
+pub live playback: Playback? = if @status == :on
+    and @asked_for is some(call)
+    and journal.notebook.has_heard(call.species) {
+  call
 } else {
   none
 }
@@ -66,7 +68,8 @@ pub fn set_volume(percent: Int) { @volume = percent }
 
 pub fn start_playback(species: Species) {
   if @can_make_sound and not (@status == :on and Audio.is_running()) { switch_on() }
-  @asked_for = species
+  @calls_asked_for += 1
+  @asked_for = Playback { species, number: @calls_asked_for }
 }
 
 pub fn stop_playback() { @asked_for = none }

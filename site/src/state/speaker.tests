@@ -6,7 +6,7 @@ import ../song/measures {
   decibels_over_wind, mixer_playing, playback_over_wind, playbacks, singer_of, tape_for, volume,
 }
 import ../song/mixer { Mixer }
-import ../song/voice { Part, Source }
+import ../song/voice { Part }
 import ../views/visits {
   arrive, change_in_another_tab, learn_every_cycle, listen_in, open_section, pixel_of, stand_at,
   years_saved,
@@ -230,7 +230,9 @@ fn play_call(tab: BrowserTab, species: Species) {
   tab.click("Play its call")
 }
 
-fn calls() -> List<Source> { playbacks(playing()).map(part => part.source) }
+fn calls() -> List<Species> {
+  playing().filter_map(part => if part.source is :playback(call) { call.species } else { none })
+}
 
 fn call_buttons(tab: BrowserTab) -> List<Text> { tab.texts(css(".call button")) }
 
@@ -251,7 +253,7 @@ test "a brood's call plays for ten seconds, over a quieter chorus, and a rumor h
   expect is_over_wind(:pharaoh, 20.0)
   tab.click("Play its call")
   expect call_buttons(tab) == ["Stop"] and tab.is_focused("Stop")
-  expect calls() == [:playback(:pharaoh)] and is_over_wind(:pharaoh, 10.0)
+  expect calls() == [:pharaoh] and is_over_wind(:pharaoh, 10.0)
   expect tab.texts(css(".heard")) == ["Pharaoh loud, all around"]
   wait(9.9s)
   expect call_buttons(tab) == ["Stop"]
@@ -265,7 +267,8 @@ test "a call plays in a silent year, and is neither captioned nor noted" {
   listen_in(tab, 1964)
   saved = tab.stored(:local, "notebooks")
   tab.click("Play its call")
-  expect playing().map(part => part.source) == [:wind(0), :wind(1), :playback(:pharaoh)]
+  expect playing()[..2].map(part => part.source) == [:wind(0), :wind(1)]
+  expect playing().size == 3 and calls() == [:pharaoh]
   expect playing()[2].pan == 0.0 and playback_over_wind(playing()) >= 15.0
   wait(5s)
   expect tab.texts(css(".heard")) == ["Only the wind"]
@@ -286,7 +289,7 @@ test "the woods are still heard and noted during a call" {
   tab.click("Play its call")
   wait(3s)
   listen_in(tab, 1975)
-  expect calls() == [:playback(:pharaoh)] and is_over_wind(:pharaoh, 10.0)
+  expect calls() == [:pharaoh] and is_over_wind(:pharaoh, 10.0)
   expect years_saved(tab, 1, :pharaoh) == [1962, 1975]
   expect tab.texts(css("#brood-pharaoh small")) == ["Every 13 years, uncharted"]
   wait(5s)
@@ -300,14 +303,14 @@ test "a second call ends the first and has its own ten seconds, and Stop brings 
   listen_in(tab, 1936)
   expect is_over_wind(:pharaoh, 18.0) and is_over_wind(:grinder, 15.0)
   play_call(tab, :grinder)
-  expect calls() == [:playback(:grinder)]
+  expect calls() == [:grinder]
   expect is_over_wind(:pharaoh, 8.0) and is_over_wind(:grinder, 5.0)
   wait(4s)
   open_entry(tab, :pharaoh)
-  expect calls() == [:playback(:grinder)] and call_buttons(tab) == ["Play its call"]
+  expect calls() == [:grinder] and call_buttons(tab) == ["Play its call"]
   tab.click("Play its call")
   wait(9.9s)
-  expect calls() == [:playback(:pharaoh)]
+  expect calls() == [:pharaoh]
   expect is_over_wind(:pharaoh, 8.0) and is_over_wind(:grinder, 5.0)
   if each(true, false) { tab.click("Stop") } else { wait(0.1s) }
   expect calls() == [] and is_over_wind(:pharaoh, 18.0) and is_over_wind(:grinder, 15.0)
@@ -321,7 +324,7 @@ test "a call doesn't count in a take" {
   if is_playing { play_call(tab, :grinder) }
   open_section(tab, "Duets")
   tab.click(css("#duet-pharaoh-grinder .recorder button"))
-  expect calls().has(:playback(:grinder)) == is_playing
+  expect calls().has(:grinder) == is_playing
   expect tab.texts(css("#duet-pharaoh-grinder .outcome")) == [
     "Take 1: only the Pharaoh was singing there in 1962. Look on the dial for a year when both are due.",
   ]
@@ -331,7 +334,7 @@ test "a call switches the sound on for good, and switching it off ends the call 
   tab = arrive()
   wait(1s)
   tab.click("Play its call")
-  expect calls() == [:playback(:pharaoh)]
+  expect calls() == [:pharaoh]
   wait(10s)
   expect calls() == [] and singers() == [:pharaoh]
   expect tab.attribute("Sound", "aria-pressed") == "true"
@@ -349,7 +352,7 @@ test "a call ends when she goes to another county, even one where she has heard 
   wait(1s)
   play_call(tab, :pharaoh)
   travel(tab, 1)
-  expect calls() == [:playback(:pharaoh)]
+  expect calls() == [:pharaoh]
   travel(tab, 2)
   expect calls() == []
   wait(1s)
@@ -382,7 +385,7 @@ test "a call is silent in a hidden tab, where its ten seconds run on" {
   expect playing().is_empty()
   wait(6s)
   tab.show()
-  expect calls() == [:playback(:pharaoh)]
+  expect calls() == [:pharaoh]
   wait(4s)
   expect calls() == []
 }
@@ -513,30 +516,29 @@ fn end_call(tab: BrowserTab, ending: Ending) {
   }
 }
 
-// How loud each tenth of a second is.
-fn contour(samples: [F64]) -> List<F64> { samples.chunks(1600).map(piece => volume(piece)) }
-
-// With no gap, the audio thread never hears of the ending, as when it's still busy with the last
-// list.
+// With no gap, the mixer never hears of the ending, as when it's still busy with the last list.
 test "however a call ends, and however soon the next begins, that starts over without a click" {
   set_time_limit(3m)
   ending = each(Ending.all)
   tab = note_two_broods()
   var mixer = mixer_playing([])
   play_call(tab, :pharaoh)
-  first = listen_to_call(edit mixer, 4s)
+  loudness = volume(listen_to_call(edit mixer, 1s))
   for gap in [0ms, 5ms, 50ms, 150ms, 500ms] {
     end_call(tab, ending)
     if gap > 0ms { _ = listen_to_call(edit mixer, gap) }
-    var undisturbed = copy mixer
+    var undisturbed = copy mixer, rested = copy mixer
     play_call(tab, :pharaoh)
-    again = listen_to_call(edit mixer, 4s)
-    for tenth in 2..40 {
-      expect contour(again)[tenth].is_near(contour(first)[tenth], 0.15 * volume(first))
-    }
+    again = listen_to_call(edit mixer, 1s)
+
+    // After a quarter of a second, it's just what it would be after a long silence.
+    rested.play([], 0.0)
+    _ = tape_for(edit rested, 1s)
+    rested.play(playbacks(playing()), 0.0)
+    expect again[4000..] == tape_for(edit rested, 1s).left[4000..]
 
     // A click would be a jump, in the first millisecond, from what was about to be heard.
     before = tape_for(edit undisturbed, 5ms).left
-    for i in 0..16 { expect again[i].is_near(before[i], 0.1 * volume(first)) }
+    for i in 0..16 { expect again[i].is_near(before[i], 0.1 * loudness) }
   }
 }

@@ -76,7 +76,7 @@ view Notes(species: Species, entry: Entry) {
 }
 
 view Call(species: Species) {
-  is_playing = speaker.playback == species
+  is_playing = speaker.playback?.species == species
 
   <div class="call">
     <p>"{species.sounds_like}."</p>
