@@ -3,12 +3,14 @@ import ./visits { arrive, learn_every_cycle, listen_in }
 
 with test_tabs
 
-// The years that some marks are over, read off the scale between its first and last labels.
+// The years that some marks are over, read off the scale by two labels that are always printed.
 fn years_marked(tab: BrowserTab, marks: Str) -> List<Int> {
-  labels = tab.bounding_boxes(css(".decade")).map(box => box.x + box.width / 2.0)
+  labels = ["1900", "2020"]
+    .map(year => tab.bounding_box(css(".decade", text: year)))
+    .map(box => box.x + box.width / 2.0)
   tab.bounding_boxes(css(marks)).map(box => {
-    share = (box.x + box.width / 2.0 - labels[0]) / (labels[14] - labels[0])
-    1900 + ((share * 140.0).round().to_int() else never)
+    share = (box.x + box.width / 2.0 - labels[0]) / (labels[1] - labels[0])
+    1900 + ((share * 120.0).round().to_int() else never)
   })
 }
 
@@ -28,7 +30,7 @@ test "the dial marks the years that she has heard, and those that her guess pred
 
 test "on a phone, each lane has its brood's name, clear of the knob, the marks and the other names" {
   set_time_limit(2m)
-  (width, height) = each((320, 640), (360, 700), (820, 390))
+  (width, height) = each((320, 640), (360, 700), (568, 280), (820, 390))
   tab = arrive()
   tab.resize(width, height)
   learn_every_cycle(tab, 1)
