@@ -10,8 +10,8 @@ it has only been tried in Chromium.
     stet test           # runs the tests, which need Node 22.15 or later, and Chromium
     stet release        # writes the site to site/dist
 
-`stet test --scripts` also runs the scripts in test/, which need Python 3. The gate leaves out
-slow/reset-graphics.sh, which is run by hand.
+`stet test --scripts` also runs the scripts in test/, two of which need Python 3. The gate leaves
+out slow/reset-graphics.sh, which is run by hand.
 
 ## How to play
 
@@ -37,8 +37,7 @@ closing the welcome, or that you last chose under "Another county", in any tab.
 The page fits any window from 568 by 280 pixels sideways, and from 320 by 568 upright. At those sizes
 and up, the dial's buttons, the sound switch and the sketching tools are whole, the dial's years don't
 touch, and at least 120 pixels of the map's height, round the ring's center, are clear of the tools. On
-a small screen the tools and the messages keep off the map, and take their room from the notebook,
-which scrolls.
+a small screen the tools take their room from the notebook, which scrolls, and messages lie over it.
 
 ## The rules
 
@@ -81,7 +80,8 @@ Reserves and petitions:
   that she can't afford is refused, and the same plot and year again changes nothing. Giving one up
   refunds it all, and loses no noted year, confirmed cycle, chart or take.
 - "Give up" works at once, without asking. It ignores a press that comes within half a second and 20
-  pixels of the one before, wherever on the page that was. Quick presses on other buttons each count.
+  pixels of the one before, wherever on the page that was. Quick presses on the year and zoom
+  buttons each count.
 - Each county has three petitions, for different broods, and one comes when its brood's cycle is
   confirmed. It names a plot and a decade. It's granted by a recording of the brood on that plot, in
   its year of that decade, when it would be silent there without a reserve.
@@ -113,7 +113,8 @@ Where the brief was silent, this is what was decided:
 - Check's advice, while it's showing, follows the reserves that she founds or gives up.
 - The ending leads to the petitions that are left, and the next-step hint keeps to the survey.
 - No petition is for 2040, since "the 2040s" would give the year away.
-- A call starts from its beginning, however soon after another, and goes on if she folds its entry or turns to another section.
+- A call starts from its beginning, however soon after another, and goes on if she folds its entry or
+  turns to another section.
 - In a hidden tab a call is silent, like the woods, and its ten seconds run on.
 - A call ends if the browser withholds the sound, or if her notes on that brood are set aside.
 
@@ -226,16 +227,17 @@ but goes on from its own copy of the notes.
   samples, in drawn counties, places, zooms and gusts, through the pencil, and with six broods at once.
   It's as loud as the wind during a call from the notebook too.
 - Playing a call: each species' level in the worst gust, the 10 dB, the fades, each way that it ends,
-  that the next starts over without a click,  and that it changes no caption, note or take. With none playing, the samples at four places and years
-  add up as they did before there were calls. test/listen.py hears one in the built site.
+  that the next starts over without a click, and that it changes no caption, note or take. With none
+  playing, the samples at four places and years add up as they did before there were calls.
+  test/listen.py hears one in the built site.
 - That the map looks the same after a graphics reset, far off and close up, in another year and in
   another county. test/reset_graphics.py crashes Chromium's GPU process, and compares pictures. That
   it's back within two seconds was only timed by hand.
 - The page, in Chromium: gestures and their interruptions, the marks on the dial, what's on the
   canvases, that the ring is drawn where earshot ends, saving, damaged notebooks and their notice,
   the county that the bare address opens, two tabs, a tab that has missed another's save, and the
-  layout at some 70 sizes, on emulated phones. So are the reserves and petitions as she sees them, and that the map, the captions, the
-  sound and the letters follow her reserves.
+  layout at some 70 sizes, on emulated phones. So are the reserves and petitions as she sees them, and
+  that the map, the captions, the sound and the letters follow her reserves.
 
 ## Limits
 
@@ -243,6 +245,7 @@ but goes on from its own copy of the notes.
   confirmed, or an unearned chart.
 - The notebooks are in the browser's plain storage. A browser that's killed can lose the last minute,
   and of two tabs that save within a few milliseconds, one can lose that change.
+- A saved text that's cut short costs every county's notebook, and only the latest damaged text is kept.
 - A tab that's still running the page from before there were reserves drops all reserves, and the
   takes for petitions, when it saves.
 

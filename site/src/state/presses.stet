@@ -3,8 +3,7 @@
 
 const double_press_ms = 500.0
 
-// In pixels. It's less than the height of a button, so a quick press on the next one is a new
-// press.
+// In pixels. It's less than a button's height, so a quick press on the next one still counts.
 const same_place = 20.0
 
 data Press { x: F64, y: F64, ms: F64 }

@@ -1,4 +1,4 @@
-// Whether the window is too small for anything to lie on the map.
+// Whether the window is too small for the sketching tools and the toasts to lie on the map.
 
 const small = "(max-width: 34rem), (max-height: 36rem), (max-width: 53rem) and (max-height: 53rem)"
 
