@@ -2,7 +2,9 @@ import json
 import test_tabs { BrowserTab, css, open_tab, wait }
 import ../invent/atlas { Atlas, CountyNumber }
 import ../rules/notebook { Notebook }
-import ./visits { arrive, dismiss_notice, land_along, listen_in, notices, shelf_saved, years_saved }
+import ./visits {
+  arrive, dismiss_notice, land_along, listen_in, notices, open_section, shelf_saved, years_saved,
+}
 
 with test_tabs
 
@@ -108,6 +110,30 @@ test "leaving a county before a year is noted puts that year in neither notebook
   wait(1s)
   expect years_saved(tab, 1, :pharaoh) == [1962]
   expect years_saved(tab, 2, :pharaoh) == [Atlas(2).rumor(:pharaoh).year]
+}
+
+test "a petition isn't announced once she has left its county, but is there when she's back" {
+  set_time_limit(2m)
+  tab = arrive()
+  wait(1s)
+  tab.click("13 years")
+  listen_in(tab, 1975)
+  expect tab.is_visible("The Pharaoh returns every 13 years.")
+  travel(tab, "2")
+  for _ in 0..8 {
+    wait(1s)
+    expect not tab.screen().contains("A petition asks")
+  }
+
+  travel(tab, "1")
+  open_section(tab, "Woods")
+  expect tab.texts(css("#petitions li h2")) == ["Pharaoh"]
+}
+
+test "the county that's offered after the last is the first" {
+  tab = arrive("/?county=99")
+  tab.click("Another county")
+  expect tab.value("County, from 1 to 99") == "1"
 }
 
 test "a link names a county, and one that names none goes where the bare address would" {

@@ -77,6 +77,29 @@ test "on a small phone she can see and shade the ring's center, and read Check's
   expect tab.count(css(".toolbar")) == 0
 }
 
+test "the tools keep their advice, their tool and their Undo as they leave the map and come back" {
+  set_time_limit(2m)
+  tab = arrive_by_phone(1024, 768)
+  wait(1s)
+  for target in ["Sketch its territory", css("#map"), "Check", "Eraser"] { tab.tap(target) }
+  for (width, height, is_on_map) in [
+    (1024, 768, true),
+    (568, 280, false),
+    (320, 568, false),
+    (1024, 768, true),
+  ] {
+    tab.resize(width, height)
+    expect tab.count(css(".toolbar")) == 1
+    expect tab.bounding_box(css(".toolbar")).overlaps(tab.bounding_box(css("#map"))) == is_on_map
+    expect tab.texts(css(".toolbar p"))
+      == ["You have 2% of its ground, and need 70%. There's enough still to be found in 1962."]
+    expect tab.attribute("Eraser", "aria-pressed") == "true" and tab.is_enabled("Undo")
+  }
+
+  tab.tap("Undo")
+  expect tab.is_disabled("Check")
+}
+
 // A layout is tightest just past a size at which it changes, so most of these are one over a rem.
 const widths = [320, 353, 390, 481, 545, 568, 625, 689, 769, 833, 849, 961, 1057, 1153]
 const heights = [280, 375, 513, 568, 577, 849]

@@ -107,6 +107,21 @@ test "a plan that she cancels or leaves costs nothing, and goes from the map" {
   expect text_of(tab, ".fund") == "$200 left of $200"
 }
 
+test "with the pencil beyond the county line, there's no reserve to found" {
+  set_time_limit(2m)
+  tab = arrive()
+  wait(1s)
+  tab.click("Sketch its territory")
+  open_section(tab, "Woods")
+  tab.click("Plan a reserve")
+  expect tab.count(css(".planned")) == 1 and tab.is_enabled("Found it")
+  (x, y) = pixel_of(tab, -1.0, 30.5)
+  tab.point_at(css("#map"), x, y)
+  expect tab.texts(css(".readout p")) == ["Beyond the county line", "Only the wind"]
+  expect text_of(tab, ".offer") == "The ring's center is beyond the county line."
+  expect tab.count(css(".planned")) == 0 and tab.is_disabled("Found it")
+}
+
 test "the fund pays for a reserve once, refuses what it can't pay for, and refunds in full" {
   set_time_limit(2m)
   tab = arrive()
