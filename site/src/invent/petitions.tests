@@ -1,7 +1,7 @@
 import ../rules/changes { Change, apply }
 import ../rules/land { every_spot }
 import ../rules/notebook { Notebook }
-import ../rules/petition { Attempt, Outcome, arrived }
+import ../rules/petition { Attempt, Outcome, arrived_petitions }
 import ../rules/reserve { plot_with }
 import ../rules/years { Year, first_year }
 import ./atlas { Atlas, last_county }
@@ -47,7 +47,7 @@ fn after(take notebook: Notebook, changes: [Change], atlas: Atlas) -> Notebook {
 
 fn outcomes(notebook: Notebook, atlas: Atlas) -> List<Outcome> {
   county = atlas.county.with_reserves(notebook.reserves)
-  arrived(atlas.petitions, notebook).map(petition => {
+  arrived_petitions(atlas.petitions, notebook).map(petition => {
     outcome = petition.judge(petition.attempts(notebook).last() else never, county)
     expect petition.is_granted(county, notebook) == (outcome == :granted)
     outcome

@@ -4,9 +4,9 @@ import ./county { County }
 import ./entry { Entry, more_years_keep_it_confirmed }
 import ./hearing { Ear, hear, is_in_earshot }
 import ./land { Spot }
+import ./letters { Recording }
 import ./notebook { Notebook }
 import ./petition { Attempt }
-import ./requests { Recording }
 import ./reserve { Reserve, land_with }
 import ./sketch { grade, is_good_sketch }
 import ./species { Species }

@@ -1,8 +1,8 @@
 // All that the listener has found in one county.
 import json { Json }
 import ./entry { Entry }
+import ./letters { Recording }
 import ./petition { Attempt }
-import ./requests { Recording }
 import ./reserve { Reserves, cost_of, fund }
 import ./species { Species }
 

@@ -20,7 +20,7 @@ Attempt is Json
 pub type Outcome = granted | wrong_plot | wrong_year | woods_too_young
 
 // A petition arrives once she knows its brood's cycle.
-pub fn arrived(petitions: [Petition], notebook: Notebook) -> List<Petition> {
+pub fn arrived_petitions(petitions: [Petition], notebook: Notebook) -> List<Petition> {
   claim every petition: Petition {
     result.has(petition) == (petitions.has(petition) and notebook.knows_cycle(petition.species))
   }

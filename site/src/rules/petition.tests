@@ -22,9 +22,9 @@ test outcome_of {
 test "a petition arrives with its brood's cycle" {
   var notebook = Notebook {}
   notebook.entry(:drover).heard = [1962, 1975]
-  expect arrived([porch], notebook) == []
+  expect arrived_petitions([porch], notebook) == []
   notebook.entry(:drover).guess = :thirteen
-  expect arrived([porch, Petition { ..porch, species: :vesper }], notebook) == [porch]
+  expect arrived_petitions([porch, Petition { ..porch, species: :vesper }], notebook) == [porch]
 }
 
 test "an attempt grants its own petition for as long as she keeps the reserve, and isn't lost" {

@@ -2,8 +2,8 @@
 import ./brood { Brood }
 import ./county { County }
 import ./duet { Pair }
+import ./letters { arrived_letters, is_duet, success }
 import ./notebook { Notebook }
-import ./requests { is_duet, requests, success }
 import ./species { Species }
 import ./years { last_year }
 
@@ -35,7 +35,7 @@ pub fn next_step(county: County, notebook: Notebook) -> Step {
 
   // She's never sent to record a pair that no letter asks for, or that she has already.
   claim if result is :record(pair) {
-    requests(county, notebook).has(pair) and success(county, notebook, pair) is none
+    arrived_letters(county, notebook).has(pair) and success(county, notebook, pair) is none
   }
 
   for species in Species.all {

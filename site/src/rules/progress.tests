@@ -1,5 +1,5 @@
 import ./entry { Entry }
-import ./requests { Recording }
+import ./letters { Recording }
 import ./samples { sample_county }
 
 test "the steps lead from an empty notebook to a finished one" {

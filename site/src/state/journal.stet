@@ -3,9 +3,9 @@ import storage
 import widgets/toasts
 import ../invent/atlas { CountyNumber, county_name }
 import ../rules/changes { Change }
+import ../rules/letters { arrived_letters }
 import ../rules/notebook { Notebook }
-import ../rules/petition { Petition, arrived }
-import ../rules/requests { requests }
+import ../rules/petition { Petition, arrived_petitions }
 import ../rules/species { Species }
 import ../rules/years { Cycle }
 import ./listener
@@ -108,7 +108,7 @@ pub fn guess(species: Species, cycle: Cycle) {
   announce_since(before)
 }
 
-// Tells her of the cycles that have just been confirmed, and the mail that has just come.
+// Tells her of the cycles that have just been confirmed, and the letters and petitions that have come.
 pub fn announce_since(before: Notebook) {
   for species in Species.all {
     if before.knows_cycle(species) or not @notebook.knows_cycle(species) { continue }
@@ -116,13 +116,13 @@ pub fn announce_since(before: Notebook) {
     toasts.show("The {species.title} returns every {cycle.years} years.", kind: :success)
   }
 
-  earlier = requests(listener.atlas.county.with_reserves(before.reserves), before)
-  for pair in requests(listener.county, @notebook) {
+  earlier = arrived_letters(listener.atlas.county.with_reserves(before.reserves), before)
+  for pair in arrived_letters(listener.county, @notebook) {
     if earlier.has(pair) { continue }
     toasts.show("A letter asks for the {pair.first.title} and the {pair.second.title} together.")
   }
 
-  for petition in arrived(listener.atlas.petitions, @notebook) {
+  for petition in arrived_petitions(listener.atlas.petitions, @notebook) {
     if not before.knows_cycle(petition.species) { announce_petition(petition) }
   }
 }

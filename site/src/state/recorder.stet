@@ -2,8 +2,8 @@
 import widgets/toasts
 import ../rules/duet { Pair }
 import ../rules/land { Spot, middle_of, spot_at }
-import ../rules/petition { Attempt, Petition, arrived }
-import ../rules/requests { Recording, requests, success }
+import ../rules/letters { Recording, arrived_letters, success }
+import ../rules/petition { Attempt, Petition, arrived_petitions }
 import ../rules/years { Year }
 import ./journal
 import ./listener
@@ -12,13 +12,13 @@ import ./pencil
 // This is close enough to see both kinds of insect in the same trees.
 const duet_span = 5.5
 
-pub live letters = requests(listener.county, journal.notebook)
+pub live letters = arrived_letters(listener.county, journal.notebook)
 
 pub live successes = @letters.filter_map(pair => success(listener.county, journal.notebook, pair))
 
 pub live unanswered = @letters.filter(pair => not @successes.any(found => found.pair == pair))
 
-pub live petitions = arrived(listener.atlas.petitions, journal.notebook)
+pub live petitions = arrived_petitions(listener.atlas.petitions, journal.notebook)
 pub live granted = @petitions.filter(it => it.is_granted(listener.county, journal.notebook))
 
 pub fn takes_of(pair: Pair) -> List<Recording> {

@@ -1,37 +1,37 @@
 // The notebook's letters, each of which asks for a duet.
 import ../paint/colors
 import ../rules/duet { Pair }
-import ../rules/requests { Recording }
+import ../rules/letters { Recording }
 import ../state/listener
 import ../state/recorder
-import ./letter { Letter }
+import ./request { RequestCard }
 
-data Mail { words: Text, sender: Text }
+data Writer { words: Text, name: Text }
 
-const post: List<Mail> = [
-  Mail {
+const writers: List<Writer> = [
+  Writer {
     words: "My grandmother swore she once heard these two at once. Nobody believed her.",
-    sender: "Ida Pell, postmistress",
+    name: "Ida Pell, postmistress",
   },
-  Mail {
+  Writer {
     words: "I've written one part of a duet from each, and must know if they fit.",
-    sender: "Otis Crane, organist",
+    name: "Otis Crane, organist",
   },
-  Mail {
+  Writer {
     words: "My class says that these two can never meet. Please prove them wrong.",
-    sender: "Miss Okafor, the schoolhouse",
+    name: "Miss Okafor, the schoolhouse",
   },
-  Mail {
+  Writer {
     words: "We've five minutes of air to fill on Sunday. These two would do nicely.",
-    sender: "Ray Dunn, county radio",
+    name: "Ray Dunn, county radio",
   },
-  Mail {
+  Writer {
     words: "They'll meet only once in 221 years, and I'd hate to sleep through it.",
-    sender: "Dr. Amaya Voss, retired",
+    name: "Dr. Amaya Voss, retired",
   },
-  Mail {
+  Writer {
     words: "We can't agree on a song for the wedding, so we'd like both.",
-    sender: "June and Teo",
+    name: "June and Teo",
   },
 ]
 
@@ -40,7 +40,7 @@ pub view Duets() {
 
   <ul class="letters">
     for pair in recorder.letters key "{pair.first.name}-{pair.second.name}" {
-      <Request pair={pair} mail={mail_for(pair)}/>
+      <LetterCard pair={pair} from={writer_of(pair)}/>
     }
   </ul>
   if to_come > 0 {
@@ -51,18 +51,18 @@ pub view Duets() {
   }
 }
 
-// A duet that a reserve has made takes the next letter, so that the others keep theirs.
-fn mail_for(pair: Pair) -> Mail {
+// A duet that a reserve has made takes the next writer, so that the others keep theirs.
+fn writer_of(pair: Pair) -> Writer {
   duets = listener.atlas.county.duets
-  post[(duets.find_where(duet => duet.pair() == pair) else duets.size) % post.size]
+  writers[(duets.find_where(duet => duet.pair() == pair) else duets.size) % writers.size]
 }
 
-view Request(pair: Pair, mail: Mail) {
+view LetterCard(pair: Pair, from: Writer) {
   found = recorder.successes.first_where(it => it.pair == pair)
 
-  <Letter
+  <RequestCard
     id="duet-{pair.first.name}-{pair.second.name}"
-    sender={mail.sender}
+    sender={from.name}
     is_answered={found is not none}
     outcome={describe_takes(recorder.takes_of(pair), found)}
     on.record={recorder.record(pair)}
@@ -73,8 +73,8 @@ view Request(pair: Pair, mail: Mail) {
       " & "
       <span style.color={colors.ink(pair.second)}>{pair.second.title}</span>
     }
-    view words() { {mail.words} }
-  </Letter>
+    view words() { {from.words} }
+  </RequestCard>
 }
 
 fn describe_takes(takes: [Recording], found: Recording?) -> Text {

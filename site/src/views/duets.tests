@@ -1,6 +1,6 @@
 import test_tabs { BrowserTab, css, wait }
 import ../rules/duet { Pair }
-import ../rules/requests { Recording }
+import ../rules/letters { Recording }
 import ../rules/samples { reserve_at }
 import ./visits {
   arrive, change_in_another_tab, found_reserve, learn_every_cycle, listen_in, open_section,

@@ -6,8 +6,8 @@ import ../invent/atlas { Place }
 import ../rules/camera { closest_span, widest_span }
 import ../paint/colors
 import ../rules/land { Point, middle_of }
+import ../rules/letters { Recording }
 import ../rules/petition { Petition }
-import ../rules/requests { Recording }
 import ../state/listener
 import ../state/pencil
 import ../state/recorder

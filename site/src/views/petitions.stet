@@ -5,7 +5,7 @@ import ../rules/petition { Petition }
 import ../state/journal
 import ../state/listener
 import ../state/recorder
-import ./letter { Letter }
+import ./request { RequestCard }
 
 data Petitioner { name: Text, perch: Text }
 
@@ -22,7 +22,7 @@ pub view Petitions() {
     <h2>"Petitions"</h2>
     <ul>
       for i, petition in listener.atlas.petitions key i {
-        if recorder.petitions.has(petition) { <Plea petition={petition} from={petitioners[i]}/> }
+        if recorder.petitions.has(petition) { <PetitionCard petition={petition} from={petitioners[i]}/> }
       }
     </ul>
     if to_come > 0 {
@@ -34,10 +34,10 @@ pub view Petitions() {
   </section>
 }
 
-view Plea(petition: Petition, from: Petitioner) {
+view PetitionCard(petition: Petition, from: Petitioner) {
   species = petition.species
 
-  <Letter
+  <RequestCard
     id="petition-{species.name}"
     sender={from.name}
     is_answered={recorder.granted.has(petition)}
@@ -59,7 +59,7 @@ view Plea(petition: Petition, from: Petitioner) {
       </button>
       " in the {petition.decade()}s."
     }
-  </Letter>
+  </RequestCard>
 }
 
 // A miss names no year but her own, so it gives away neither the petition's nor a reserve's.

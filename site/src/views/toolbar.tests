@@ -5,8 +5,8 @@ import ../rules/changes { Change }
 import ../rules/duet { Pair }
 import ../rules/hearing { Ear }
 import ../rules/land { Spot, every_spot }
+import ../rules/letters { Recording }
 import ../rules/petition { Attempt }
-import ../rules/requests { Recording }
 import ../rules/samples { plot_at, reserve_at }
 import ../rules/years { Year, first_year, last_year }
 import ./visits {

@@ -1,8 +1,8 @@
-// A letter that asks for a recording, with the button that makes one.
+// A letter or a petition, with the button that records a take for it.
 import icons { Icon }
 import ../state/listener
 
-pub view Letter(
+pub view RequestCard(
   title: view(),
   words: view(),
   sender: Str,

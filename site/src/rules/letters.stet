@@ -1,4 +1,4 @@
-// The duets that the listener is asked for, and her attempts to record them.
+// The letters that ask the listener for duets, and her attempts to record them.
 import json { Json }
 import ./county { County }
 import ./duet { Pair, Take, ever_meet, record }
@@ -16,8 +16,8 @@ pub spec fn is_duet(county: County, pair: Pair) -> Bool {
     and ever_meet(county.brood(pair.first), county.brood(pair.second), county.land)
 }
 
-// A duet is asked for once she knows both of its broods' cycles.
-pub fn requests(county: County, notebook: Notebook) -> List<Pair> {
+// A letter is known by its pair, and arrives once she knows both of its broods' cycles.
+pub fn arrived_letters(county: County, notebook: Notebook) -> List<Pair> {
   claim every pair in result {
     pair.first != pair.second and any year: Year {
       any spot: Spot {

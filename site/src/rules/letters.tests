@@ -15,9 +15,9 @@ fn knowing(known: [Species]) -> Notebook {
 }
 
 test "a duet is asked for when both cycles are known, and pairs that never meet aren't" {
-  expect requests(sample_county(), knowing([:pharaoh, :kettle])).is_empty()
-  expect requests(sample_county(), knowing([:pharaoh, :tambourine])) == [pair]
-  expect requests(sample_county(), knowing(Species.all)) == [pair]
+  expect arrived_letters(sample_county(), knowing([:pharaoh, :kettle])).is_empty()
+  expect arrived_letters(sample_county(), knowing([:pharaoh, :tambourine])) == [pair]
+  expect arrived_letters(sample_county(), knowing(Species.all)) == [pair]
 }
 
 test "only the right place in the right year is a success" {
