@@ -1,8 +1,9 @@
 import ../rules/changes { Change, apply }
 import ../rules/land { every_spot }
 import ../rules/notebook { Notebook }
-import ../rules/petition { Attempt, Outcome, arrived_petitions }
+import ../rules/petition { arrived_petitions }
 import ../rules/reserve { plot_with }
+import ../rules/takes { Outcome, Request, Take }
 import ../rules/years { Year, first_year }
 import ./atlas { Atlas, last_county }
 
@@ -48,8 +49,8 @@ fn after(take notebook: Notebook, changes: [Change], atlas: Atlas) -> Notebook {
 fn outcomes(notebook: Notebook, atlas: Atlas) -> List<Outcome> {
   county = atlas.county.with_reserves(notebook.reserves)
   arrived_petitions(atlas.petitions, notebook).map(petition => {
-    outcome = petition.judge(petition.attempts(notebook).last() else never, county)
-    expect petition.is_granted(county, notebook) == (outcome == :granted)
+    outcome = petition.judge(Request.petition(petition).takes(notebook).last() else never, county)
+    expect petition.is_granted(county, notebook) == (outcome == :success)
     outcome
   })
 }
@@ -64,22 +65,22 @@ test "in every county, the fund just grants all three petitions, and a year late
       notebook.entry(brood.species).guess = brood.rhythm.cycle
     }
 
-    attempts =
-      atlas.petitions.map(it => Attempt { species: it.species, spot: it.spot, year: it.year })
-    notebook = after(notebook, attempts.map(it => Change.attempt(it)), atlas)
+    takes =
+      atlas.petitions.map(it => Change.record(:petition(it), Take { spot: it.spot, year: it.year }))
+    notebook = after(notebook, takes, atlas)
     expect outcomes(notebook, atlas) == [:woods_too_young, :woods_too_young, :woods_too_young]
 
     reserves = atlas.petitions.map(it => last_reserve_that_works(it, atlas.county))
     notebook = after(notebook, reserves.map(it => Change.found(it)), atlas)
     expect notebook.reserves == reserves and 5 <= notebook.money_left() <= 10
-    expect outcomes(notebook, atlas) == [:granted, :granted, :granted]
+    expect outcomes(notebook, atlas) == [:success, :success, :success]
 
     for late, reserve in reserves {
       later = Reserve { ..reserve, year: Year(reserve.year + 1) }
       delayed = after(notebook, [:give_up(reserve), :found(later)], atlas)
       expect delayed.reserves.has(later)
       expect outcomes(delayed, atlas)
-        == List.filled_by(3, i => if i == late { Outcome.woods_too_young } else { :granted })
+        == List.filled_by(3, i => if i == late { Outcome.woods_too_young } else { :success })
     }
   }
 }

@@ -4,12 +4,11 @@ import ./county { County }
 import ./entry { Entry, more_years_keep_it_confirmed }
 import ./hearing { Ear, hear, is_in_earshot }
 import ./land { Spot }
-import ./letters { Recording }
-import ./notebook { Notebook }
-import ./petition { Attempt }
+import ./notebook { LetterTake, Notebook, PetitionTake }
 import ./reserve { Reserve, land_with }
 import ./sketch { grade, is_good_sketch }
 import ./species { Species }
+import ./takes { Request, Take }
 import ./years { Cycle, Year }
 
 pub type Change =
@@ -18,8 +17,7 @@ pub type Change =
   | shade(Species, List<Spot>)
   | erase(Species, List<Spot>)
   | hand_in(Species)
-  | record(Recording)
-  | attempt(Attempt)
+  | record(Request, Take)
   | found(Reserve)
   | give_up(Reserve)
 
@@ -105,18 +103,18 @@ pub fn apply(edit notebook: Notebook, change: Change, county: County) {
     }
   }
 
-  claim notebook.recordings
-    == if change is :record(recording) {
-      old notebook.recordings + [recording]
+  claim notebook.letter_takes
+    == if change is :record(:letter(pair), Take { spot, year }) {
+      old notebook.letter_takes + [LetterTake { pair, spot, year }]
     } else {
-      old notebook.recordings
+      old notebook.letter_takes
     }
 
-  claim notebook.attempts
-    == if change is :attempt(attempt) {
-      old notebook.attempts + [attempt]
+  claim notebook.petition_takes
+    == if change is :record(:petition(petition), Take { spot, year }) {
+      old notebook.petition_takes + [PetitionTake { species: petition.species, spot, year }]
     } else {
-      old notebook.attempts
+      old notebook.petition_takes
     }
 
   // A reserve is founded exactly when it's new and she can pay, and stays until she gives it up.
@@ -147,8 +145,10 @@ pub fn apply(edit notebook: Notebook, change: Change, county: County) {
         entry.is_charted = true
       }
     }
-    :record(recording) => notebook.recordings.push(recording)
-    :attempt(attempt) => notebook.attempts.push(attempt)
+    :record(:letter(pair), Take { spot, year }) =>
+      notebook.letter_takes.push(LetterTake { pair, spot, year })
+    :record(:petition(petition), Take { spot, year }) =>
+      notebook.petition_takes.push(PetitionTake { species: petition.species, spot, year })
     :found(reserve) => {
       if not notebook.reserves.has(reserve) and reserve.price() <= notebook.money_left() {
         notebook.reserves.push(reserve)

@@ -1,25 +1,9 @@
-import ./duet
 import ./samples { reserve_at, sample_county }
 import ./years { Rhythm }
 
 test "a duet needs shared ground, a shared year on the dial, and woods that have stood" {
   expect sample_county().duets
     == [Duet { first: :pharaoh, second: :tambourine, year: 1970, spot: 8 }]
-}
-
-fn take_at(spot: Spot, year: Year) -> duet.Take {
-  county = sample_county()
-  duet.record(county.brood(:pharaoh), county.brood(:tambourine), county.land, spot, year)
-}
-
-test take_at {
-  9, 1970  => :both
-  7, 1970  => :only(:pharaoh)
-  10, 1970 => :only(:tambourine)
-  9, 1987  => :only(:pharaoh)
-  9, 1983  => :only(:tambourine)
-  9, 1971  => :neither
-  55, 1970 => :neither
 }
 
 test "six broods that all meet make fifteen duets, even in the dial's first or last year" {

@@ -1,4 +1,4 @@
-// Which pairs of broods sing together, and whether a recording has caught them.
+// Which pairs of broods sing together.
 import json { Json }
 import ./brood { Brood }
 import ./land { Land, Spot }
@@ -11,9 +11,6 @@ pub data Duet { first: Species, second: Species, year: Year, spot: Spot }
 pub data Pair { first: Species, second: Species }
 
 Pair is Json
-
-// What a recording of two broods has on it.
-pub type Take = both | only(Species) | neither
 
 pub fn Duet.pair(self) -> Pair {
   claim result.first == @first and result.second == @second
@@ -59,21 +56,4 @@ pub fn find_duet(a: Brood, b: Brood, land: Land) -> Duet? {
   }
 
   none
-}
-
-pub fn record(a: Brood, b: Brood, land: Land, spot: Spot, year: Year) -> Take {
-  spec has_a = a.sings(land, spot, year)
-  spec has_b = b.sings(land, spot, year)
-  claim (result == :both) == sing_together(a, b, land, spot, year)
-  claim (result == :neither) == (not has_a and not has_b)
-  claim if result is :only(species) {
-    species == if has_a { a.species } else { b.species }
-  }
-
-  match (a.sings(land, spot, year), b.sings(land, spot, year)) {
-    (true, true) => :both
-    (true, false) => :only(a.species)
-    (false, true) => :only(b.species)
-    (false, false) => :neither
-  }
 }

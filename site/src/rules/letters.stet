@@ -1,14 +1,10 @@
-// The letters that ask the listener for duets, and her attempts to record them.
-import json { Json }
+// The letters that ask the listener for duets, and whether a take has caught one.
 import ./county { County }
-import ./duet { Pair, Take, ever_meet, record }
+import ./duet { Pair, ever_meet }
 import ./land { Spot }
 import ./notebook { Notebook }
+import ./takes { Outcome, Take }
 import ./years { Year }
-
-pub data Recording { pair: Pair, spot: Spot, year: Year }
-
-Recording is Json
 
 // Whether two broods, named in the species' order, share ground and a year.
 pub spec fn is_duet(county: County, pair: Pair) -> Bool {
@@ -53,26 +49,20 @@ pub fn arrived_letters(county: County, notebook: Notebook) -> List<Pair> {
     .map(duet => duet.pair())
 }
 
-pub fn Recording.take_in(self, county: County) -> Take {
-  claim (result == :both)
-    == (county.sings(@pair.first, @spot, @year) and county.sings(@pair.second, @spot, @year))
-
-  record(county.brood(@pair.first), county.brood(@pair.second), county.land, @spot, @year)
-}
-
-// Her first recording that has both broods on it. The notebook keeps only where and when she
-// recorded, so it can't hold a success that didn't happen.
-pub fn success(county: County, notebook: Notebook, pair: Pair) -> Recording? {
-  claim if result is some(found) {
-    notebook.recordings.has(found)
-      and found.pair == pair
-      and county.sings(pair.first, found.spot, found.year)
-      and county.sings(pair.second, found.spot, found.year)
+pub fn judge_duet(pair: Pair, taken: Take, county: County) -> Outcome {
+  spec has_first = county.sings(pair.first, taken.spot, taken.year)
+  spec has_second = county.sings(pair.second, taken.spot, taken.year)
+  claim (result == :success) == (has_first and has_second)
+  claim (result == :neither) == (not has_first and not has_second)
+  claim if has_first != has_second {
+    result == :only(if has_first { pair.first } else { pair.second })
   }
 
-  claim if result is none {
-    every tried in notebook.recordings { tried.pair != pair or tried.take_in(county) != :both }
+  Take { spot, year } = taken
+  match (county.sings(pair.first, spot, year), county.sings(pair.second, spot, year)) {
+    (true, true) => :success
+    (true, false) => :only(pair.first)
+    (false, true) => :only(pair.second)
+    (false, false) => :neither
   }
-
-  notebook.recordings.first_where(tried => tried.pair == pair and tried.take_in(county) == :both)
 }

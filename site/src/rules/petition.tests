@@ -7,11 +7,11 @@ const porch = Petition { species: :drover, spot: 24, year: 1975 }
 
 fn outcome_of(spot: Spot, year: Year, founded: Year) -> Outcome {
   county = sample_county().with_reserves([Reserve { spot: 24, year: founded }])
-  porch.judge(Attempt { species: :drover, spot, year }, county)
+  porch.judge(Take { spot, year }, county)
 }
 
 test outcome_of {
-  24, 1975, 1957 => :granted
+  24, 1975, 1957 => :success
   24, 1975, 1958 => :woods_too_young
   24, 1988, 1957 => :wrong_year
   24, 1974, 1958 => :wrong_year
@@ -27,14 +27,14 @@ test "a petition arrives with its brood's cycle" {
   expect arrived_petitions([porch, Petition { ..porch, species: :vesper }], notebook) == [porch]
 }
 
-test "an attempt grants its own petition for as long as she keeps the reserve, and isn't lost" {
+test "a take grants its own petition for as long as she keeps the reserve, and isn't lost" {
   (county, reserve) = (sample_county(), reserve_at(26.5, 2.5, 1957))
   var notebook = Notebook {}, granted = List<Bool>()
   for change in [
     :found(reserve),
-    :attempt(Attempt { species: :vesper, spot: 24, year: 1975 }),
-    :attempt(Attempt { species: :drover, spot: 24, year: 1975 }),
-    :attempt(Attempt { species: :drover, spot: 25, year: 1975 }),
+    :record(:petition(Petition { ..porch, species: :vesper }), Take { spot: 24, year: 1975 }),
+    :record(:petition(porch), Take { spot: 24, year: 1975 }),
+    :record(:petition(porch), Take { spot: 25, year: 1975 }),
     :give_up(reserve),
     Change.found(reserve),
   ] {

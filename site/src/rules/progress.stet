@@ -2,9 +2,10 @@
 import ./brood { Brood }
 import ./county { County }
 import ./duet { Pair }
-import ./letters { arrived_letters, is_duet, success }
+import ./letters { arrived_letters, is_duet }
 import ./notebook { Notebook }
 import ./species { Species }
+import ./takes { Request }
 import ./years { last_year }
 
 pub type Step =
@@ -19,7 +20,10 @@ pub fn next_step(county: County, notebook: Notebook) -> Step {
   claim if result == :finished {
     every species in Species.all {
       notebook.knows_cycle(species) and notebook.entry(species).is_charted
-    } and every duet in county.duets { success(county, notebook, duet.pair()) is not none }
+    }
+      and every duet in county.duets {
+        Request.letter(duet.pair()).success(county, notebook) is not none
+      }
   }
 
   // It's complete exactly when nothing is left, going by the broods and not by the list of duets.
@@ -28,14 +32,15 @@ pub fn next_step(county: County, notebook: Notebook) -> Step {
   }
 
   spec has_every_duet = every pair: Pair {
-    if is_duet(county, pair) { success(county, notebook, pair) is not none }
+    if is_duet(county, pair) { Request.letter(pair).success(county, notebook) is not none }
   }
 
   claim (result == :finished) == (knows_every_brood and has_every_duet)
 
   // She's never sent to record a pair that no letter asks for, or that she has already.
   claim if result is :record(pair) {
-    arrived_letters(county, notebook).has(pair) and success(county, notebook, pair) is none
+    arrived_letters(county, notebook).has(pair)
+      and Request.letter(pair).success(county, notebook) is none
   }
 
   for species in Species.all {
@@ -46,7 +51,7 @@ pub fn next_step(county: County, notebook: Notebook) -> Step {
 
   for duet in county.duets {
     is_asked_for = notebook.knows_cycle(duet.first) and notebook.knows_cycle(duet.second)
-    if is_asked_for and success(county, notebook, duet.pair()) is none {
+    if is_asked_for and Request.letter(duet.pair()).success(county, notebook) is none {
       return :record(duet.pair())
     }
   }

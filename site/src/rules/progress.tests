@@ -1,5 +1,5 @@
 import ./entry { Entry }
-import ./letters { Recording }
+import ./notebook { LetterTake }
 import ./samples { sample_county }
 
 test "the steps lead from an empty notebook to a finished one" {
@@ -14,7 +14,7 @@ test "the steps lead from an empty notebook to a finished one" {
   }
 
   expect next_step(county, notebook) == :record(pair)
-  notebook.recordings.push(Recording { pair, spot: 9, year: 1970 })
+  notebook.letter_takes.push(LetterTake { pair, spot: 9, year: 1970 })
   for species in Species.all {
     expect next_step(county, notebook) == :sketch(species)
     notebook.entry(species).is_charted = true

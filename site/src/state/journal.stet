@@ -108,7 +108,8 @@ pub fn guess(species: Species, cycle: Cycle) {
   announce_since(before)
 }
 
-// Tells her of the cycles that have just been confirmed, and the letters and petitions that have come.
+// Tells her of the cycles that have just been confirmed, and the letters and petitions that have
+// come.
 pub fn announce_since(before: Notebook) {
   for species in Species.all {
     if before.knows_cycle(species) or not @notebook.knows_cycle(species) { continue }

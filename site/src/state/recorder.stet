@@ -1,10 +1,9 @@
-// Answering the letters that ask for duets, and the petitions.
+// Recording takes, to answer the letters and the petitions.
 import widgets/toasts
-import ../rules/duet { Pair }
-import ../rules/land { Spot, middle_of, spot_at }
-import ../rules/letters { Recording, arrived_letters, success }
-import ../rules/petition { Attempt, Petition, arrived_petitions }
-import ../rules/years { Year }
+import ../rules/land { middle_of, spot_at }
+import ../rules/letters { arrived_letters }
+import ../rules/petition { arrived_petitions }
+import ../rules/takes { Report, Request, Take }
 import ./journal
 import ./listener
 import ./pencil
@@ -13,44 +12,49 @@ import ./pencil
 const duet_span = 5.5
 
 pub live letters = arrived_letters(listener.county, journal.notebook)
-
-pub live successes = @letters.filter_map(pair => success(listener.county, journal.notebook, pair))
-
-pub live unanswered = @letters.filter(pair => not @successes.any(found => found.pair == pair))
+pub live duets_recorded = @letters.filter_map(pair => success_of(:letter(pair)))
 
 pub live petitions = arrived_petitions(listener.atlas.petitions, journal.notebook)
 pub live granted = @petitions.filter(it => it.is_granted(listener.county, journal.notebook))
 
-pub fn takes_of(pair: Pair) -> List<Recording> {
-  journal.notebook.recordings.filter(tried => tried.pair == pair)
+pub fn report_on(request: Request) -> Report? { request.report(listener.county, journal.notebook) }
+
+fn success_of(request: Request) -> Take? { request.success(listener.county, journal.notebook) }
+
+fn has_arrived(request: Request) -> Bool {
+  match request {
+    :letter(pair) => @letters.has(pair)
+    :petition(petition) => @petitions.has(petition)
+  }
 }
 
-// Pressing the button twice without moving is only one take.
-pub fn record(pair: Pair) {
+pub fn record(request: Request) {
+  if not has_arrived(request) or success_of(request) is not none { return }
+
   // The ring follows the pencil while she sketches, and that can be over the county line.
   spot = spot_at(listener.ear.at) else return
-  recording = Recording { pair, spot, year: listener.year }
-  if not @unanswered.has(pair) or takes_of(pair).last() == recording { return }
-  journal.write(:record(recording))
-  if recording.take_in(listener.county) == :both {
-    toasts.show("The {pair.first.title} and the {pair.second.title}, together!", kind: :success)
-    revisit(spot, recording.year)
+  taken = Take { spot, year: listener.year }
+
+  // Pressing the button twice without moving is only one take.
+  if request.takes(journal.notebook).last() == taken { return }
+  journal.write(:record(request, taken))
+  if request.judge(taken, listener.county) == :success {
+    toasts.show(congratulate(request), kind: :success)
+    go_to(taken)
   }
 }
 
-pub fn record_for(petition: Petition) {
-  spot = spot_at(listener.ear.at) else return
-  attempt = Attempt { species: petition.species, spot, year: listener.year }
-  if @granted.has(petition) or petition.attempts(journal.notebook).last() == attempt { return }
-  journal.write(:attempt(attempt))
-  if petition.judge(attempt, listener.county) == :granted {
-    toasts.show("The petition for the {petition.species.title} is granted!", kind: :success)
-    revisit(spot, attempt.year)
+fn congratulate(request: Request) -> Text {
+  match request {
+    :letter(pair) => "The {pair.first.title} and the {pair.second.title}, together!"
+    :petition(petition) => "The petition for the {petition.species.title} is granted!"
   }
 }
 
-pub fn revisit(spot: Spot, year: Year) {
+pub fn listen_again(request: Request) { go_to(success_of(request) else return) }
+
+fn go_to(taken: Take) {
   pencil.put_down()
-  listener.turn_to(year)
-  listener.go_close_to(middle_of(spot), duet_span)
+  listener.turn_to(taken.year)
+  listener.go_close_to(middle_of(taken.spot), duet_span)
 }

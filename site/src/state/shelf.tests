@@ -14,7 +14,7 @@ test "a notebook from before there were reserves opens as it did, with none" {
   expect loss_in(older_text) is none and notebook.reserves == [] and notebook.money_left() == 200
   expect notebook.entry(:pharaoh)
     == Entry { heard: [1962, 1975], guess: :thirteen, sketch: [1936, 1937], is_charted: true }
-  expect notebook.recordings.map(it => (it.spot, it.year)) == [(1752, 1936)]
+  expect notebook.letter_takes.map(it => (it.spot, it.year)) == [(1752, 1936)]
 }
 
 test "reserves are saved with their own county, and text that overspends the fund is set aside" {

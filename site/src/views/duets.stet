@@ -1,7 +1,6 @@
 // The notebook's letters, each of which asks for a duet.
 import ../paint/colors
 import ../rules/duet { Pair }
-import ../rules/letters { Recording }
 import ../state/listener
 import ../state/recorder
 import ./request { RequestCard }
@@ -58,15 +57,10 @@ fn writer_of(pair: Pair) -> Writer {
 }
 
 view LetterCard(pair: Pair, from: Writer) {
-  found = recorder.successes.first_where(it => it.pair == pair)
-
   <RequestCard
     id="duet-{pair.first.name}-{pair.second.name}"
     sender={from.name}
-    is_answered={found is not none}
-    outcome={describe_takes(recorder.takes_of(pair), found)}
-    on.record={recorder.record(pair)}
-    on.revisit={if found is some(recording) { recorder.revisit(recording.spot, recording.year) }}
+    request={:letter(pair)}
   >
     view title() {
       <span style.color={colors.ink(pair.first)}>{pair.first.title}</span>
@@ -75,28 +69,4 @@ view LetterCard(pair: Pair, from: Writer) {
     }
     view words() { {from.words} }
   </RequestCard>
-}
-
-fn describe_takes(takes: [Recording], found: Recording?) -> Text {
-  if found is some(recording) {
-    earlier = takes.find(recording) else panic("a success is one of its pair's takes")
-    return "Recorded in {recording.year}, on take {earlier + 1}."
-  }
-
-  "Take {takes.size}: {explain_miss(takes.last() else return "")}"
-}
-
-fn explain_miss(recording: Recording) -> Text {
-  county = listener.county
-  on_tape = match recording.take_in(county) {
-    :only(species) => "only the {species.title} was singing there in {recording.year}."
-    else => "neither was singing there in {recording.year}."
-  }
-
-  singers = [recording.pair.first, recording.pair.second]
-  if singers.all(species => county.brood(species).rhythm.is_due(recording.year)) {
-    "{on_tape} The year is right, so put the ring's center on woods that they share."
-  } else {
-    "{on_tape} Look on the dial for a year when both are due."
-  }
 }

@@ -1,7 +1,7 @@
 import test_tabs { BrowserTab, css, wait }
 import ../rules/duet { Pair }
-import ../rules/letters { Recording }
 import ../rules/samples { reserve_at }
+import ../rules/takes { Take }
 import ./visits {
   arrive, change_in_another_tab, found_reserve, learn_every_cycle, listen_in, open_section,
   pixel_of, shelf_saved, stand_at, year_shown,
@@ -86,7 +86,7 @@ test "a miss isn't counted against a duet that another tab has just recorded" {
   change_in_another_tab(
     tab,
     1,
-    :record(Recording { pair, spot: 27 * 64 + 24, year: 1936 }),
+    :record(:letter(pair), Take { spot: 27 * 64 + 24, year: 1936 }),
     is_heard: false,
   )
   expect record_in(tab, 1962) == "Recorded in 1936, on take 1."
@@ -141,5 +141,5 @@ test "two broods that meet only in a reserve are a duet, for as long as she keep
   tab.click("Give up 2003, near Fenn Ridge")
   open_section(tab, "Duets")
   expect tab.texts(css(".letters blockquote")) == letters and tab.is_visible("0 of 4 duets")
-  expect shelf_saved(tab).notebook(51).recordings.size == 1
+  expect shelf_saved(tab).notebook(51).letter_takes.size == 1
 }

@@ -14,7 +14,7 @@ pub view Guide(on.travel, on.see_petitions) {
   <div class="tally">
     <Count done={@cycles} total={Species.all.size} noun="cycles"/>
     <Count done={@charts} total={Species.all.size} noun="charts"/>
-    <Count done={recorder.successes.size} total={listener.county.duets.size} noun="duets"/>
+    <Count done={recorder.duets_recorded.size} total={listener.county.duets.size} noun="duets"/>
     <Count done={recorder.granted.size} total={listener.atlas.petitions.size} noun="petitions"/>
   </div>
   if @step == :finished {

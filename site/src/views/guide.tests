@@ -1,7 +1,7 @@
 import test_tabs { BrowserTab, css, wait }
 import ../invent/atlas { Atlas }
-import ../rules/petition { Attempt }
 import ../rules/reserve { Reserve }
+import ../rules/takes { Take }
 import ./visits { arrive, change_in_another_tab, listen_in, stand_at, year_shown }
 
 with test_tabs
@@ -79,8 +79,8 @@ test "petitions have their own tally, and the ending leads to those that are lef
   atlas = Atlas(1)
   for done, petition in atlas.petitions {
     expect tab.has_text(css(".ending"), "{3 - done} petition")
-    (species, spot, year) = (petition.species, petition.spot, petition.year)
-    change_in_another_tab(tab, 1, :attempt(Attempt { species, spot, year }))
+    (spot, year) = (petition.spot, petition.year)
+    change_in_another_tab(tab, 1, :record(:petition(petition), Take { spot, year }))
     deadline = petition.deadline(atlas.county) else never
     change_in_another_tab(tab, 1, :found(Reserve { spot, year: deadline }))
     expect tab.is_visible("{done + 1} of 3 petitions")

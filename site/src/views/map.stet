@@ -6,8 +6,8 @@ import ../invent/atlas { Place }
 import ../rules/camera { closest_span, widest_span }
 import ../paint/colors
 import ../rules/land { Point, middle_of }
-import ../rules/letters { Recording }
 import ../rules/petition { Petition }
+import ../rules/takes { Take }
 import ../state/listener
 import ../state/pencil
 import ../state/recorder
@@ -47,7 +47,7 @@ pub view CountyMap() {
       for place in listener.atlas.places key place.name {
         if place.since <= listener.year { <PlaceName place={place}/> }
       }
-      for i, recording in recorder.successes key i { <Pin recording={recording}/> }
+      for i, taken in recorder.duets_recorded key i { <Pin taken={taken}/> }
       for i, petition in recorder.petitions key i { <PetitionMark petition={petition}/> }
     </div>
     <Readout/>
@@ -126,10 +126,10 @@ view PlaceName(place: Place) {
   </span>
 }
 
-view Pin(recording: Recording) {
-  (x, y) = listener.lens.pixel_of(middle_of(recording.spot))
+view Pin(taken: Take) {
+  (x, y) = listener.lens.pixel_of(middle_of(taken.spot))
 
-  <span class="pin" style.left="{x}px" style.top="{y}px">"♫ {recording.year}"</span>
+  <span class="pin" style.left="{x}px" style.top="{y}px">"♫ {taken.year}"</span>
 }
 
 view PetitionMark(petition: Petition) {

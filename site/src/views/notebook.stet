@@ -21,6 +21,7 @@ table Section | title: Str {
 pub view NotebookPanel() {
   var section = Section.broods
   var is_traveling = false
+  live unanswered = recorder.letters.size - recorder.duets_recorded.size
 
   // A plan's square isn't left on the map without its price.
   fn turn_to(section: Section) {
@@ -66,8 +67,8 @@ pub view NotebookPanel() {
     >
       view label(item) {
         {item.title}
-        if item == :duets and not recorder.unanswered.is_empty() {
-          <span class="badge">"{recorder.unanswered.size} to record"</span>
+        if item == :duets and @unanswered > 0 {
+          <span class="badge">"{@unanswered} to record"</span>
         }
       }
     </tabs.Tabs>

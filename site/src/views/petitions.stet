@@ -2,7 +2,6 @@
 import ../paint/colors
 import ../rules/land { middle_of }
 import ../rules/petition { Petition }
-import ../state/journal
 import ../state/listener
 import ../state/recorder
 import ./request { RequestCard }
@@ -22,7 +21,9 @@ pub view Petitions() {
     <h2>"Petitions"</h2>
     <ul>
       for i, petition in listener.atlas.petitions key i {
-        if recorder.petitions.has(petition) { <PetitionCard petition={petition} from={petitioners[i]}/> }
+        if recorder.petitions.has(petition) {
+          <PetitionCard petition={petition} from={petitioners[i]}/>
+        }
       }
     </ul>
     if to_come > 0 {
@@ -37,14 +38,7 @@ pub view Petitions() {
 view PetitionCard(petition: Petition, from: Petitioner) {
   species = petition.species
 
-  <RequestCard
-    id="petition-{species.name}"
-    sender={from.name}
-    is_answered={recorder.granted.has(petition)}
-    outcome={describe_attempts(petition)}
-    on.record={recorder.record_for(petition)}
-    on.revisit={recorder.revisit(petition.spot, petition.year)}
-  >
+  <RequestCard id="petition-{species.name}" sender={from.name} request={:petition(petition)}>
     view title() {
       <span style.color={colors.ink(species)}>{species.title}</span>
     }
@@ -60,19 +54,4 @@ view PetitionCard(petition: Petition, from: Petitioner) {
       " in the {petition.decade()}s."
     }
   </RequestCard>
-}
-
-// A miss names no year but her own, so it gives away neither the petition's nor a reserve's.
-fn describe_attempts(petition: Petition) -> Text {
-  attempts = petition.attempts(journal.notebook)
-  outcomes = attempts.map(attempt => petition.judge(attempt, listener.county))
-  index = outcomes.find(:granted) else attempts.size - 1
-  year = (attempts.get(index) else return "").year
-  match outcomes[index] {
-    :granted => "Granted in {year}, on take {index + 1}."
-    :wrong_plot => "Take {index + 1}: wrong plot. Put the ring's center on the one that's marked."
-    :wrong_year => "Take {index + 1}: the plot is right, but {year} is the wrong year."
-    :woods_too_young =>
-      "Take {index + 1}: the plot and the year are right, but the woods haven't stood long enough."
-  }
 }

@@ -5,9 +5,9 @@ import ../rules/changes { Change }
 import ../rules/duet { Pair }
 import ../rules/hearing { Ear }
 import ../rules/land { Spot, every_spot }
-import ../rules/letters { Recording }
-import ../rules/petition { Attempt }
+import ../rules/petition { Petition }
 import ../rules/samples { plot_at, reserve_at }
+import ../rules/takes { Take }
 import ../rules/years { Year, first_year, last_year }
 import ./visits {
   arrive, change_in_another_tab, ear_in_hollis_hollow, listen_in, open_section, pixel_of,
@@ -295,6 +295,8 @@ test "what she has erased can still be brought back once another county opens in
   expect is_shaded(tab, 15.0, 30.5)
 }
 
+const porch = Petition { species: :pharaoh, spot: plot_at(16.5, 40.5), year: 2014 }
+
 // Each kind of change that leaves the Pharaoh's sketch in county 1 as it is.
 const changes_elsewhere: List<(CountyNumber, Change)> = [
   (1, :listen(ear_in_hollis_hollow, 1975)),
@@ -302,8 +304,8 @@ const changes_elsewhere: List<(CountyNumber, Change)> = [
   (1, :shade(:vesper, [1, 2, 3])),
   (1, :erase(:vesper, [2])),
   (1, :hand_in(:pharaoh)),
-  (1, :record(Recording { pair: Pair { first: :pharaoh, second: :grinder }, spot: 0, year: 1936 })),
-  (1, :attempt(Attempt { species: :pharaoh, spot: 0, year: 2014 })),
+  (1, :record(:letter(Pair { first: :pharaoh, second: :grinder }), Take { spot: 0, year: 1936 })),
+  (1, :record(:petition(porch), Take { spot: 0, year: 2014 })),
   (1, :found(reserve_at(21.5, 28.5, 1991))),
   (1, :give_up(reserve_at(21.5, 28.5, 1991))),
   (2, :shade(:pharaoh, [1, 2, 3])),
