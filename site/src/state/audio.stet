@@ -11,6 +11,9 @@ pub port Audio {
   // A browser allows this only after a click or a key press. It's false if there's no sound here.
   open() -> Bool
 
+  // The mixer loads once it's open. It needs the audio thread, which a page without https lacks.
+  wait_for_mixer() within forever -> loaded | missing
+
   // A phone suspends the audio for a call, and leaves it to the page to start it again.
   resume() within forever -> resumed | refused
 
@@ -21,11 +24,11 @@ pub port Audio {
   play(parts: [Part])
 }
 
-// The mixer needs the audio thread, which a page without https doesn't get.
-pub var is_mixer_missing = false
-
 var context: AudioContext? = none
 var wanted: List<Part> = []
+
+// This is none until the mixer has loaded, or failed to.
+var has_mixer: Bool? = none
 
 pub data BrowserAudio {}
 
@@ -35,6 +38,8 @@ pub BrowserAudio is Audio {
   }
 
   fn open(self) -> Bool { open_context() }
+
+  fn wait_for_mixer(self) -> Audio.wait_for_mixer { await mixer_once_loaded() }
 
   fn resume(self) -> Audio.resume { await resume_context() }
 
@@ -46,6 +51,11 @@ pub BrowserAudio is Audio {
 fn open_context() -> Bool {
   if @context is none and window.supports("AudioContext") { @context = AudioContext() }
   @context is not none
+}
+
+fn mixer_once_loaded() -> Audio.wait_for_mixer {
+  await until @has_mixer is not none
+  if @has_mixer == true { :loaded } else { :missing }
 }
 
 fn resume_context() -> Audio.resume {
@@ -64,10 +74,11 @@ task mix {
   opened = @context else return
   rate = opened.sample_rate
   var (node, mixer) = await sound.keep(opened, () => Mixer(rate), Mixer.fill, channels: 2) else {
-    @is_mixer_missing = true
+    @has_mixer = false
     return
   }
 
+  @has_mixer = true
   node.connect(opened.destination)
   loop {
     (playing, now) = (@wanted, window.performance.now() / 1000.0)

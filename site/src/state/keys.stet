@@ -2,7 +2,7 @@
 import widgets/shortcuts { Command, Listener }
 import ./listener
 import ./pencil
-import ./speaker
+import ./sound_switch
 
 pub type Action = earlier | later | run_years | sound | undo | stop_sketching | help
 
@@ -27,7 +27,7 @@ pub fn press(event: KeyEvent) {
     :earlier => listener.turn_by(-1)
     :later => listener.turn_by(1)
     :run_years => listener.toggle_running()
-    :sound => speaker.toggle()
+    :sound => sound_switch.toggle()
     :undo => pencil.undo()
     :stop_sketching => pencil.put_down()
     :help => show_help(true)

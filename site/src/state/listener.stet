@@ -9,7 +9,7 @@ import ../rules/land { Point }
 import ../rules/years { Year, first_year, last_year, nearest_year }
 import ./journal
 import ./pencil
-import ./speaker
+import ./playback
 
 const opening_span = 26.0
 const glide_ms = 450.0
@@ -57,7 +57,7 @@ fn opening_camera() -> Camera {
 pub fn travel_to(number: CountyNumber) {
   pencil.put_down()
   glide.stop()
-  if number != @county_number { speaker.stop_playback() }
+  if number != @county_number { playback.stop() }
   @county_number = number
   @camera = opening_camera()
   turn_to(@atlas.rumor(:pharaoh).year)

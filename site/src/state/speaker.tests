@@ -19,6 +19,8 @@ pub FakeAudio is Audio {
 
   fn open(self) -> Bool { true }
 
+  fn wait_for_mixer(self) -> Audio.wait_for_mixer { :loaded }
+
   fn resume(edit self) -> Audio.resume {
     @is_suspended = false
     :resumed
@@ -183,6 +185,13 @@ test "she's told when the browser has no sound, or won't start it" {
   expect tab.is_visible("No sound in this browser. Follow the ring instead.")
   tab.press("m")
   expect playing().is_empty()
+}
+
+test "she's told when the mixer won't load" {
+  Audio.wait_for_mixer.answer_next(:missing)
+  tab = note_the_pharaoh()
+  expect tab.is_visible("No sound in this browser. Follow the ring instead.")
+  expect tab.is_disabled("Play its call") and playing().is_empty()
 }
 
 test "the sound can be switched on again after a phone call" {

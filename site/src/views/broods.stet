@@ -7,7 +7,8 @@ import ../song/calls { note_at, timbre_of }
 import ../state/journal
 import ../state/listener
 import ../state/pencil
-import ../state/speaker
+import ../state/playback
+import ../state/sound_switch
 import ./cycle { CycleNotes }
 
 pub view Broods() {
@@ -76,14 +77,14 @@ view Notes(species: Species, entry: Entry) {
 }
 
 view Call(species: Species) {
-  is_playing = speaker.playback?.species == species
+  is_playing = playback.current?.species == species
 
   <div class="call">
     <p>"{species.sounds_like}."</p>
     <button
       class="small"
-      disabled={not speaker.can_make_sound}
-      on.click={if is_playing { speaker.stop_playback() } else { speaker.start_playback(species) }}
+      disabled={not sound_switch.state.is_possible()}
+      on.click={if is_playing { playback.stop() } else { playback.start(species) }}
     >
       <Icon name={if is_playing { icons.square } else { icons.play }}/>
       if is_playing { "Stop" } else { "Play its call" }

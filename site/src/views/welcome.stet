@@ -2,7 +2,7 @@
 import icons { Icon }
 import widgets/dialog { Dialog }
 import ../state/listener
-import ../state/speaker
+import ../state/sound_switch
 
 pub view Welcome(on.close) {
   <Dialog class="welcome" aria-label="Welcome" on.close={on.close()}>
@@ -38,7 +38,7 @@ pub view Welcome(on.close) {
         class="primary"
         autofocus
         on.click={
-          speaker.switch_on()
+          sound_switch.switch_on()
           on.close()
         }
       >
