@@ -27,7 +27,7 @@ pub fn start(species: Species) {
 pub fn stop() { @asked_for = none }
 
 // A call that's cut off is forgotten at once, so that it doesn't come back with the sound.
-task end_call {
+task end_playback {
   restart on @asked_for, @current
 
   if @current is not none { await sleep(playback_time) }

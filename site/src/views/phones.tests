@@ -2,7 +2,7 @@
 import test_tabs { BoundingBox, BrowserTab, css, wait }
 import ../rules/land { every_spot }
 import ../state/audio { Audio }
-import ../state/speaker { FakeAudio }
+import ../state/fake_audio { FakeAudio }
 import ./visits {
   arrive, arrive_by_phone, change_in_another_tab, learn_every_cycle, open_section, shelf_saved,
 }

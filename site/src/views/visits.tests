@@ -12,10 +12,10 @@ import ../state/shelf { Shelf }
 pub const ear_in_hollis_hollow = Ear { at: Point { x: 16.5, y: 30.5 }, reach: 1.0 }
 
 // Opens the page, where the listener is in Hollis Hollow in 1962.
-pub fn arrive(address: Str = "/") -> BrowserTab {
+pub fn arrive(address: Str = "/", wants_sound: Bool = false) -> BrowserTab {
   tab = open_tab(address)
   tab.set_frame_rate(4)
-  tab.click("Play without sound")
+  tab.click(if wants_sound { "Start listening" } else { "Play without sound" })
   tab
 }
 
@@ -29,6 +29,17 @@ pub fn arrive_by_phone(width: Int, height: Int) -> BrowserTab {
   tab.tap("Start listening")
   tab
 }
+
+// The sound is on, the Pharaoh has been noted, and its entry is open.
+pub fn note_the_pharaoh() -> BrowserTab {
+  tab = arrive(wants_sound: true)
+  wait(1s)
+  tab
+}
+
+pub fn is_switch_on(tab: BrowserTab) -> Bool { tab.attribute("Sound", "aria-pressed") == "true" }
+
+pub fn call_buttons(tab: BrowserTab) -> List<Text> { tab.texts(css(".call button")) }
 
 pub fn year_shown(tab: BrowserTab) -> Text { tab.texts(css(".knob .year")).join("") }
 
