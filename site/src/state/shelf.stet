@@ -5,6 +5,8 @@ import ../rules/changes { Change, apply, is_truthful }
 import ../rules/county { County }
 import ../rules/notebook { Notebook }
 
+pub const shelf_key = "notebooks"
+
 // There's a notebook for each county's number.
 pub type Shelf { notebooks: Map<Int, Notebook> = Map() }
 

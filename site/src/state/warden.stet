@@ -4,6 +4,7 @@ import ../rules/land { middle_of, spot_at }
 import ../rules/reserve { Reserve }
 import ./journal
 import ./listener
+import ./news
 
 pub var is_planning = false
 
@@ -37,7 +38,7 @@ pub fn found() {
 
   set_planning(false)
   toasts.show("A reserve is founded in {reserve.year}, for ${reserve.price()}.", kind: :success)
-  journal.announce_since(before)
+  news.announce_since(before)
 }
 
 pub fn give_up(reserve: Reserve) {

@@ -4,6 +4,7 @@ import ../paint/colors
 import ../rules/entry { Entry }
 import ../rules/species { Species }
 import ../song/calls { note_at, timbre_of }
+import ../state/bookmark
 import ../state/journal
 import ../state/listener
 import ../state/pencil
@@ -24,7 +25,7 @@ pub view Broods() {
           <Rumor species={species}/>
         } else {
           <Heading species={species} entry={entry}/>
-          if journal.unfolded == species { <Notes species={species} entry={entry}/> }
+          if bookmark.unfolded == species { <Notes species={species} entry={entry}/> }
         }
       </li>
     }
@@ -47,15 +48,15 @@ view Rumor(species: Species) {
 view Heading(species: Species, entry: Entry) {
   <button
     class="plain heading"
-    aria-expanded={journal.unfolded == species}
-    on.click={journal.toggle_entry(species)}
+    aria-expanded={bookmark.unfolded == species}
+    on.click={bookmark.toggle(species)}
   >
     <svg class="emblem" viewBox="-4 0 68 36" aria-hidden="true"><path d={sonogram(species)}/></svg>
     <span class="title">
       <b>{species.title}</b>
       <small>{summary(entry)}</small>
     </span>
-    <Icon name={if journal.unfolded == species { icons.chevron_up } else { icons.chevron_down }}/>
+    <Icon name={if bookmark.unfolded == species { icons.chevron_up } else { icons.chevron_down }}/>
   </button>
 }
 

@@ -3,8 +3,8 @@ import icons { Icon }
 import ../rules/entry { Entry }
 import ../rules/species { Species }
 import ../rules/years { Cycle, Rhythm }
-import ../state/journal
 import ../state/listener
+import ../state/notes
 
 pub view CycleNotes(species: Species, entry: Entry) {
   <div class="line">
@@ -36,7 +36,7 @@ pub view CycleNotes(species: Species, entry: Entry) {
 view Guess(species: Species, guess: Cycle?) {
   <div class="segmented" role="group" aria-label="Guess at the cycle">
     for cycle in Cycle.all {
-      <button class="small" aria-pressed={guess == cycle} on.click={journal.guess(species, cycle)}>
+      <button class="small" aria-pressed={guess == cycle} on.click={notes.guess(species, cycle)}>
         "{cycle.years} years"
       </button>
     }

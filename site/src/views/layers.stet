@@ -5,8 +5,8 @@ import ../paint/landscape { Landscape, Scene }
 import ../paint/pen { pen_for }
 import ../paint/ring
 import ../paint/washes
+import ../state/bookmark
 import ../state/charts
-import ../state/journal
 import ../state/listener
 import ../state/pencil
 
@@ -41,7 +41,7 @@ pub view LandLayer() {
 }
 
 pub view InkLayer() {
-  live foremost = pencil.subject else journal.unfolded
+  live foremost = pencil.subject else bookmark.unfolded
 
   task paint_ink {
     restart on listener.lens, charts.washes, @foremost, @wipes
