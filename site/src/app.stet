@@ -2,6 +2,7 @@
 import widgets/toasts
 import widgets/tooltips
 import ./state/audio { Audio, BrowserAudio }
+import ./state/county
 import ./state/journal
 import ./state/keys
 import ./state/listener
@@ -18,7 +19,7 @@ import ./views/welcome { Welcome }
 with Audio = BrowserAudio {}
 
 // Nothing saves a notebook but `journal.write`, whose changes keep it truthful.
-claim never uses Storage.set except [journal.write, listener.remember_county]
+claim never uses Storage.set except [journal.write, county.remember]
 
 view Page() {
   <div

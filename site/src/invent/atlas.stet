@@ -36,7 +36,7 @@ pub fn Rumor.decade(self) -> Int { @year / 10 * 10 }
 pub data Atlas {
   number: CountyNumber,
   name: Text,
-  county: County,
+  without_reserves: County,
   river: List<Point>,
   places: List<Place>,
   rumors: List<Rumor>,
@@ -60,7 +60,7 @@ pub fn Atlas.new(number: CountyNumber) -> Atlas {
   Atlas {
     number,
     name: county_name(number),
-    county,
+    without_reserves: county,
     river: terrain.river_course(),
     places,
     rumors,

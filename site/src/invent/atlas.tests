@@ -3,19 +3,19 @@ import ../rules/sketch { grade }
 import ../rules/years { Rhythm, first_year, last_year }
 
 test "a county's number always gives the same county, and the next gives another" {
-  expect Atlas(7).county.broods == Atlas(7).county.broods
-  expect Atlas(7).county.land != Atlas(8).county.land
+  expect Atlas(7).without_reserves.broods == Atlas(7).without_reserves.broods
+  expect Atlas(7).without_reserves.land != Atlas(8).without_reserves.land
 }
 
 test "every county has duets to find, and rumors that are true" {
   set_time_limit(5m)
   for number in 1..=last_county {
     atlas = Atlas(number)
-    duets = atlas.county.duets
+    duets = atlas.without_reserves.duets
     expect duets.size >= 4 and Set.of(duets.map(duet => duet.year)).size == duets.size
     for species in Species.all {
       rumor = atlas.rumor(species)
-      expect atlas.county.sings(species, spot_at(rumor.wood.at) else never, rumor.year)
+      expect atlas.without_reserves.sings(species, spot_at(rumor.wood.at) else never, rumor.year)
     }
   }
 }
@@ -24,7 +24,7 @@ test "every brood can be charted, but not by shading the whole county" {
   set_time_limit(5m)
   everything = Set.of(every_spot())
   for number in 1..=last_county {
-    county = Atlas(number).county
+    county = Atlas(number).without_reserves
     for brood in county.broods {
       expect grade(Set.of(brood.territory(county.land)), brood, county.land).passes()
       expect not grade(everything, brood, county.land).passes()
@@ -56,7 +56,7 @@ fn plainly_meet(a: Brood, b: Brood, land: Land) -> Bool {
 
 test "the duets asked for are just those that a search of every plot and year finds" {
   set_time_limit(2m)
-  county = Atlas(each(1, 2, 3)).county
+  county = Atlas(each(1, 2, 3)).without_reserves
   var found = List<(Species, Species)>()
   for i, a in county.broods {
     for b in county.broods[i + 1..] {
@@ -70,7 +70,7 @@ test "the duets asked for are just those that a search of every plot and year fi
 // The page tests' answers are worked out from these.
 test "county 1 is as the page tests expect" {
   atlas = Atlas(1)
-  expect atlas.county.broods.map(brood => brood.rhythm) == [
+  expect atlas.without_reserves.broods.map(brood => brood.rhythm) == [
     Rhythm { cycle: :thirteen, anchor: 1910 },
     Rhythm { cycle: :thirteen, anchor: 1901 },
     Rhythm { cycle: :thirteen, anchor: 1900 },

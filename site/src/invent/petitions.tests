@@ -23,7 +23,7 @@ test "every county's petitions are for three broods, far apart, and on both wood
   set_time_limit(5m)
   for number in 1..=last_county {
     atlas = Atlas(number)
-    (county, asked) = (atlas.county, atlas.petitions)
+    (county, asked) = (atlas.without_reserves, atlas.petitions)
     expect asked.size == 3 and Set.of(asked.map(it => it.species)).size == 3
     for petition in asked {
       due = county.brood(petition.species).rhythm.years()
@@ -42,12 +42,12 @@ test "every county's petitions are for three broods, far apart, and on both wood
 }
 
 fn after(take notebook: Notebook, changes: [Change], atlas: Atlas) -> Notebook {
-  for change in changes { apply(edit notebook, change, atlas.county) }
+  for change in changes { apply(edit notebook, change, atlas.without_reserves) }
   notebook
 }
 
 fn outcomes(notebook: Notebook, atlas: Atlas) -> List<Outcome> {
-  county = atlas.county.with_reserves(notebook.reserves)
+  county = atlas.without_reserves.with_reserves(notebook.reserves)
   arrived_petitions(atlas.petitions, notebook).map(petition => {
     outcome = petition.judge(Request.petition(petition).takes(notebook).last() else never, county)
     expect petition.is_granted(county, notebook) == (outcome == :success)
@@ -60,7 +60,7 @@ test "in every county, the fund just grants all three petitions, and a year late
   for number in 1..=last_county {
     atlas = Atlas(number)
     var notebook = Notebook {}
-    for brood in atlas.county.broods {
+    for brood in atlas.without_reserves.broods {
       notebook.entry(brood.species).heard = brood.rhythm.years()
       notebook.entry(brood.species).guess = brood.rhythm.cycle
     }
@@ -70,7 +70,7 @@ test "in every county, the fund just grants all three petitions, and a year late
     notebook = after(notebook, takes, atlas)
     expect outcomes(notebook, atlas) == [:woods_too_young, :woods_too_young, :woods_too_young]
 
-    reserves = atlas.petitions.map(it => last_reserve_that_works(it, atlas.county))
+    reserves = atlas.petitions.map(it => last_reserve_that_works(it, atlas.without_reserves))
     notebook = after(notebook, reserves.map(it => Change.found(it)), atlas)
     expect notebook.reserves == reserves and 5 <= notebook.money_left() <= 10
     expect outcomes(notebook, atlas) == [:success, :success, :success]

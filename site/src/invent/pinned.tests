@@ -18,8 +18,8 @@ test "every county has the land, homes, cycles and rumors that saved notebooks w
 
 fn summary_of(number: CountyNumber) -> Text {
   atlas = Atlas(number)
-  broods = atlas.county.broods
-  land = digest(atlas.county.land.map(history_of))
+  broods = atlas.without_reserves.broods
+  land = digest(atlas.without_reserves.land.map(history_of))
   homes = digest(broods.map(home_of))
   rumors = digest(atlas.rumors.map(it => "{it.wood.name} {it.wood.at.x} {it.wood.at.y} {it.year}"))
   cycles = broods.map(brood => "{brood.rhythm.anchor}+{brood.rhythm.cycle.years}").join(" ")

@@ -29,7 +29,7 @@ test "a brood that sings underfoot is heard at any zoom" (zoom: u8) {
 // The Kettle sings on 13 plots here, all of which lie between the points where she listens.
 test "a small patch at the edge of a wide ring is heard" {
   ear = ear_under(Camera { middle: Point { x: 27.266, y: 31.821 }, span: 68.0 })
-  expect hear(Atlas(42).county, ear, 1971).map(chorus => chorus.species) == [:kettle]
+  expect hear(Atlas(42).without_reserves, ear, 1971).map(chorus => chorus.species) == [:kettle]
 }
 
 // How far a plot's nearest edge or corner is outside the ring. It's below 0 for one that's inside.
@@ -69,7 +69,7 @@ test "one plot is heard from wherever the ring touches it, on its own side, and 
 test "in a real county, she hears just the broods that a look at every plot finds in the ring" {
   set_time_limit(2m)
   number = each(1, 42, 99)
-  county = Atlas(number).county
+  county = Atlas(number).without_reserves
   var rng = random.new(number), times_heard = 0
   for _ in 0..1500 {
     middle = Point { x: rng.float() * 64.0, y: rng.float() * 44.0 }

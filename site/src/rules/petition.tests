@@ -47,7 +47,7 @@ test "a take grants its own petition for as long as she keeps the reserve, and i
 
 // These are the plots of county 1 that reserve.tests describes.
 fn deadline_for(species: Species, x: F64, y: F64, year: Year) -> Year? {
-  Petition { species, spot: plot_at(x, y), year }.deadline(Atlas(1).county)
+  Petition { species, spot: plot_at(x, y), year }.deadline(Atlas(1).without_reserves)
 }
 
 test deadline_for {

@@ -5,12 +5,12 @@ import ./samples { plot_at, reserve_at }
 import ./species { Species }
 
 fn plot_after(reserves: [Reserve], x: F64, y: F64) -> Plot {
-  land_with(reserves, Atlas(1).county.land)[plot_at(x, y)]
+  land_with(reserves, Atlas(1).without_reserves.land)[plot_at(x, y)]
 }
 
 // The years from 1988 on in which a brood sings on a plot.
 fn songs_after(reserves: [Reserve], species: Species, x: F64, y: F64) -> List<Year> {
-  county = Atlas(1).county
+  county = Atlas(1).without_reserves
   (brood, land) = (county.brood(species), land_with(reserves, county.land))
   brood.rhythm.years().filter(year => year >= 1988 and brood.sings(land, plot_at(x, y), year))
 }
@@ -106,7 +106,7 @@ fn plain_history(plot: Plot, spot: Int, reserves: [Reserve]) -> List<Bool> {
 test "every plot of a county that's thick with reserves has the history that a plain model gives" {
   set_time_limit(2m)
   number = CountyNumber(each(1, 19, 51))
-  land = Atlas(number).county.land
+  land = Atlas(number).without_reserves.land
   reserves = List.filled_by(150, i => Reserve {
     spot: (i * 613 + number) % plot_count,
     year: 1900 + (i * 37 + number) % 141,

@@ -55,7 +55,7 @@ test is_enough {
 // For the Grinder of county 1 in 2021, with one plot shaded: the plots where it sings, how many of
 // those are among its territory's 265, and whether that's enough.
 fn grinders_outlook(reserves: [Reserve]) -> (Int, Int, Bool) {
-  county = Atlas(1).county
+  county = Atlas(1).without_reserves
   (grinder, land_now) = (county.brood(:grinder), land_with(reserves, county.land))
   (territory, chorus) = (grinder.territory(county.land), grinder.chorus(land_now, 2021))
   expect territory.size == 265

@@ -66,7 +66,11 @@ test "close up, the loudest part is one insect, and the crowd is far behind it" 
 
 // This is county 1 in 1962, on the row that Hollis Hollow is in.
 fn parts_by_the_hollow(x: F64, span: F64) -> List<Part> {
-  parts_heard(Atlas(1).county, ear_under(Camera { middle: Point { x, y: 30.5 }, span }), 1962)
+  parts_heard(
+    Atlas(1).without_reserves,
+    ear_under(Camera { middle: Point { x, y: 30.5 }, span }),
+    1962,
+  )
 }
 
 test "a chorus that grazes the ring is as strong as the wind, and 12 dB stronger at its heart" {
@@ -107,7 +111,7 @@ test "every brood in the captions is as strong as the wind, all the way out of e
   seed: u16,
 ) {
   set_time_limit(5m)
-  county = Atlas(number).county
+  county = Atlas(number).without_reserves
   var rng = random.new(seed)
   brood = county.brood(species)
   year = brood.rhythm.years()[rng.below(8)]
@@ -182,7 +186,12 @@ fn parts_in_county_1(
   year: Year,
   playback: Species? = none,
 ) -> List<Part> {
-  parts_heard(Atlas(1).county, ear_at(Point { x, y }, span, false), year, playback: playback)
+  parts_heard(
+    Atlas(1).without_reserves,
+    ear_at(Point { x, y }, span, false),
+    year,
+    playback: playback,
+  )
 }
 
 // The wind is at its strongest in the ten seconds from here.

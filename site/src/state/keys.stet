@@ -1,6 +1,6 @@
 // The keys that work anywhere on the page. The map has its own too, for when it has the focus.
 import widgets/shortcuts { Command, Listener }
-import ./listener
+import ./calendar
 import ./pencil
 import ./sound_switch
 
@@ -24,9 +24,9 @@ pub fn show_help(is_shown: Bool) { @shows_help = is_shown }
 pub fn press(event: KeyEvent) {
   chosen = @keyboard.press(event, commands) else return
   match chosen {
-    :earlier => listener.turn_by(-1)
-    :later => listener.turn_by(1)
-    :run_years => listener.toggle_running()
+    :earlier => calendar.turn_by(-1)
+    :later => calendar.turn_by(1)
+    :run_years => calendar.toggle_running()
     :sound => sound_switch.toggle()
     :undo => pencil.undo()
     :stop_sketching => pencil.put_down()

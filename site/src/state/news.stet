@@ -4,8 +4,9 @@ import ../rules/letters { arrived_letters }
 import ../rules/notebook { Notebook }
 import ../rules/petition { Petition, arrived_petitions }
 import ../rules/species { Species }
+import ./county
 import ./journal
-import ./listener
+import ./woods
 
 // Each piece of news shows for this long, which is also how long a petition waits for its turn.
 const news_time = 5s
@@ -24,13 +25,13 @@ pub fn announce_since(before: Notebook) {
     announce("The {species.title} returns every {cycle.years} years.", kind: :success)
   }
 
-  earlier = arrived_letters(listener.atlas.county.with_reserves(before.reserves), before)
-  for pair in arrived_letters(listener.county, journal.notebook) {
+  earlier = arrived_letters(woods.without_reserves.with_reserves(before.reserves), before)
+  for pair in arrived_letters(woods.with_reserves, journal.notebook) {
     if earlier.has(pair) { continue }
     announce("A letter asks for the {pair.first.title} and the {pair.second.title} together.")
   }
 
-  for petition in arrived_petitions(listener.atlas.petitions, journal.notebook) {
+  for petition in arrived_petitions(county.atlas.petitions, journal.notebook) {
     if not before.knows_cycle(petition.species) { announce_petition(petition) }
   }
 }
@@ -40,6 +41,6 @@ action announce_petition(petition: Petition) {
   overlap if running
 
   await sleep(news_time)
-  if not listener.atlas.petitions.has(petition) { return }  // She has left the county.
+  if not county.atlas.petitions.has(petition) { return }  // She has left the county.
   announce("A petition asks for the {petition.species.title}. It's under Woods.")
 }

@@ -2,6 +2,8 @@
 import ../rules/species { Species }
 import ../rules/years { Cycle }
 import ./bookmark
+import ./calendar
+import ./county
 import ./journal
 import ./listener
 import ./news
@@ -13,17 +15,17 @@ live in_earshot = listener.choruses.map(chorus => chorus.species)
 
 task note_what_is_heard {
   run while listener.has_begun
-  restart on listener.county_number, listener.year, @in_earshot
+  restart on county.number, calendar.year, @in_earshot
 
   await sleep(time_to_notice)
-  if @in_earshot.any(species => not journal.notebook.entry(species).heard.has(listener.year)) {
+  if @in_earshot.any(species => not journal.notebook.entry(species).heard.has(calendar.year)) {
     listen()
   }
 }
 
 fn listen() {
   before = journal.notebook
-  journal.write(:listen(listener.ear, listener.year))
+  journal.write(:listen(listener.ear, calendar.year))
   for species in @in_earshot {
     if before.has_heard(species) { continue }
     bookmark.unfold_unless_busy(species)

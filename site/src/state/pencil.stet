@@ -5,8 +5,10 @@ import ../rules/land { Point, Spot }
 import ../rules/sketch { Verdict, judge, swept }
 import ../rules/species { Species }
 import ../rules/years { Year }
+import ./calendar
 import ./journal
-import ./listener
+import ./viewpoint
+import ./woods
 
 pub table Tool | label: Str {
   pencil       | "Pencil"
@@ -20,6 +22,9 @@ data Stroke { last: Point, spots: Set<Spot> }
 pub var subject: Species? = none
 pub var tool = Tool.pencil
 var stroke: Stroke? = none
+
+// The pointer's place on the map in pixels, or none once it has left.
+var pointer: (F64, F64)? = none
 
 // The year that was on the dial when her sketch last fell short.
 var checked_in: Year? = none
@@ -35,14 +40,22 @@ pub live can_undo = not @history.is_empty()
 
 // This follows the reserves, so that advice that's still showing is still true.
 pub live verdict: Verdict? = if @subject is some(species) and @checked_in is some(year) {
-  (sketch, county) = (Set.of(journal.notebook.entry(species).sketch), listener.atlas.county)
-  judge(sketch, county.brood(species), county.land, listener.county.land, year)
+  sketch = Set.of(journal.notebook.entry(species).sketch)
+  brood = woods.without_reserves.brood(species)
+  judge(sketch, brood, woods.without_reserves.land, woods.with_reserves.land, year)
 } else {
   none
 }
 
 // The brush is about the same size on the screen at any zoom, and always covers a plot's middle.
-pub live radius = max(listener.camera.span * 0.075, 0.75)
+pub live radius = max(viewpoint.camera.span * 0.075, 0.75)
+
+pub fn point_at(pixel: (F64, F64)?) { @pointer = pixel }
+
+// With no pointer on the map, the pencil is where she stands.
+pub fn tip() -> Point {
+  @pointer.map(((x, y)) => viewpoint.lens.point_under(x, y)) else viewpoint.camera.middle
+}
 
 // A brood's sketch, with the stroke that's under way.
 pub fn sketch_of(species: Species) -> List<Spot> {
@@ -60,13 +73,13 @@ pub fn pick_up(species: Species) {
   @tool = :pencil
   @known_sketch = journal.notebook.entry(species).sketch
   heard = journal.notebook.entry(species).heard
-  listener.turn_to(heard.min_by(year => (year - listener.year).abs()) else listener.year)
+  calendar.turn_to(heard.min_by(year => (year - calendar.year).abs()) else calendar.year)
 }
 
 pub fn put_down() {
   @subject = none
   @stroke = none
-  listener.point_at(none)
+  @pointer = none
   forget_history()
 }
 
@@ -133,7 +146,7 @@ pub fn check() {
   finish_stroke()
   journal.write(:hand_in(species))
   if not journal.notebook.entry(species).is_charted {
-    @checked_in = listener.year
+    @checked_in = calendar.year
     return
   }
 

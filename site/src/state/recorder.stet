@@ -4,22 +4,28 @@ import ../rules/land { middle_of, spot_at }
 import ../rules/letters { arrived_letters }
 import ../rules/petition { arrived_petitions }
 import ../rules/takes { Report, Request, Take }
+import ./calendar
+import ./county
 import ./journal
 import ./listener
 import ./pencil
+import ./viewpoint
+import ./woods
 
 // This is close enough to see both kinds of insect in the same trees.
 const duet_span = 5.5
 
-pub live letters = arrived_letters(listener.county, journal.notebook)
+pub live letters = arrived_letters(woods.with_reserves, journal.notebook)
 pub live duets_recorded = @letters.filter_map(pair => success_of(:letter(pair)))
 
-pub live petitions = arrived_petitions(listener.atlas.petitions, journal.notebook)
-pub live granted = @petitions.filter(it => it.is_granted(listener.county, journal.notebook))
+pub live petitions = arrived_petitions(county.atlas.petitions, journal.notebook)
+pub live granted = @petitions.filter(it => it.is_granted(woods.with_reserves, journal.notebook))
 
-pub fn report_on(request: Request) -> Report? { request.report(listener.county, journal.notebook) }
+pub fn report_on(request: Request) -> Report? {
+  request.report(woods.with_reserves, journal.notebook)
+}
 
-fn success_of(request: Request) -> Take? { request.success(listener.county, journal.notebook) }
+fn success_of(request: Request) -> Take? { request.success(woods.with_reserves, journal.notebook) }
 
 fn has_arrived(request: Request) -> Bool {
   match request {
@@ -33,12 +39,12 @@ pub fn record(request: Request) {
 
   // The ring follows the pencil while she sketches, and that can be over the county line.
   spot = spot_at(listener.ear.at) else return
-  taken = Take { spot, year: listener.year }
+  taken = Take { spot, year: calendar.year }
 
   // Pressing the button twice without moving is only one take.
   if request.takes(journal.notebook).last() == taken { return }
   journal.write(:record(request, taken))
-  if request.judge(taken, listener.county) == :success {
+  if request.judge(taken, woods.with_reserves) == :success {
     toasts.show(congratulate(request), kind: :success)
     go_to(taken)
   }
@@ -55,6 +61,6 @@ pub fn listen_again(request: Request) { go_to(success_of(request) else return) }
 
 fn go_to(taken: Take) {
   pencil.put_down()
-  listener.turn_to(taken.year)
-  listener.go_close_to(middle_of(taken.spot), duet_span)
+  calendar.turn_to(taken.year)
+  viewpoint.go_close_to(middle_of(taken.spot), duet_span)
 }

@@ -62,17 +62,17 @@ pub fn Shelf.notebook(self, number: Int) -> Notebook { @notebooks.get(number) el
 pub fn Shelf.write(edit self, atlas: Atlas, change: Change) {
   claim identical(
     @notebook(atlas.number),
-    changed(old @notebook(atlas.number), change, atlas.county),
+    changed(old @notebook(atlas.number), change, atlas.without_reserves),
   )
-  claim if is_truthful(old @notebook(atlas.number), atlas.county) {
-    is_truthful(@notebook(atlas.number), atlas.county)
+  claim if is_truthful(old @notebook(atlas.number), atlas.without_reserves) {
+    is_truthful(@notebook(atlas.number), atlas.without_reserves)
   }
 
   claim every other: Int {
     other == atlas.number or identical(@notebook(other), old @notebook(other))
   }
 
-  apply(edit @notebooks.get_or_insert(atlas.number, Notebook {}), change, atlas.county)
+  apply(edit @notebooks.get_or_insert(atlas.number, Notebook {}), change, atlas.without_reserves)
 }
 
 // A claim can't call `apply`, which edits its argument.

@@ -2,9 +2,12 @@
 import widgets/toasts
 import ../rules/land { middle_of, spot_at }
 import ../rules/reserve { Reserve }
+import ./calendar
 import ./journal
 import ./listener
 import ./news
+import ./viewpoint
+import ./woods
 
 pub var is_planning = false
 
@@ -13,7 +16,7 @@ var declined: Reserve? = none
 
 // The reserve that she would found, here and now. There's none beyond the county line.
 pub live plan: Reserve? = if @is_planning {
-  spot_at(listener.ear.at).map(spot => Reserve { spot, year: listener.year })
+  spot_at(listener.ear.at).map(spot => Reserve { spot, year: calendar.year })
 } else {
   none
 }
@@ -31,7 +34,7 @@ pub fn found() {
   reserve = @plan else return
   before = journal.notebook
   journal.write(:found(reserve))
-  if before.reserves.has(reserve) or not listener.reserves.has(reserve) {
+  if before.reserves.has(reserve) or not woods.reserves.has(reserve) {
     @declined = reserve
     return
   }
@@ -49,6 +52,6 @@ pub fn give_up(reserve: Reserve) {
 }
 
 pub fn visit(reserve: Reserve) {
-  listener.turn_to(reserve.year)
-  listener.walk_to(middle_of(reserve.spot))
+  calendar.turn_to(reserve.year)
+  viewpoint.walk_to(middle_of(reserve.spot))
 }

@@ -5,11 +5,12 @@ import ../rules/entry { Entry }
 import ../rules/species { Species }
 import ../song/calls { note_at, timbre_of }
 import ../state/bookmark
+import ../state/county
 import ../state/journal
-import ../state/listener
 import ../state/pencil
 import ../state/playback
 import ../state/sound_switch
+import ../state/viewpoint
 import ./cycle { CycleNotes }
 
 pub view Broods() {
@@ -33,13 +34,13 @@ pub view Broods() {
 }
 
 view Rumor(species: Species) {
-  rumor = listener.atlas.rumor(species)
+  rumor = county.atlas.rumor(species)
 
   <div class="rumor">
     <span class="emblem" aria-hidden="true">"?"</span>
     <p>
       "Old diaries tell of a din at "
-      <button class="link" on.click={listener.walk_to(rumor.wood.at)}>{rumor.wood.name}</button>
+      <button class="link" on.click={viewpoint.walk_to(rumor.wood.at)}>{rumor.wood.name}</button>
       " in the {rumor.decade()}s."
     </p>
   </div>
@@ -94,14 +95,14 @@ view Call(species: Species) {
 }
 
 view GroundNotes(species: Species, entry: Entry) {
-  wood = listener.atlas.rumor(species).wood
+  wood = county.atlas.rumor(species).wood
 
   <div class="line">
     <span class="eyebrow">"Ground"</span>
     <div class="detail">
       <p>
         if entry.is_charted { "Charted, round " } else { "Somewhere round " }
-        <button class="link" on.click={listener.walk_to(wood.at)}>{wood.name}</button>
+        <button class="link" on.click={viewpoint.walk_to(wood.at)}>{wood.name}</button>
         "."
       </p>
       if not entry.is_charted {

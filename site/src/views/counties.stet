@@ -1,10 +1,11 @@
 // The dialog for going to another county.
 import widgets/dialog { Dialog }
 import ../invent/atlas { CountyNumber, last_county }
+import ../state/county
 import ../state/listener
 
 pub view Counties(on.close) {
-  var wanted: CountyNumber? = listener.county_number % last_county + 1
+  var wanted: CountyNumber? = county.number % last_county + 1
 
   fn go() {
     listener.travel_to(@wanted else return)
@@ -15,7 +16,7 @@ pub view Counties(on.close) {
     <form on.submit={go()}>
       <h2>"Another county"</h2>
       <p>
-        "{listener.atlas.name} is number {listener.county_number}. Each county has its own land, "
+        "{county.atlas.name} is number {county.number}. Each county has its own land, "
         "territories and cycles. Your notes on this one are kept for when you come back."
       </p>
       <label>

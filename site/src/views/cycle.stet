@@ -3,7 +3,7 @@ import icons { Icon }
 import ../rules/entry { Entry }
 import ../rules/species { Species }
 import ../rules/years { Cycle, Rhythm }
-import ../state/listener
+import ../state/calendar
 import ../state/notes
 
 pub view CycleNotes(species: Species, entry: Entry) {
@@ -13,8 +13,8 @@ pub view CycleNotes(species: Species, entry: Entry) {
       for year in entry.heard {
         <button
           class="small"
-          aria-current={year == listener.year}
-          on.click={listener.turn_to(year)}
+          aria-current={year == calendar.year}
+          on.click={calendar.turn_to(year)}
         >
           "{year}"
         </button>
@@ -58,14 +58,14 @@ view Leaps(rhythm: Rhythm) {
   due = rhythm.years()
 
   <div class="years leaps">
-    if due.last_where(year => year < listener.year) is some(year) {
-      <button class="small" on.click={listener.turn_to(year)}>
+    if due.last_where(year => year < calendar.year) is some(year) {
+      <button class="small" on.click={calendar.turn_to(year)}>
         <Icon name={icons.arrow_left}/>
         "Back to {year}"
       </button>
     }
-    if due.first_where(year => year > listener.year) is some(year) {
-      <button class="small" on.click={listener.turn_to(year)}>
+    if due.first_where(year => year > calendar.year) is some(year) {
+      <button class="small" on.click={calendar.turn_to(year)}>
         "On to {year}"
         <Icon name={icons.arrow_right}/>
       </button>

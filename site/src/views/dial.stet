@@ -1,7 +1,7 @@
 // The controls for the year: the dial, its buttons, and a scale like a radio's.
 import icons { Icon }
 import ../rules/years { first_year, last_year }
-import ../state/listener
+import ../state/calendar
 import ./knob { Knob }
 import ./lanes { Lanes, percent_along }
 import ./volume { Volume }
@@ -13,21 +13,21 @@ pub view Dial() {
       <button
         class="ghost icon"
         aria-label="A year earlier"
-        disabled={listener.year == first_year}
-        on.click={listener.turn_by(-1)}
+        disabled={calendar.year == first_year}
+        on.click={calendar.turn_by(-1)}
       >
         <Icon name={icons.chevron_left}/>
       </button>
       <button
         class="ghost icon"
         aria-label="A year later"
-        disabled={listener.year == last_year}
-        on.click={listener.turn_by(1)}
+        disabled={calendar.year == last_year}
+        on.click={calendar.turn_by(1)}
       >
         <Icon name={icons.chevron_right}/>
       </button>
-      <button class="ghost small" on.click={listener.toggle_running()}>
-        if listener.are_years_running {
+      <button class="ghost small" on.click={calendar.toggle_running()}>
+        if calendar.are_years_running {
           <Icon name={icons.pause}/>
           <span class="words">"Stop the years"</span>
         } else {
@@ -49,14 +49,14 @@ view Scale() {
         <span class="decade" style.left="{percent_along(decade)}%">"{decade}"</span>
       }
     </div>
-    <div class="cursor" style.left="{percent_along(listener.year)}%"></div>
+    <div class="cursor" style.left="{percent_along(calendar.year)}%"></div>
     <input
       type="range"
       aria-label="Year"
       min={first_year}
       max={last_year}
-      value={listener.year}
-      on.input={listener.turn_to(value)}
+      value={calendar.year}
+      on.input={calendar.turn_to(value)}
     />
   </div>
 }

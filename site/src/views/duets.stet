@@ -1,8 +1,8 @@
 // The notebook's letters, each of which asks for a duet.
 import ../paint/colors
 import ../rules/duet { Pair }
-import ../state/listener
 import ../state/recorder
+import ../state/woods
 import ./request { RequestCard }
 
 data Writer { words: Text, name: Text }
@@ -35,7 +35,7 @@ const writers: List<Writer> = [
 ]
 
 pub view Duets() {
-  to_come = listener.county.duets.size - recorder.letters.size
+  to_come = woods.with_reserves.duets.size - recorder.letters.size
 
   <ul class="letters">
     for pair in recorder.letters key "{pair.first.name}-{pair.second.name}" {
@@ -52,7 +52,7 @@ pub view Duets() {
 
 // A duet that a reserve has made takes the next writer, so that the others keep theirs.
 fn writer_of(pair: Pair) -> Writer {
-  duets = listener.atlas.county.duets
+  duets = woods.without_reserves.duets
   writers[(duets.find_where(duet => duet.pair() == pair) else duets.size) % writers.size]
 }
 

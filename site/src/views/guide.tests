@@ -81,7 +81,7 @@ test "petitions have their own tally, and the ending leads to those that are lef
     expect tab.has_text(css(".ending"), "{3 - done} petition")
     (spot, year) = (petition.spot, petition.year)
     change_in_another_tab(tab, 1, :record(:petition(petition), Take { spot, year }))
-    deadline = petition.deadline(atlas.county) else never
+    deadline = petition.deadline(atlas.without_reserves) else never
     change_in_another_tab(tab, 1, :found(Reserve { spot, year: deadline }))
     expect tab.is_visible("{done + 1} of 3 petitions")
   }

@@ -1,7 +1,7 @@
 // The year dial, which is a slice of a tree that turns under the pointer.
 import math { tau }
 import ../rules/years { first_year, last_year }
-import ../state/listener
+import ../state/calendar
 
 const years_to_a_turn = 24
 const degrees_to_a_year = 360 / years_to_a_turn
@@ -21,7 +21,7 @@ pub view Knob() {
     years = held.slack + swept / tau * F64(years_to_a_turn)
     notches = years.round().to_int_clamped(first_year - last_year, last_year - first_year)
     @grip = Grip { pointer: event.id, angle, slack: years - F64(notches) }
-    listener.turn_by(notches)
+    calendar.turn_by(notches)
   }
 
   <div
@@ -34,7 +34,7 @@ pub view Knob() {
     on.pointercancel={@grip = none}
   >
     <svg viewBox="-60 -60 120 120" aria-hidden="true">
-      <g class="slice" style.rotate="{(listener.year - first_year) * degrees_to_a_year}deg">
+      <g class="slice" style.rotate="{(calendar.year - first_year) * degrees_to_a_year}deg">
         <circle class="bark" r="54"/>
         <circle class="wood" r="50"/>
         for ring in 0..7 {
@@ -53,7 +53,7 @@ pub view Knob() {
       <circle class="heart" r="29"/>
       <path class="needle" d="M-5 -60H5L0 -49Z"/>
     </svg>
-    <span class="year">"{listener.year}"</span>
+    <span class="year">"{calendar.year}"</span>
   </div>
 }
 

@@ -6,9 +6,13 @@ import ../paint/pen { pen_for }
 import ../paint/ring
 import ../paint/washes
 import ../state/bookmark
+import ../state/calendar
 import ../state/charts
+import ../state/county
 import ../state/listener
 import ../state/pencil
+import ../state/viewpoint
+import ../state/woods
 
 // A browser that resets its graphics gives each canvas back blank, in its own time.
 var wipes = 0
@@ -29,12 +33,12 @@ pub view LandLayer() {
   }
 
   task paint_land {
-    restart on listener.lens, listener.year, listener.county_number, listener.reserves, @wipes
+    restart on viewpoint.lens, calendar.year, county.number, woods.reserves, @wipes
 
     await next_draw()
     canvas = document.element("canvas#land")
-    scene = Scene { atlas: listener.atlas, reserves: listener.reserves, land: listener.county.land }
-    @landscape.paint(canvas, listener.lens, scene, listener.year)
+    scene = Scene { atlas: county.atlas, reserves: woods.reserves, land: woods.with_reserves.land }
+    @landscape.paint(canvas, viewpoint.lens, scene, calendar.year)
   }
 
   <Layer id="land"/>
@@ -44,17 +48,17 @@ pub view InkLayer() {
   live foremost = pencil.subject else bookmark.unfolded
 
   task paint_ink {
-    restart on listener.lens, charts.washes, @foremost, @wipes
+    restart on viewpoint.lens, charts.washes, @foremost, @wipes
 
     await next_draw()
-    pen = pen_for(document.element("canvas#ink"), listener.lens) else return
+    pen = pen_for(document.element("canvas#ink"), viewpoint.lens) else return
     for wash in charts.washes {
       washes.paint(
         pen,
         wash,
         @foremost == wash.species,
         listener.ear.closeness,
-        1.0 / listener.lens.scale(),
+        1.0 / viewpoint.lens.scale(),
       )
     }
   }
@@ -68,17 +72,17 @@ live is_quiet =
 // This one moves for as long as anything sings.
 pub view SongLayer() {
   task paint_songs {
-    restart on listener.lens,
+    restart on viewpoint.lens,
       listener.ear,
-      listener.year,
-      listener.county_number,
-      listener.reserves,
+      calendar.year,
+      county.number,
+      woods.reserves,
       @is_quiet,
       @wipes
 
     await next_draw()
     loop {
-      is_still = listener.prefers_stillness()
+      is_still = viewpoint.prefers_stillness()
       paint_song(if is_still { 0.0 } else { window.performance.now() / 1000.0 })
       if is_still or @is_quiet { return }
       _ = await Window.next_frame()
@@ -89,8 +93,8 @@ pub view SongLayer() {
 }
 
 fn paint_song(seconds: F64) {
-  pen = pen_for(document.element("canvas#song"), listener.lens) else return
-  pixel = 1.0 / listener.lens.scale()
+  pen = pen_for(document.element("canvas#song"), viewpoint.lens) else return
+  pixel = 1.0 / viewpoint.lens.scale()
   pen.global_alpha = 1.0 - listener.ear.closeness
   for (species, spots) in charts.in_song {
     washes.paint_sparks(pen, species, spots, seconds, pixel)

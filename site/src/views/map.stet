@@ -8,11 +8,15 @@ import ../paint/colors
 import ../rules/land { Point, middle_of }
 import ../rules/petition { Petition }
 import ../rules/takes { Take }
+import ../state/calendar
+import ../state/county
 import ../state/listener
 import ../state/pencil
 import ../state/recorder
 import ../state/screen
+import ../state/viewpoint
 import ../state/warden
+import ../state/woods
 import ./layers { InkLayer, LandLayer, SongLayer }
 import ./readout { Readout }
 import ./toolbar { Toolbar }
@@ -26,26 +30,26 @@ pub view CountyMap() {
       class="surface"
       class.drawing={pencil.is_drawing}
       role="application"
-      aria-label="Map of {listener.atlas.name}. The arrow keys walk, and plus and minus zoom."
+      aria-label="Map of {county.atlas.name}. The arrow keys walk, and plus and minus zoom."
       tabindex="0"
       on.mount={measure(element)}
       on.pointerdown={press(event)}
       on.pointermove={move(event)}
       on.pointerup={lift(event)}
       on.pointercancel={cancel(event)}
-      on.pointerleave={listener.point_at(none)}
-      on.wheel.prevent={listener.follow(gestures.wheel(event, always_zooms: true))}
+      on.pointerleave={pencil.point_at(none)}
+      on.wheel.prevent={viewpoint.follow(gestures.wheel(event, always_zooms: true))}
       on.keydown={press_key(event)}
     >
       <LandLayer/>
       <InkLayer/>
       <SongLayer/>
-      for i, reserve in listener.reserves key i {
-        if reserve.year <= listener.year { <Square class="reserve" corners={reserve.corners()}/> }
+      for i, reserve in woods.reserves key i {
+        if reserve.year <= calendar.year { <Square class="reserve" corners={reserve.corners()}/> }
       }
       if warden.plan is some(plan) { <Square class="planned" corners={plan.corners()}/> }
-      for place in listener.atlas.places key place.name {
-        if place.since <= listener.year { <PlaceName place={place}/> }
+      for place in county.atlas.places key place.name {
+        if place.since <= calendar.year { <PlaceName place={place}/> }
       }
       for i, taken in recorder.duets_recorded key i { <Pin taken={taken}/> }
       for i, petition in recorder.petitions key i { <PetitionMark petition={petition}/> }
@@ -53,16 +57,21 @@ pub view CountyMap() {
     <Readout/>
     if not screen.is_small and pencil.subject is some(species) { <Toolbar species={species}/> }
     <Buttons
-      can_zoom_in={listener.camera.span > closest_span}
-      can_zoom_out={listener.camera.span < widest_span}
-      on.zoom={listener.zoom(value)}
+      can_zoom_in={viewpoint.camera.span > closest_span}
+      can_zoom_out={viewpoint.camera.span < widest_span}
+      on.zoom={zoom(value)}
     />
   </div>
 }
 
 fn measure(element: HTMLElement) {
-  ResizeObserver(_ => listener.resize(F64(element.client_width), F64(element.client_height)))
+  ResizeObserver(_ => viewpoint.resize(F64(element.client_width), F64(element.client_height)))
     .observe(element)
+}
+
+// The button "Show all" sends a factor of 0.
+fn zoom(factor: F64) {
+  if factor == 0.0 { viewpoint.show_whole_county() } else { viewpoint.zoom_by(factor) }
 }
 
 // One pointer draws if the pencil is out. A second finger turns the stroke into a pinch.
@@ -70,10 +79,10 @@ fn press(event: PointerEvent) {
   if event.button != 0 { return }
   @pointers.press(event)
   if pencil.is_drawing and @pointers.count() == 1 {
-    listener.point_at((event.x, event.y))
+    pencil.point_at((event.x, event.y))
     pencil.start_stroke(listener.ear.at)
   } else {
-    listener.point_at(none)
+    pencil.point_at(none)
     pencil.abandon_stroke()
   }
 }
@@ -81,10 +90,10 @@ fn press(event: PointerEvent) {
 fn move(event: PointerEvent) {
   motion = @pointers.move(event)
   if pencil.is_drawing and @pointers.count() <= 1 {
-    listener.point_at((event.x, event.y))
+    pencil.point_at((event.x, event.y))
     pencil.extend_stroke(listener.ear.at)
   } else if motion is some(step) {
-    listener.follow(step)
+    viewpoint.follow(step)
   }
 }
 
@@ -93,7 +102,7 @@ fn lift(event: PointerEvent) {
   if pencil.is_drawing {
     pencil.finish_stroke()
   } else if is_tap {
-    listener.walk_to(listener.lens.point_under(event.x, event.y))
+    viewpoint.walk_to(viewpoint.lens.point_under(event.x, event.y))
   }
 }
 
@@ -108,18 +117,18 @@ fn press_key(event: KeyEvent) {
     return pencil.dab(listener.ear.at)
   }
 
-  frame = listener.lens.frame
+  frame = viewpoint.lens.frame
   motion = gestures.key(event, frame.width, frame.height) else return
   event.prevent_default()
-  listener.point_at(none)
-  if event.key == "0" { return listener.zoom(0.0) }
+  pencil.point_at(none)
+  if event.key == "0" { return viewpoint.show_whole_county() }
 
   // The usual step is long enough to cross a duet without stopping in it.
-  listener.follow(gestures.Motion { ..motion, dx: motion.dx * 0.4, dy: motion.dy * 0.4 })
+  viewpoint.follow(gestures.Motion { ..motion, dx: motion.dx * 0.4, dy: motion.dy * 0.4 })
 }
 
 view PlaceName(place: Place) {
-  (x, y) = listener.lens.pixel_of(place.at)
+  (x, y) = viewpoint.lens.pixel_of(place.at)
 
   <span class="place place-{place.feature.name}" style.left="{x}px" style.top="{y}px">
     {place.name}
@@ -127,7 +136,7 @@ view PlaceName(place: Place) {
 }
 
 view Pin(taken: Take) {
-  (x, y) = listener.lens.pixel_of(middle_of(taken.spot))
+  (x, y) = viewpoint.lens.pixel_of(middle_of(taken.spot))
 
   <span class="pin" style.left="{x}px" style.top="{y}px">"♫ {taken.year}"</span>
 }
@@ -135,7 +144,7 @@ view Pin(taken: Take) {
 view PetitionMark(petition: Petition) {
   at = middle_of(petition.spot)
   corners = (Point { x: at.x - 0.5, y: at.y - 0.5 }, Point { x: at.x + 0.5, y: at.y + 0.5 })
-  (x, y) = listener.lens.pixel_of(Point { x: at.x, y: at.y + 0.5 })
+  (x, y) = viewpoint.lens.pixel_of(Point { x: at.x, y: at.y + 0.5 })
   glow = colors.glow(petition.species)
 
   <Square class="petition" corners={corners} style.border-color={glow}/>
@@ -146,8 +155,8 @@ view PetitionMark(petition: Petition) {
 }
 
 view Square(corners: (Point, Point), ...div) {
-  (left, top) = listener.lens.pixel_of(corners.0)
-  (right, bottom) = listener.lens.pixel_of(corners.1)
+  (left, top) = viewpoint.lens.pixel_of(corners.0)
+  (right, bottom) = viewpoint.lens.pixel_of(corners.1)
 
   <div
     class="square"

@@ -1,8 +1,8 @@
 // The panel beside the map.
 import icons { Icon }
 import widgets/tabs
+import ../state/county
 import ../state/keys
-import ../state/listener
 import ../state/recorder
 import ../state/warden
 import ./broods { Broods }
@@ -38,7 +38,7 @@ pub view NotebookPanel() {
     <header>
       <hgroup>
         <h1>"The Year They Sing"</h1>
-        <p class="eyebrow">"Field notes from {listener.atlas.name}"</p>
+        <p class="eyebrow">"Field notes from {county.atlas.name}"</p>
       </hgroup>
       <button
         class="ghost icon"

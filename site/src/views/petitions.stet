@@ -2,8 +2,9 @@
 import ../paint/colors
 import ../rules/land { middle_of }
 import ../rules/petition { Petition }
-import ../state/listener
+import ../state/county
 import ../state/recorder
+import ../state/viewpoint
 import ./request { RequestCard }
 
 data Petitioner { name: Text, perch: Text }
@@ -15,12 +16,12 @@ const petitioners: List<Petitioner> = [
 ]
 
 pub view Petitions() {
-  to_come = listener.atlas.petitions.size - recorder.petitions.size
+  to_come = county.atlas.petitions.size - recorder.petitions.size
 
   <section id="petitions" aria-label="Petitions">
     <h2>"Petitions"</h2>
     <ul>
-      for i, petition in listener.atlas.petitions key i {
+      for i, petition in county.atlas.petitions key i {
         if recorder.petitions.has(petition) {
           <PetitionCard petition={petition} from={petitioners[i]}/>
         }
@@ -47,7 +48,7 @@ view PetitionCard(petition: Petition, from: Petitioner) {
       <button
         class="link"
         aria-label="Walk to my {from.perch}"
-        on.click={listener.walk_to(middle_of(petition.spot))}
+        on.click={viewpoint.walk_to(middle_of(petition.spot))}
       >
         "my {from.perch}"
       </button>

@@ -3,14 +3,16 @@ import ../paint/colors
 import ../rules/captions { describe_chorus, describe_ground }
 import ../rules/land { spot_at }
 import ../rules/reserve { reserved_since }
+import ../state/calendar
 import ../state/listener
+import ../state/woods
 
 pub view Readout() {
   <div class="readout" role="status">
     <p class="ground">
       if spot_at(listener.ear.at) is some(spot) {
-        since = reserved_since(listener.reserves, spot)
-        {describe_ground(listener.county.land[spot], listener.year, reserved_since: since)}
+        since = reserved_since(woods.reserves, spot)
+        {describe_ground(woods.with_reserves.land[spot], calendar.year, reserved_since: since)}
       } else {
         "Beyond the county line"
       }

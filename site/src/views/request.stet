@@ -3,8 +3,9 @@ import icons { Icon }
 import ../rules/duet { Pair }
 import ../rules/takes { Report, Request }
 import ../rules/years { Year }
-import ../state/listener
+import ../state/calendar
 import ../state/recorder
+import ../state/woods
 
 pub view RequestCard(request: Request, title: view(), words: view(), sender: Str, ...li) {
   report = recorder.report_on(request)
@@ -26,7 +27,7 @@ pub view RequestCard(request: Request, title: view(), words: view(), sender: Str
           "Listen again"
         } else {
           <Icon name={icons.mic}/>
-          "Record here in {listener.year}"
+          "Record here in {calendar.year}"
         }
       </button>
       if not is_answered {
@@ -57,7 +58,9 @@ fn describe(report: Report, request: Request) -> Text {
 }
 
 fn advise_on_duet(pair: Pair, year: Year) -> Text {
-  if [pair.first, pair.second].all(species => listener.county.brood(species).rhythm.is_due(year)) {
+  if [pair.first, pair.second].all(
+    species => woods.with_reserves.brood(species).rhythm.is_due(year)
+  ) {
     "The year is right, so put the ring's center on woods that they share."
   } else {
     "Look on the dial for a year when both are due."

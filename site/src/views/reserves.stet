@@ -2,10 +2,11 @@
 import icons { Icon }
 import ../rules/land { middle_of, spots_in }
 import ../rules/reserve { Reserve, fund }
+import ../state/county
 import ../state/journal
-import ../state/listener
 import ../state/presses
 import ../state/warden
+import ../state/woods
 
 pub view Reserves() {
   <section class="reserves" aria-label="Reserves">
@@ -27,11 +28,11 @@ pub view Reserves() {
     if warden.is_planning { <Plan/> }
     <ul>
       // A button stays with its reserve, since the list can move while she's pressing it.
-      for reserve in listener.reserves key "{reserve.spot}-{reserve.year}" {
+      for reserve in woods.reserves key "{reserve.spot}-{reserve.year}" {
         <Kept reserve={reserve}/>
       }
     </ul>
-    if listener.reserves.is_empty() and not warden.is_planning {
+    if woods.reserves.is_empty() and not warden.is_planning {
       <p class="muted">"A reserve keeps its woods from the axe, and lets its fields grow back."</p>
     }
   </section>
@@ -64,7 +65,7 @@ view Plan() {
 
 // This is empty if she has since given up enough to pay for it.
 fn explain_refusal(reserve: Reserve) -> Text {
-  if listener.reserves.has(reserve) { return "You already have this reserve." }
+  if woods.reserves.has(reserve) { return "You already have this reserve." }
   left = journal.notebook.money_left()
   if reserve.price() <= left { return "" }
   "You can't afford it. It costs ${reserve.price()}, and you have ${left} left."
@@ -101,6 +102,6 @@ view Kept(reserve: Reserve) {
 
 fn nearest_wood(reserve: Reserve) -> Text {
   at = middle_of(reserve.spot)
-  nearest = listener.atlas.rumors.min_by(rumor => rumor.wood.at.distance_to(at))
+  nearest = county.atlas.rumors.min_by(rumor => rumor.wood.at.distance_to(at))
   nearest?.wood.name else panic("each brood has a rumor")
 }

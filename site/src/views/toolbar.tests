@@ -75,7 +75,7 @@ test "a poor sketch is told what's missing and what's astray" {
 }
 
 fn pharaohs_chorus(number: CountyNumber, year: Year) -> List<Spot> {
-  county = Atlas(number).county
+  county = Atlas(number).without_reserves
   county.brood(:pharaoh).chorus(county.land, year)
 }
 
@@ -104,7 +104,7 @@ test "a perfect tracing of a year that falls short sends her to other years" {
 
 // This looks at every plot in every year, and shares none of Check's sums.
 fn years_that_are_enough(sketch: [Spot]) -> List<Year> {
-  county = Atlas(1).county
+  county = Atlas(1).without_reserves
   years = List.filled_by(last_year - first_year + 1, i => Year(first_year + i))
   ground = every_spot().filter(spot => years.any(year => county.sings(:grinder, spot, year)))
   years.filter(year => {

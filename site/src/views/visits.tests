@@ -68,7 +68,7 @@ pub fn change_in_another_tab(
 pub fn learn_every_cycle(tab: BrowserTab, county: CountyNumber) {
   atlas = Atlas(county)
   var shelf = Shelf()
-  for brood in atlas.county.broods {
+  for brood in atlas.without_reserves.broods {
     ear = Ear { at: atlas.rumor(brood.species).wood.at, reach: 1.0 }
     for year in brood.rhythm.years()[..2] { shelf.write(atlas, :listen(ear, year)) }
     shelf.write(atlas, :guess(brood.species, brood.rhythm.cycle))

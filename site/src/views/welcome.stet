@@ -1,12 +1,12 @@
 // The first thing that's shown. Its button is also the click that a browser wants before any sound.
 import icons { Icon }
 import widgets/dialog { Dialog }
-import ../state/listener
+import ../state/county
 import ../state/sound_switch
 
 pub view Welcome(on.close) {
   <Dialog class="welcome" aria-label="Welcome" on.close={on.close()}>
-    <p class="eyebrow">"{listener.atlas.name}, 1900 to 2040"</p>
+    <p class="eyebrow">"{county.atlas.name}, 1900 to 2040"</p>
     <h2>"The Year They Sing"</h2>
     <p class="lead">
       "Six broods of cicadas are hidden under these woods. Each waits 13 or 17 years, comes up all "
