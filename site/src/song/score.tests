@@ -64,28 +64,37 @@ test "close up, the loudest part is one insect, and the crowd is far behind it" 
   expect close.all(part => part.source is not :crowd(_, _) or part.level < crowd_level / 10.0)
 }
 
-// This is county 1 in 1962, on the row that Hollis Hollow is in.
-fn parts_by_the_hollow(x: F64, span: F64) -> List<Part> {
+// Hollis Hollow is at (16.5, 30.5), and the Pharaoh sings there in 1962.
+fn parts_in_county_1(
+  x: F64,
+  y: F64,
+  span: F64,
+  year: Year,
+  playback: Species? = none,
+) -> List<Part> {
   parts_heard(
     Atlas(1).without_reserves,
-    ear_under(Camera { middle: Point { x, y: 30.5 }, span }),
-    1962,
+    ear_at(Point { x, y }, span, false),
+    year,
+    playback: playback,
   )
 }
 
 test "a chorus that grazes the ring is as strong as the wind, and 12 dB stronger at its heart" {
-  (heart, edge) = (parts_by_the_hollow(16.5, 26.0), parts_by_the_hollow(31.5, 26.0))
+  (heart, edge) =
+    (parts_in_county_1(16.5, 30.5, 26.0, 1962), parts_in_county_1(31.5, 30.5, 26.0, 1962))
   expect decibels_over_wind(:pharaoh, edge) >= 0.0
   expect tape_of(:pharaoh, heart).decibels() >= tape_of(:pharaoh, edge).decibels() + 12.0
-  expect parts_by_the_hollow(32.5, 26.0).map(part => part.source) == [:wind(0), :wind(1)]
+  expect parts_in_county_1(32.5, 30.5, 26.0, 1962).map(part => part.source) == [:wind(0), :wind(1)]
 }
 
 test "zoomed right in, a chorus that grazes the ring is as strong as the wind, on its own side" {
-  edge = parts_by_the_hollow(26.8, closest_span)
+  edge = parts_in_county_1(26.8, 30.5, closest_span, 1962)
   expect decibels_over_wind(:pharaoh, edge) >= 0.0
   pharaoh = tape_of(:pharaoh, edge)
   expect volume(pharaoh.left) > 2.0 * volume(pharaoh.right)
-  expect parts_by_the_hollow(27.5, closest_span).map(part => part.source) == [:wind(0), :wind(1)]
+  expect parts_in_county_1(27.5, 30.5, closest_span, 1962).map(part => part.source)
+    == [:wind(0), :wind(1)]
 }
 
 // The pencil's reach is from state/pencil.stet.
@@ -177,21 +186,6 @@ test "every species swells close up too, where it's mostly single insects" {
   expect tape_of(species, inside).decibels() > tape_of(species, edge).decibels() + 3.0
   solos = inside.filter(part => part.source is :insect(_, 0..))
   expect tape_of(species, solos).decibels() > tape_of(species, inside).decibels() - 0.5
-}
-
-fn parts_in_county_1(
-  x: F64,
-  y: F64,
-  span: F64,
-  year: Year,
-  playback: Species? = none,
-) -> List<Part> {
-  parts_heard(
-    Atlas(1).without_reserves,
-    ear_at(Point { x, y }, span, false),
-    year,
-    playback: playback,
-  )
 }
 
 // The wind is at its strongest in the ten seconds from here.

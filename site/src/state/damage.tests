@@ -2,7 +2,9 @@
 import json
 import test_tabs { BrowserTab, css, open_blank_tab, wait }
 import ../rules/notebook { Notebook }
-import ../views/visits { dismiss_notice, listen_in, notices, years_saved }
+import ../views/visits {
+  arrive, dismiss_notice, listen_in, load_page, notices, reload_and_begin, years_saved,
+}
 
 with test_tabs
 
@@ -15,34 +17,24 @@ fn shelf_of(notebooks: [(Int, Text)]) -> Text {
   `{"notebooks":[` + notebooks.map(((number, text)) => "[{number},{text}]").join(",") + "]}"
 }
 
-fn begin_with(saved: Str?) -> BrowserTab {
-  tab = open_blank_tab()
-  tab.store(:local, "notebooks", saved)
-  tab.visit("/?county=1")
-  tab.set_frame_rate(4)
-  tab.click("Play without sound")
-  tab
-}
-
 const county_2_lost = "Your notes on county 2 (Harlan County) couldn't be read, and were set aside."
 const all_lost = "Your saved notes couldn't be read, and all of them were set aside."
 
 test "she's told which county's notes were set aside, until she has saved another note" {
   set_time_limit(2m)
-  tab = begin_with(shelf_of([(1, notebook_with(1962)), (2, notebook_with(1815))]))
+  tab = arrive(saved: shelf_of([(1, notebook_with(1962)), (2, notebook_with(1815))]))
   wait(1m)
   expect notices(tab) == [county_2_lost]
   listen_in(tab, 1975)
   expect notices(tab) == [county_2_lost] and years_saved(tab, 1, :pharaoh) == [1962, 1975]
-  tab.reload()
-  tab.click("Play without sound")
+  reload_and_begin(tab)
   expect notices(tab) == []
 }
 
 test "she's told when all her notes were set aside, and can dismiss that" {
   set_time_limit(2m)
   whole = shelf_of([(1, notebook_with(1962)), (2, notebook_with(1915))])
-  tab = begin_with(whole[..whole.size / 2])
+  tab = arrive(saved: whole[..whole.size / 2])
   wait(10s)
   expect notices(tab) == [all_lost]
   tab.click("Dismiss")
@@ -53,7 +45,7 @@ test "she's told when all her notes were set aside, and can dismiss that" {
 }
 
 test "a first visit has no notice, and nor do notes that can be read" {
-  tab = begin_with(each(none, some(shelf_of([(2, notebook_with(1915))]))))
+  tab = arrive(saved: each(none, some(shelf_of([(2, notebook_with(1915))]))))
   wait(1s)
   expect notices(tab) == []
 }
@@ -79,14 +71,11 @@ type Found = on_opening | on_hearing_of_it | on_saving_over_it
 test "however her notes are lost, and whenever the page finds out, she's told once" {
   set_time_limit(3m)
   found = each(Found.all)
-  tab = begin_with(none)
+  tab = arrive()
   wait(1s)
   for round, (saved, notice) in losses() {
     tab.store(:local, "notebooks", saved, is_heard: found == :on_hearing_of_it)
-    if found == :on_opening {
-      tab.reload()
-      tab.click("Play without sound")
-    }
+    if found == :on_opening { reload_and_begin(tab) }
 
     if found != :on_saving_over_it { expect notices(tab) == [notice] }
     year = 1975 + 13 * round
@@ -100,7 +89,7 @@ test "however her notes are lost, and whenever the page finds out, she's told on
 
 test "a notice isn't repeated while the browser is too full to save over the damage" {
   set_time_limit(2m)
-  tab = begin_with(shelf_of([(1, notebook_with(1962)), (2, notebook_with(1815))]))
+  tab = arrive(saved: shelf_of([(1, notebook_with(1962)), (2, notebook_with(1815))]))
   tab.set_storage_full(true)
   listen_in(tab, 1975)
   expect notices(tab) == [county_2_lost]
@@ -114,8 +103,7 @@ test "a notice of all 99 counties fits a phone, and outlasts closing the welcome
   tab = open_blank_tab()
   tab.resize(360, 700)
   tab.store(:local, "notebooks", shelf_of(List.filled_by(99, i => (i + 1, notebook_with(1815)))))
-  tab.visit("/")
-  tab.set_frame_rate(4)
+  load_page(tab)
   wait(1s)
   (notice, button) = (tab.bounding_box(css(".toast")), tab.bounding_box("Start listening"))
   expect notice.y > button.y + button.height and notice.y + notice.height <= 700.0

@@ -7,7 +7,7 @@ import ../song/mixer { Mixer }
 import ../song/voice { Part }
 import ../views/visits {
   arrive, call_buttons, is_switch_on, learn_every_cycle, listen_in, note_the_pharaoh, open_section,
-  stand_at, years_saved,
+  stand_at, travel, years_saved,
 }
 import ./audio { Audio }
 import ./fake_audio { FakeAudio, calls, playing, singers }
@@ -27,12 +27,6 @@ fn play_call(tab: BrowserTab, species: Species) {
 
 fn is_over_wind(species: Species, decibels: F64) -> Bool {
   decibels_over_wind(species, playing()).is_near(decibels, 1.0)
-}
-
-fn travel(tab: BrowserTab, number: Int) {
-  tab.click("Another county")
-  tab.type("County, from 1 to 99", "{number}")
-  tab.click("Go there")
 }
 
 test "a brood's call plays for ten seconds, over a quieter chorus, and a rumor has none" {
@@ -126,7 +120,7 @@ test "a call switches the sound on for good, and switching it off ends the call 
   expect calls() == [:pharaoh]
   wait(10s)
   expect calls() == [] and singers() == [:pharaoh]
-  expect tab.attribute("Sound", "aria-pressed") == "true"
+  expect is_switch_on(tab)
   tab.click("Play its call")
   tab.click("Sound")
   expect call_buttons(tab) == ["Play its call"] and playing().is_empty()

@@ -1,6 +1,8 @@
 // What letters and petitions have in common. Each kind has its own tests in views/.
 import test_tabs { css }
-import ../views/visits { arrive, listen_in, open_section, stand_at, years_saved }
+import ../views/visits {
+  arrive, listen_in, open_section, outcome_on, record_in, stand_at, years_saved,
+}
 
 with test_tabs
 
@@ -13,8 +15,7 @@ fn saved_text(fields: Str) -> Text { `{"notebooks":[[1,{` + fields + `}]]}` }
 
 test "saved takes and reserves are read, and are saved again to the letter" {
   set_time_limit(2m)
-  tab = arrive()
-  tab.store(:local, "notebooks", saved_text("{entries},{takes_and_reserves}"))
+  tab = arrive(saved: saved_text("{entries},{takes_and_reserves}"))
   expect tab.texts(css(".tally p"))
     == ["2 of 6 cycles", "0 of 6 charts", "1 of 4 duets", "1 of 3 petitions"]
   open_section(tab, "Duets")
@@ -29,22 +30,18 @@ test "saved takes and reserves are read, and are saved again to the letter" {
 
 test "a take counts only for the letter or the petition whose button made it" {
   set_time_limit(2m)
-  tab = arrive()
-  tab.store(:local, "notebooks", saved_text(entries))
+  tab = arrive(saved: saved_text(entries))
   expect tab.texts(css(".next"))
     == ["Find when and where the Pharaoh and the Grinder meet, and record them under Duets."]
   stand_at(tab, 24.5, 27.5)
-  tab.type("Year", "1936")
   open_section(tab, "Woods")
-  tab.click(css("#petition-grinder .recorder button"))
   miss = "Take 1: wrong plot. Put the ring's center on the one that's marked."
-  expect tab.texts(css("#petition-grinder .outcome")) == [miss]
+  expect record_in(tab, "petition-grinder", 1936) == miss
 
   open_section(tab, "Duets")
-  expect tab.texts(css(".outcome")).join("") == "" and tab.is_visible("0 of 4 duets")
-  tab.click("Record here in 1936")
-  expect tab.texts(css(".outcome")) == ["Recorded in 1936, on take 1."]
+  expect outcome_on(tab, "duet-pharaoh-grinder") == "" and tab.is_visible("0 of 4 duets")
+  expect record_in(tab, "duet-pharaoh-grinder", 1936) == "Recorded in 1936, on take 1."
   expect tab.is_visible("The Pharaoh and the Grinder, together!")
   open_section(tab, "Woods")
-  expect tab.texts(css("#petition-grinder .outcome")) == [miss]
+  expect outcome_on(tab, "petition-grinder") == miss
 }

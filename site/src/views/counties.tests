@@ -3,16 +3,11 @@ import test_tabs { BrowserTab, css, open_tab, wait }
 import ../invent/atlas { Atlas, CountyNumber }
 import ../rules/notebook { Notebook }
 import ./visits {
-  arrive, dismiss_notice, land_along, listen_in, notices, open_section, shelf_saved, years_saved,
+  arrive, dismiss_notice, land_along, listen_in, notices, open_section, shelf_saved, travel,
+  years_saved,
 }
 
 with test_tabs
-
-fn travel(tab: BrowserTab, number: Str) {
-  tab.click("Another county")
-  tab.type("County, from 1 to 99", number)
-  tab.click("Go there")
-}
 
 fn is_in_bell_county(tab: BrowserTab) -> Bool { tab.is_visible("Field notes from Bell County") }
 
@@ -22,14 +17,14 @@ test "each county has its own notebook, and the last one visited is remembered" 
   wait(1s)
   tab.click("13 years")
   tab.click("Sketch its territory")
-  travel(tab, "2")
+  travel(tab, 2)
   expect tab.address() == "/?county=2" and not is_in_bell_county(tab)
   expect tab.count(css(".toolbar")) == 0 and tab.count(css(".noted, .expected")) == 0
   expect tab.has_text(css(".readout"), "Pharaoh")
   tab.visit("/")
   tab.click("Play without sound")
   expect not is_in_bell_county(tab)
-  travel(tab, "1")
+  travel(tab, 1)
   expect is_in_bell_county(tab) and tab.count(css("#lane-pharaoh .expected")) == 10
 }
 
@@ -49,7 +44,7 @@ test "the bare address opens the county that she played from a link, and not one
   expect county_at_the_bare_address() == Atlas(19).name
   tab.visit("/")
   tab.click("Play without sound")
-  travel(tab, "2")
+  travel(tab, 2)
   expect county_at_the_bare_address() == Atlas(2).name
 }
 
@@ -68,7 +63,7 @@ fn take_way(tab: BrowserTab, way: Way, number: CountyNumber) {
     }
     :choose => {
       tab.click("Play without sound")
-      travel(tab, "{number + 50}")
+      travel(tab, number + 50)
     }
     :only_look => tab.reload()
   }
@@ -106,7 +101,7 @@ test "leaving a county before a year is noted puts that year in neither notebook
   tab = arrive()
   wait(1s)
   tab.type("Year", "1975")
-  travel(tab, "2")
+  travel(tab, 2)
   wait(1s)
   expect years_saved(tab, 1, :pharaoh) == [1962]
   expect years_saved(tab, 2, :pharaoh) == [Atlas(2).rumor(:pharaoh).year]
@@ -119,13 +114,13 @@ test "a petition isn't announced once she has left its county, but is there when
   tab.click("13 years")
   listen_in(tab, 1975)
   expect tab.is_visible("The Pharaoh returns every 13 years.")
-  travel(tab, "2")
+  travel(tab, 2)
   for _ in 0..8 {
     wait(1s)
     expect not tab.screen().contains("A petition asks")
   }
 
-  travel(tab, "1")
+  travel(tab, 1)
   open_section(tab, "Woods")
   expect tab.texts(css("#petitions li h2")) == ["Pharaoh"]
 }
@@ -158,7 +153,7 @@ test "there's no going to a county that doesn't exist" {
 test "a county's land is the same whether she travels there or follows a link" {
   set_time_limit(2m)
   tab = arrive()
-  travel(tab, "2")
+  travel(tab, 2)
   expect land_along(tab, 300.0) == land_along(arrive("/?county=2"), 300.0)
 }
 
@@ -167,7 +162,7 @@ test "a year that's off the dial in one county's notebook doesn't cost her anoth
   tab = arrive()
   wait(1s)
   listen_in(tab, 1975)
-  travel(tab, "2")
+  travel(tab, 2)
   wait(1s)
   damaged = (tab.stored(:local, "notebooks") else never).replace("[1915]", "[1815]")
   tab.store(:local, "notebooks", damaged)

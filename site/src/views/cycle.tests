@@ -1,7 +1,8 @@
 import test_tabs { css, wait }
 import ../rules/species { Species }
 import ./visits {
-  arrive, change_in_another_tab, ear_in_hollis_hollow, listen_in, stand_at, year_shown, years_saved,
+  arrive, change_in_another_tab, ear_in_hollis_hollow, listen_in, reload_and_begin, stand_at,
+  year_shown, years_saved,
 }
 
 with test_tabs
@@ -18,8 +19,7 @@ test "a year is noted once she stops to listen, and is still there after a reloa
   listen_in(tab, 1936)
   listen_in(tab, 1962)
   expect tab.texts(css(heard_years)) == ["1936", "1962"]
-  tab.reload()
-  tab.click("Play without sound")
+  reload_and_begin(tab)
   tab.click(css("#brood-pharaoh .heading"))
   expect tab.texts(css(heard_years)) == ["1936", "1962"]
 }

@@ -4,7 +4,7 @@ import ../rules/samples { reserve_at }
 import ../rules/takes { Take }
 import ./visits {
   arrive, change_in_another_tab, found_reserve, learn_every_cycle, listen_in, open_section,
-  pixel_of, shelf_saved, stand_at, year_shown,
+  pixel_of, record_in, reload_and_begin, shelf_saved, stand_at, year_shown,
 }
 
 with test_tabs
@@ -23,15 +23,11 @@ fn learn_two_cycles() -> BrowserTab {
   tab
 }
 
-fn record_in(tab: BrowserTab, year: Int) -> Text {
-  tab.type("Year", "{year}")
-  tab.click("Record here in {year}")
-  tab.texts(css(".outcome")).join("")
-}
+const their_letter = "duet-pharaoh-grinder"
 
 test "there are no letters at first, and the notebook says what brings one" {
   tab = arrive()
-  tab.click("Duets")
+  open_section(tab, "Duets")
   expect tab.count(css(".letters li")) == 0
   expect tab.has_text(css(".to-come"), "4 letters are still to come.")
 }
@@ -40,25 +36,24 @@ test "a letter comes, each miss is explained, and the right place and year answe
   set_time_limit(2m)
   tab = learn_two_cycles()
   expect tab.is_visible("A letter asks for the Pharaoh and the Grinder together.")
-  tab.click(css("[role=tab]", showing: "Duets"))
+  open_section(tab, "Duets")
   expect tab.texts(css(".letters h2")) == ["Pharaoh & Grinder"]
   expect tab.texts(css(".recorder small")) == ["Only the plot under the ring's center is recorded."]
-  expect record_in(tab, 1962)
+  expect record_in(tab, their_letter, 1962)
     == "Take 1: neither was singing there in 1962. Look on the dial for a year when both are due."
-  expect record_in(tab, 1936)
+  expect record_in(tab, their_letter, 1936)
     == "Take 2: only the Grinder was singing there in 1936. The year is right, so put the ring's center on woods that they share."
-  expect record_in(tab, 1936).starts_with("Take 2:")
+  expect record_in(tab, their_letter, 1936).starts_with("Take 2:")
   stand_at(tab, 24.5, 27.5)
-  expect record_in(tab, 1949).starts_with("Take 3: only the Pharaoh")
-  expect record_in(tab, 1936) == "Recorded in 1936, on take 4."
+  expect record_in(tab, their_letter, 1949).starts_with("Take 3: only the Pharaoh")
+  expect record_in(tab, their_letter, 1936) == "Recorded in 1936, on take 4."
   expect tab.texts(css(".pin")) == ["♫ 1936"]
   wait(1s)
   (pin, (x, y)) = (tab.bounding_box(css(".pin")), pixel_of(tab, 24.5, 27.5))
   expect (pin.x + pin.width / 2.0).is_near(x, 2.0) and (pin.y - 9.6).is_near(y, 2.0)
 
-  tab.reload()
-  tab.click("Play without sound")
-  tab.click("Duets")
+  reload_and_begin(tab)
+  open_section(tab, "Duets")
   tab.click("Listen again")
   wait(1s)
   expect year_shown(tab) == "1936" and tab.texts(css(".heard b")) == ["Pharaoh", "Grinder"]
@@ -69,7 +64,7 @@ test "a recording is made at the ring's center, even when that's under the penci
   tab = learn_two_cycles()
   tab.click("Sketch its territory")
   tab.type("Year", "1936")
-  tab.click(css("[role=tab]", showing: "Duets"))
+  open_section(tab, "Duets")
   (x, y) = pixel_of(tab, 24.5, 27.5)
   tab.focus("Record here in 1936")
   tab.point_at(css("#map"), x, y)
@@ -81,7 +76,7 @@ test "a recording is made at the ring's center, even when that's under the penci
 test "a miss isn't counted against a duet that another tab has just recorded" {
   set_time_limit(2m)
   tab = learn_two_cycles()
-  tab.click(css("[role=tab]", showing: "Duets"))
+  open_section(tab, "Duets")
   pair = Pair { first: :pharaoh, second: :grinder }
   change_in_another_tab(
     tab,
@@ -89,7 +84,7 @@ test "a miss isn't counted against a duet that another tab has just recorded" {
     :record(:letter(pair), Take { spot: 27 * 64 + 24, year: 1936 }),
     is_heard: false,
   )
-  expect record_in(tab, 1962) == "Recorded in 1936, on take 1."
+  expect record_in(tab, their_letter, 1962) == "Recorded in 1936, on take 1."
 }
 
 test "a take that missed answers its letter for as long as she keeps a reserve" {
@@ -97,9 +92,10 @@ test "a take that missed answers its letter for as long as she keeps a reserve" 
   tab = learn_two_cycles()
   stand_at(tab, 24.5, 32.5)
   open_section(tab, "Duets")
-  miss = record_in(tab, 1936)
+  miss = record_in(tab, their_letter, 1936)
   expect miss.starts_with("Take 1: neither was singing there in 1936. The year is right")
-  found_reserve(tab, 24.5, 32.5, 1932)
+  stand_at(tab, 24.5, 32.5)
+  found_reserve(tab, 1932)
   expect tab.texts(css(".fund")) == ["$91 left of $200"]
   open_section(tab, "Duets")
   expect tab.texts(css(".outcome")) == ["Recorded in 1936, on take 1."]
@@ -132,9 +128,7 @@ test "two broods that meet only in a reserve are a duet, for as long as she keep
   open_section(tab, "Duets")
   expect tab.texts(css(".letters li:not(#duet-vesper-grinder) blockquote")) == letters
   expect not letters.has(tab.texts(css("#duet-vesper-grinder blockquote")).join(""))
-  tab.type("Year", "2029")
-  tab.click(css("#duet-vesper-grinder button"))
-  expect tab.texts(css("#duet-vesper-grinder .outcome")) == ["Recorded in 2029, on take 1."]
+  expect record_in(tab, "duet-vesper-grinder", 2029) == "Recorded in 2029, on take 1."
   expect tab.is_visible("1 of 5 duets")
 
   open_section(tab, "Woods")

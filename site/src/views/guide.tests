@@ -2,7 +2,9 @@ import test_tabs { BrowserTab, css, wait }
 import ../invent/atlas { Atlas }
 import ../rules/reserve { Reserve }
 import ../rules/takes { Take }
-import ./visits { arrive, change_in_another_tab, listen_in, stand_at, year_shown }
+import ./visits {
+  arrive, change_in_another_tab, listen_in, open_section, record_in, stand_at, year_shown,
+}
 
 with test_tabs
 
@@ -30,12 +32,12 @@ const surveyed = `
   {"heard":[1912,1929],"guess":"seventeen","is_charted":true}]}]]}
   `
 
-fn record(tab: BrowserTab, duet: Str, x: F64, y: F64, year: Int) {
+// The duets are far apart, and each success zooms in.
+fn answer_letter(tab: BrowserTab, duet: Str, x: F64, y: F64, year: Int) {
   tab.click("Show all")
   wait(1s)
   stand_at(tab, x, y)
-  tab.type("Year", "{year}")
-  tab.click(css("#duet-{duet} button"))
+  expect record_in(tab, "duet-{duet}", year) == "Recorded in {year}, on take 1."
   wait(1s)
 }
 
@@ -43,10 +45,10 @@ fn record_all_but_one_duet() -> BrowserTab {
   tab = arrive()
   tab.store(:local, "notebooks", surveyed)
   expect tab.texts(css(".badge")) == ["4 to record"]
-  tab.click(css("[role=tab]", showing: "Duets"))
-  record(tab, "pharaoh-grinder", 24.5, 27.5, 1936)
-  record(tab, "drover-grinder", 34.5, 22.5, 2004)
-  record(tab, "tambourine-grinder", 39.5, 28.5, 1953)
+  open_section(tab, "Duets")
+  answer_letter(tab, "pharaoh-grinder", 24.5, 27.5, 1936)
+  answer_letter(tab, "drover-grinder", 34.5, 22.5, 2004)
+  answer_letter(tab, "tambourine-grinder", 39.5, 28.5, 1953)
   tab
 }
 
@@ -56,7 +58,7 @@ test "the last duet completes the survey, and the years can be played through" {
   expect tab.texts(css(".tally p"))
     == ["6 of 6 cycles", "6 of 6 charts", "3 of 4 duets", "0 of 3 petitions"]
   expect not tab.is_visible("The survey is complete")
-  record(tab, "tambourine-kettle", 48.5, 20.5, 2031)
+  answer_letter(tab, "tambourine-kettle", 48.5, 20.5, 2031)
   expect tab.is_visible("The survey is complete")
   expect tab.has_text(
     css(".ending"),
@@ -70,7 +72,7 @@ test "the last duet completes the survey, and the years can be played through" {
 test "petitions have their own tally, and the ending leads to those that are left" {
   set_time_limit(2m)
   tab = record_all_but_one_duet()
-  record(tab, "tambourine-kettle", 48.5, 20.5, 2031)
+  answer_letter(tab, "tambourine-kettle", 48.5, 20.5, 2031)
   tab.click("3 petitions are still waiting")
   wait(1s)
   expect tab.count(css("#petitions li")) == 3

@@ -1,5 +1,5 @@
 import test_tabs { css, role, wait }
-import ./visits { arrive, year_shown }
+import ./visits { arrive, is_switch_on, year_shown }
 
 with test_tabs
 
@@ -12,7 +12,7 @@ test "the keys do what the help says" {
   tab.press("p")
   expect tab.is_visible("Stop the years")
   tab.press("m")
-  expect tab.attribute("Sound", "aria-pressed") == "true"
+  expect is_switch_on(tab)
   tab.click("Sketch its territory")
   tab.press("space")
   expect tab.is_enabled("Check")

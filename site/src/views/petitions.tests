@@ -2,29 +2,16 @@
 // 2031, and the Grinder at (33.5, 36.5) in 1936. The first two have always been farms, and the
 // third is built on in 1921.
 import test_tabs { BrowserTab, css, wait }
-import ./visits { arrive, learn_every_cycle, listen_in, open_section, pixel_of, year_shown }
+import ./visits {
+  arrive, found_reserve, learn_every_cycle, listen_in, open_section, outcome_on, pixel_of,
+  record_in, reload_and_begin, year_shown,
+}
 
 with test_tabs
 
 fn walk_to(tab: BrowserTab, perch: Str) {
   tab.click("Walk to my {perch}")
   wait(1s)
-}
-
-fn outcome_for(tab: BrowserTab, brood: Str) -> Text {
-  tab.texts(css("#petition-{brood} .outcome")).join("")
-}
-
-fn record_in(tab: BrowserTab, brood: Str, year: Int) -> Text {
-  tab.type("Year", "{year}")
-  tab.click(css("#petition-{brood} .recorder button"))
-  outcome_for(tab, brood)
-}
-
-fn found_here(tab: BrowserTab, year: Int) {
-  tab.type("Year", "{year}")
-  tab.click("Plan a reserve")
-  tab.click("Found it")
 }
 
 const too_young = "the plot and the year are right, but the woods haven't stood long enough."
@@ -59,19 +46,20 @@ test "each miss is explained, and a reserve that's early enough lets her grant a
   tab = arrive()
   learn_every_cycle(tab, 1)
   open_section(tab, "Woods")
-  expect record_in(tab, "pharaoh", 2001)
+  expect record_in(tab, "petition-pharaoh", 2001)
     == "Take 1: wrong plot. Put the ring's center on the one that's marked."
-  expect record_in(tab, "pharaoh", 2014).starts_with("Take 2: wrong plot.")
-  expect record_in(tab, "pharaoh", 2014).starts_with("Take 2:")
+  expect record_in(tab, "petition-pharaoh", 2014).starts_with("Take 2: wrong plot.")
+  expect record_in(tab, "petition-pharaoh", 2014).starts_with("Take 2:")
   walk_to(tab, "porch")
-  found_here(tab, 1996)
-  expect record_in(tab, "pharaoh", 2027) == "Take 3: the plot is right, but 2027 is the wrong year."
-  expect record_in(tab, "pharaoh", 2014) == "Granted in 2014, on take 4."
+  found_reserve(tab, 1996)
+  expect record_in(tab, "petition-pharaoh", 2027)
+    == "Take 3: the plot is right, but 2027 is the wrong year."
+  expect record_in(tab, "petition-pharaoh", 2014) == "Granted in 2014, on take 4."
   expect tab.is_visible("The petition for the Pharaoh is granted!")
-  expect outcome_for(tab, "grinder") == "" and tab.texts(css(".fund")) == ["$155 left of $200"]
+  expect outcome_on(tab, "petition-grinder") == ""
+    and tab.texts(css(".fund")) == ["$155 left of $200"]
 
-  tab.reload()
-  tab.click("Play without sound")
+  reload_and_begin(tab)
   open_section(tab, "Woods")
   tab.click("Listen again")
   wait(1s)
@@ -84,20 +72,20 @@ test "takes that missed grant all three once the reserves are founded, but not a
   tab = arrive()
   learn_every_cycle(tab, 1)
   open_section(tab, "Woods")
-  for (brood, perch, year, deadline) in [
-    ("pharaoh", "porch", 2014, 1996),
-    ("tambourine", "window", 2031, 2013),
-    ("grinder", "back step", 1936, 1920),
+  for (card, perch, year, deadline) in [
+    ("petition-pharaoh", "porch", 2014, 1996),
+    ("petition-tambourine", "window", 2031, 2013),
+    ("petition-grinder", "back step", 1936, 1920),
   ] {
     walk_to(tab, perch)
-    expect record_in(tab, brood, year) == "Take 1: {too_young}"
-    found_here(tab, deadline)
-    expect outcome_for(tab, brood) == "Granted in {year}, on take 1."
+    expect record_in(tab, card, year) == "Take 1: {too_young}"
+    found_reserve(tab, deadline)
+    expect outcome_on(tab, card) == "Granted in {year}, on take 1."
   }
 
   expect tab.texts(css(".fund")) == ["$6 left of $200"]
   tab.click("Give up 1920, near Dunmore Grove")
-  found_here(tab, 1921)
+  found_reserve(tab, 1921)
   expect tab.texts(css(".outcome"))
     == ["Granted in 2014, on take 1.", "Granted in 2031, on take 1.", "Take 1: {too_young}"]
 }

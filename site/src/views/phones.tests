@@ -4,7 +4,8 @@ import ../rules/land { every_spot }
 import ../state/audio { Audio }
 import ../state/fake_audio { FakeAudio }
 import ./visits {
-  arrive, arrive_by_phone, change_in_another_tab, learn_every_cycle, open_section, shelf_saved,
+  arrive, arrive_by_phone, change_in_another_tab, is_switch_on, learn_every_cycle, open_section,
+  shelf_saved,
 }
 
 with test_tabs, Audio = FakeAudio {}
@@ -49,12 +50,27 @@ fn expect_room_to_sketch(tab: BrowserTab) {
   expect [css(".dial"), "Zoom in"].all(other => not tools.overlaps(tab.bounding_box(other)))
 }
 
+test "the map, the dial and the notebook all fit on a small screen" {
+  set_time_limit(2m)
+  (width, height) = each((360, 700), (820, 390), (768, 1024))
+  tab = arrive_by_phone(width, height, wants_sound: false)
+  wait(7s)
+  tab.tap("Sketch its territory")
+  expect not tab.overflows_horizontally(css("html, .notebook, .dial, .toolbar"))
+  for part in ["#map", ".dial", ".notebook", ".toolbar"] {
+    box = tab.bounding_box(css(part))
+    expect box.x + box.width <= F64(width) + 0.5 and box.y + box.height <= F64(height) + 0.5
+  }
+
+  expect tab.bounding_box(css("#map")).height > 250.0
+}
+
 test "on a phone held sideways, the dial is whole and the sound can be switched off" {
   set_time_limit(2m)
   (width, height) = each((640, 360), (640, 280), (667, 375), (568, 280))
   tab = arrive_by_phone(width, height)
   expect_a_whole_dial(tab)
-  expect tab.attribute("Sound", "aria-pressed") == "true"
+  expect is_switch_on(tab)
   tab.tap("Sound")
   expect tab.attribute("Sound", "aria-pressed") == "false"
 }

@@ -3,7 +3,7 @@ import ../rules/samples { reserve_at }
 import ../rules/years { Year }
 import ./visits {
   arrive, arrive_by_phone, change_in_another_tab, found_reserve, land_along, open_section, pixel_of,
-  plan_reserve, shelf_saved, stand_at, year_shown,
+  plan_reserve, reload_and_begin, shelf_saved, stand_at, year_shown,
 }
 
 with test_tabs
@@ -53,10 +53,7 @@ test "the captions follow a reserve, before and after a reload" {
   tab = arrive()
   wait(1s)
   change_in_another_tab(tab, 1, :found(reserve_at(21.5, 28.5, 1991)))
-  if each(false, true) {
-    tab.reload()
-    tab.click("Play without sound")
-  }
+  if each(false, true) { reload_and_begin(tab) }
 
   stand_at(tab, 22.5, 31.5)
   expect captions_in(tab, 2040)[0] == "Farmland"
@@ -78,7 +75,8 @@ fn listed(tab: BrowserTab) -> List<Text> { tab.texts(css(".reserves li .link")) 
 test "she sees a reserve's square and price first, and the notebook keeps it and leads back to it" {
   set_time_limit(2m)
   tab = arrive()
-  plan_reserve(tab, 21.5, 28.5, 1991)
+  stand_at(tab, 21.5, 28.5)
+  plan_reserve(tab, 1991)
   expect text_of(tab, ".offer") == "The 25 plots in the dashed square, from 1991 on, cost $50."
   expect squares(tab, ".planned") == [[19, 26, 24, 31]]
   expect text_of(tab, ".fund") == "$200 left of $200" and listed(tab) == []
@@ -86,8 +84,7 @@ test "she sees a reserve's square and price first, and the notebook keeps it and
   expect squares(tab, ".square") == [[19, 26, 24, 31]] and tab.count(css(".planned")) == 0
   expect text_of(tab, ".fund") == "$150 left of $200" and tab.is_focused("Plan a reserve")
 
-  tab.reload()
-  tab.click("Play without sound")
+  reload_and_begin(tab)
   open_section(tab, "Woods")
   expect text_of(tab, ".fund") == "$150 left of $200"
   tab.click("1991, near Hollis Hollow")
@@ -100,7 +97,8 @@ test "she sees a reserve's square and price first, and the notebook keeps it and
 test "a plan that she cancels or leaves costs nothing, and goes from the map" {
   set_time_limit(2m)
   tab = arrive()
-  plan_reserve(tab, 21.5, 28.5, 1991)
+  stand_at(tab, 21.5, 28.5)
+  plan_reserve(tab, 1991)
   tab.click(each("Cancel", "Plan a reserve", "Broods"))
   expect tab.count(css(".square")) == 0
   open_section(tab, "Woods")
@@ -127,16 +125,19 @@ test "the fund pays for a reserve once, refuses what it can't pay for, and refun
   tab = arrive()
   tab.click("Show all")
   wait(1s)
-  plan_reserve(tab, 0.5, 0.5, 1900)
+  stand_at(tab, 0.5, 0.5)
+  plan_reserve(tab, 1900)
   expect text_of(tab, ".offer") == "The 9 plots in the dashed square, from 1900 on, cost $141."
   expect squares(tab, ".planned") == [[0, 0, 3, 3]]
   tab.click("Found it")
-  found_reserve(tab, 0.5, 0.5, 1900)
+  stand_at(tab, 0.5, 0.5)
+  found_reserve(tab, 1900)
   expect text_of(tab, ".refusal") == "You already have this reserve."
   expect listed(tab).size == 1 and text_of(tab, ".fund") == "$59 left of $200"
 
   stand_at(tab, 20.5, 10.5)
-  found_reserve(tab, 40.5, 20.5, 1981)
+  stand_at(tab, 40.5, 20.5)
+  found_reserve(tab, 1981)
   expect text_of(tab, ".refusal") == "You can't afford it. It costs $60, and you have $59 left."
   tab.type("Year", "1982")
   expect text_of(tab, ".refusal") == ""
@@ -157,7 +158,8 @@ test "a tab that hasn't heard of another's reserves can't overspend, nor miss it
   tab = arrive()
   wait(1s)
   (first, second) = (reserve_at(0.5, 0.5, 1900), reserve_at(40.5, 20.5, 1982))
-  plan_reserve(tab, 16.5, 30.5, 2040)
+  stand_at(tab, 16.5, 30.5)
+  plan_reserve(tab, 2040)
   for reserve in [first, second] {
     change_in_another_tab(tab, 1, :found(reserve), is_heard: false)
   }
@@ -176,8 +178,10 @@ test "a tab that hasn't heard of another's reserves can't overspend, nor miss it
 test "two open tabs share one fund" {
   set_time_limit(2m)
   (one, other) = (arrive(), arrive())
-  plan_reserve(one, 16.5, 30.5, 1930)
-  plan_reserve(other, 21.5, 28.5, 1931)
+  stand_at(one, 16.5, 30.5)
+  plan_reserve(one, 1930)
+  stand_at(other, 21.5, 28.5)
+  plan_reserve(other, 1931)
   one.click("Found it")
   other.click("Found it")
   expect text_of(other, ".refusal") == "You can't afford it. It costs $110, and you have $89 left."
@@ -188,12 +192,9 @@ test "two open tabs share one fund" {
 }
 
 // She doesn't walk, so they're all on one plot.
-fn found_in(tab: BrowserTab, years: [Int]) {
-  open_section(tab, "Woods")
+fn fill_the_list(tab: BrowserTab, years: [Int]) {
   for year in years {
-    tab.type("Year", "{year}")
-    tab.click("Plan a reserve")
-    tab.click("Found it")
+    found_reserve(tab, year)
     wait(6s)  // On a phone, its toast lies over the list.
   }
 }
@@ -228,15 +229,14 @@ test "a double click or a double tap on Give up gives up one reserve" {
   set_time_limit(2m)
   (pointer, gap) = each((Pointer.mouse, 120ms), (Pointer.mouse, 400ms), (Pointer.finger, 150ms))
   tab = if pointer == :finger { arrive_by_phone(390, 800) } else { arrive() }
-  found_in(tab, [2000, 1990, 2010])
+  fill_the_list(tab, [2000, 1990, 2010])
   expect text_of(tab, ".fund") == "$77 left of $200"
   (x, y) = middle_of_target(tab, give_up_button(2000))
   press_at(tab, pointer, x, y)
   expect years_kept(tab) == [1990, 2010]
   wait(gap)
   press_at(tab, pointer, x, y)
-  tab.reload()
-  tab.click("Play without sound")
+  reload_and_begin(tab)
   open_section(tab, "Woods")
   expect listed(tab) == ["1990, near Hollis Hollow", "2010, near Hollis Hollow"]
   expect text_of(tab, ".fund") == "$118 left of $200"
@@ -245,7 +245,7 @@ test "a double click or a double tap on Give up gives up one reserve" {
 test "presses on Give up a second apart each count, and so do quick ones on the year and the zoom" {
   set_time_limit(2m)
   tab = arrive()
-  found_in(tab, [2000, 1990, 2010])
+  fill_the_list(tab, [2000, 1990, 2010])
   (x, y) = middle_of_target(tab, give_up_button(2000))
   for _ in 0..2 {
     press_at(tab, :mouse, x, y)
@@ -274,7 +274,7 @@ test "two presses in one place within half a second give up just the reserve bes
   // At this size no toast comes between her finger and the list.
   tab = if pointer == :finger { arrive_by_phone(1024, 768) } else { arrive() }
   tab.set_reduced_motion(true)  // This spares it the frames of each wait.
-  found_in(tab, years_listed)
+  fill_the_list(tab, years_listed)
   saved = tab.stored(:local, "notebooks")
   for chosen in years_listed {
     for (gap, drift) in [(0ms, 0.0), (0ms, -6.0), (250ms, 6.0), (499ms, 0.0), (499ms, 6.0)] {
@@ -292,7 +292,7 @@ test "two presses in one place within half a second give up just the reserve bes
 test "quick presses in different places each give up their own reserve" {
   set_time_limit(2m)
   tab = arrive()
-  found_in(tab, years_listed)
+  fill_the_list(tab, years_listed)
   for year in [2010, 1990] { tab.click(give_up_button(year)) }
   wait(1s)  // The reserve of 2030 is now where she last pressed.
   tab.double_click(give_up_button(2030))
@@ -305,7 +305,7 @@ test "a press gives up no reserve but the one that she aimed at, even if the lis
   (aimed_at, gone) = each((1990, 2000), (1990, 1990), (2000, 2010))
   is_key = each(true, false)
   tab = arrive()
-  found_in(tab, years_listed)
+  fill_the_list(tab, years_listed)
   if is_key {
     tab.focus(give_up_button(aimed_at))
   } else {

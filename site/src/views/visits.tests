@@ -1,6 +1,6 @@
 // Steps that the page tests share. They visit county 1, whose broods are in atlas.tests.
 import json
-import test_tabs { BrowserTab, TestColor, css, open_blank_tab, open_tab, wait }
+import test_tabs { BrowserTab, TestColor, css, open_blank_tab, wait }
 import ../invent/atlas { Atlas, CountyNumber }
 import ../rules/changes { Change }
 import ../rules/hearing { Ear }
@@ -11,23 +11,44 @@ import ../state/shelf { Shelf }
 
 pub const ear_in_hollis_hollow = Ear { at: Point { x: 16.5, y: 30.5 }, reach: 1.0 }
 
-// Opens the page, where the listener is in Hollis Hollow in 1962.
-pub fn arrive(address: Str = "/", wants_sound: Bool = false) -> BrowserTab {
-  tab = open_tab(address)
+// Loads the page, as far as its welcome. Few frames a second keep the waits cheap.
+pub fn load_page(tab: BrowserTab, address: Str = "/") {
+  tab.visit(address)
   tab.set_frame_rate(4)
-  tab.click(if wants_sound { "Start listening" } else { "Play without sound" })
+}
+
+fn welcome_button(wants_sound: Bool) -> Str {
+  if wants_sound { "Start listening" } else { "Play without sound" }
+}
+
+// Opens the page, where the listener is in Hollis Hollow in 1962. `saved` is the notebooks' text.
+pub fn arrive(address: Str = "/", wants_sound: Bool = false, saved: Str? = none) -> BrowserTab {
+  tab = open_blank_tab()
+  if saved is not none { tab.store(:local, "notebooks", saved) }
+  load_page(tab, address)
+  tab.click(welcome_button(wants_sound))
   tab
 }
 
-// The same on a touch screen, with the sound on.
-pub fn arrive_by_phone(width: Int, height: Int) -> BrowserTab {
+// The same on a touch screen.
+pub fn arrive_by_phone(width: Int, height: Int, wants_sound: Bool = true) -> BrowserTab {
   tab = open_blank_tab()
   tab.add_touch_screen()
   tab.resize(width, height)
-  tab.visit("/")
-  tab.set_frame_rate(4)
-  tab.tap("Start listening")
+  load_page(tab)
+  tab.tap(welcome_button(wants_sound))
   tab
+}
+
+pub fn reload_and_begin(tab: BrowserTab) {
+  tab.reload()
+  tab.click("Play without sound")
+}
+
+pub fn travel(tab: BrowserTab, number: Int) {
+  tab.click("Another county")
+  tab.type("County, from 1 to 99", "{number}")
+  tab.click("Go there")
 }
 
 // The sound is on, the Pharaoh has been noted, and its entry is open.
@@ -114,17 +135,28 @@ pub fn stand_at(tab: BrowserTab, x: F64, y: F64) {
 
 pub fn open_section(tab: BrowserTab, title: Str) { tab.click(css("[role=tab]", showing: title)) }
 
-// Leaves the notebook open at Woods, with a plan for a reserve.
-pub fn plan_reserve(tab: BrowserTab, x: F64, y: F64, year: Int) {
-  stand_at(tab, x, y)
+// Leaves the notebook open at Woods, with a plan for a reserve where she stands.
+pub fn plan_reserve(tab: BrowserTab, year: Int) {
   tab.type("Year", "{year}")
-  open_section(tab, "Woods")
+  if not tab.is_visible("Plan a reserve") { open_section(tab, "Woods") }
   if not tab.is_visible("Found it") { tab.click("Plan a reserve") }
 }
 
-pub fn found_reserve(tab: BrowserTab, x: F64, y: F64, year: Int) {
-  plan_reserve(tab, x, y, year)
+pub fn found_reserve(tab: BrowserTab, year: Int) {
+  plan_reserve(tab, year)
   tab.click("Found it")
+}
+
+// `card` is the id of a letter or a petition, such as "duet-pharaoh-grinder" or "petition-pharaoh".
+pub fn outcome_on(tab: BrowserTab, card: Str) -> Text {
+  tab.texts(css("#{card} .outcome")).join("")
+}
+
+// Makes a take where she stands, and gives what the card then says.
+pub fn record_in(tab: BrowserTab, card: Str, year: Int) -> Text {
+  tab.type("Year", "{year}")
+  tab.click(css("#{card} button", text: "Record here in {year}"))
+  outcome_on(tab, card)
 }
 
 // The land's colors along a row of pixels.

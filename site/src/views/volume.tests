@@ -1,18 +1,16 @@
-import test_tabs { open_tab, wait }
-import ./visits { arrive }
+import test_tabs { wait }
+import ./visits { arrive, is_switch_on }
 
 with test_tabs
 
 test "the welcome's button switches the sound on, and it can be switched off and on again" {
-  tab = open_tab("/")
-  tab.set_frame_rate(4)
-  tab.click("Start listening")
+  tab = arrive(wants_sound: true)
   wait(1s)
-  expect tab.attribute("Sound", "aria-pressed") == "true" and tab.is_enabled("Volume")
+  expect is_switch_on(tab) and tab.is_enabled("Volume")
   tab.click("Sound")
   expect tab.attribute("Sound", "aria-pressed") == "false" and tab.is_disabled("Volume")
   tab.click("Sound")
-  expect tab.attribute("Sound", "aria-pressed") == "true"
+  expect is_switch_on(tab)
 }
 
 test "there's no sound for someone who asks for none" {
