@@ -1,4 +1,5 @@
 @import "stet/look";
+@import "./layout.css";
 
 @palette { color: #4f6b3a; gray: warm; buttons: ink }
 
@@ -9,16 +10,9 @@
   --glass: rgb(10 18 16 / 0.84);
   --paper: #f5eedc;
   --rule: #ddd1b2;
-  --notebook-width: 23.5rem;
 }
 
 body { background: var(--night) }
-
-.page {
-  display: grid;
-  grid-template: "field tools" auto "field notebook" minmax(0, 1fr) / minmax(0, 1fr) var(--notebook-width);
-  height: 100dvh;
-}
 
 /* Controls on the notebook's paper take its warmth. */
 .notebook, dialog, .toasts {
@@ -52,25 +46,12 @@ dialog, .toast { background: var(--paper) }
 .detail { display: grid; justify-items: start; gap: 0.4rem }
 .detail p { margin: 0; font-size: 0.85rem; line-height: 1.35 }
 
-.toasts { --toasts-inset: 0.75rem calc(var(--notebook-width) + 0.75rem) auto auto }
-.small-screen .toasts { --toasts-inset: auto 0.5rem 0.5rem auto }
+/* A link reads as part of its sentence. The one in an entry's small print keeps the look's style. */
+.link:not(.detail *) { font: inherit; text-decoration: underline }
+
+/* This says how many letters or petitions have yet to arrive. */
+.to-come { color: var(--muted-foreground); font: italic 1rem / 1.35 var(--font-heading) }
 
 /* A notice may name every county, so it scrolls, and its button stays in view. */
 .toast[data-kind="warning"] { align-items: start; max-height: 6rem; overflow-y: auto }
 .toast[data-kind="warning"] button { position: sticky; top: 0 }
-
-@media (max-width: 60rem) {
-  :root { --notebook-width: min(19.5rem, 50vw) }
-}
-
-/* Toasts keep to the notebook, so that they don't cover the map or the dial. */
-@media (orientation: landscape) {
-  .small-screen .toasts { max-width: calc(var(--notebook-width) - 1rem) }
-}
-
-/* On a tall screen the notebook goes below, and scrolls by itself so that the map stays in view. */
-@media (max-width: 60rem) and (orientation: portrait) {
-  :root { --notebook-width: 0rem }
-  .page { grid-template: "field" 62% "tools" auto "notebook" minmax(0, 1fr) / minmax(0, 1fr) }
-  .toasts { --toasts-inset: auto 0.5rem 0.5rem auto }
-}

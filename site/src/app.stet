@@ -6,14 +6,13 @@ import ./state/county
 import ./state/journal
 import ./state/keys
 import ./state/listener
-import ./state/pencil
 import ./state/presses
 import ./state/screen
 import ./views/dial { Dial }
 import ./views/help { Help }
 import ./views/map { CountyMap }
 import ./views/notebook { NotebookPanel }
-import ./views/toolbar { Toolbar }
+import ./views/toolbar { ToolbarSlot }
 import ./views/welcome { Welcome }
 
 with Audio = BrowserAudio {}
@@ -32,7 +31,7 @@ view Page() {
       <CountyMap/>
       <Dial/>
     </main>
-    if screen.is_small and pencil.subject is some(species) { <Toolbar species={species}/> }
+    <ToolbarSlot place={:above_notebook}/>
     <NotebookPanel/>
     if not listener.has_begun { <Welcome on.close={begin()}/> }
     if keys.shows_help { <Help on.close={keys.show_help(false)}/> }

@@ -17,7 +17,6 @@ p { margin: 0 }
 
 .rumor { color: var(--muted-foreground); font: italic 0.98rem / 1.25 var(--font-heading) }
 .rumor .emblem { display: grid; place-items: center; border: 1px dashed #b5a886 }
-.rumor button { font: inherit; text-decoration: underline }
 
 .title { display: grid }
 .title b { color: var(--ink); font: 600 1.2rem / 1.15 var(--font-heading) }

@@ -1,6 +1,9 @@
+/* This is the full dial. site/layout.css has its tighter forms. */
 .dial {
   --knob-size: 8.5rem;
   --lane-height: 13px;
+  --names-width: 4.2rem;
+  --steps-margin: 0 0 0 3.6rem;
   display: grid;
   grid-template: "knob scale" 1fr "knob steps" auto / auto minmax(0, 1fr);
   gap: 0.1rem 1rem;
@@ -11,8 +14,8 @@
 }
 
 .dial > :global(.knob) { grid-area: knob; align-self: center }
-.steps { grid-area: steps; display: flex; align-items: center; gap: 0.25rem; margin-left: 3.6rem }
-.scale { grid-area: scale; position: relative; display: grid; align-content: end; margin-left: 4.2rem }
+.steps { grid-area: steps; display: flex; align-items: center; gap: 0.25rem; margin: var(--steps-margin) }
+.scale { grid-area: scale; position: relative; display: grid; align-content: end; margin-left: var(--names-width) }
 
 /* There's a short tick for each of the 140 years, and each decade adds a long one. */
 .ruler {
@@ -67,35 +70,3 @@ input {
 input::-webkit-slider-thumb { appearance: none; width: 16px; height: 5rem; border: 0 }
 input::-moz-range-thumb { width: 16px; height: 5rem; border: 0 }
 .scale:has(:focus-visible) { outline: 2px solid var(--ring); outline-offset: 4px; border-radius: 2px }
-
-@media (max-width: 72rem) {
-  .decade:nth-child(even) { visibility: hidden }
-}
-
-@media (max-width: 66rem) {
-  .steps { margin-left: -0.6rem }
-}
-
-@media (max-width: 60rem), (max-height: 32rem) {
-  .dial { --knob-size: 5.6rem; --lane-height: 10px; gap: 0 0.1rem; padding: 0.3rem 1.1rem 0 0.5rem }
-  .scale { margin-left: 3.7rem }
-  .steps { gap: 0; margin-left: 0.3rem }
-  .steps button { height: 2rem; min-height: 0 }
-  .decade { font-size: 0.62rem }
-}
-
-@media (max-width: 30rem) {
-  .words { position: absolute; width: 1px; height: 1px; overflow: hidden; clip-path: inset(50%) }
-}
-
-/* Beside the notebook, the buttons need the room under the knob too. */
-@media (max-width: 53rem) and (orientation: landscape) {
-  .dial { --knob-size: 4.8rem; grid-template-areas: "knob scale" "steps steps" }
-  .steps { margin: 0 -0.6rem 0 0 }
-  .steps .icon { flex: none; width: 2.25rem; min-width: 0 }
-  .steps .small { flex-shrink: 9; min-width: 5.75rem; padding: 0 0.4rem; line-height: 1; white-space: normal }
-}
-
-@container (max-width: 12.5rem) {
-  .decade:nth-child(4n + 3) { visibility: hidden }
-}

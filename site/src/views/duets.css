@@ -1,2 +1,1 @@
 .letters { display: grid; gap: 0.75rem; margin: 0.75rem 0; padding: 0; list-style: none }
-.to-come { color: var(--muted-foreground); font: italic 1rem / 1.35 var(--font-heading) }

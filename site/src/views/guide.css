@@ -21,5 +21,4 @@
 
 .ending { padding: 0.9rem; scroll-margin: 8rem }
 h2 { margin: 0; font: italic 1.35rem var(--font-heading) }
-.link { font: inherit; text-decoration: underline }
 .ending p { margin: 0.3rem 0 0.7rem }

@@ -21,8 +21,3 @@ i {
 
 .noted { background: currentColor; box-shadow: 0 0 6px }
 .lane-unsure .expected { border-style: dotted; opacity: 0.75 }
-
-@media (max-width: 60rem), (max-height: 32rem) {
-  .name { right: calc(100% + 0.35rem); font-size: 0.62rem }
-  i { width: 5.5px; border-width: 1px }
-}

@@ -13,13 +13,12 @@ import ../state/county
 import ../state/listener
 import ../state/pencil
 import ../state/recorder
-import ../state/screen
 import ../state/viewpoint
 import ../state/warden
 import ../state/woods
 import ./layers { InkLayer, LandLayer, SongLayer }
 import ./readout { Readout }
-import ./toolbar { Toolbar }
+import ./toolbar { ToolbarSlot }
 
 var pointers = gestures.Pointers.new()
 
@@ -55,7 +54,7 @@ pub view CountyMap() {
       for i, petition in recorder.petitions key i { <PetitionMark petition={petition}/> }
     </div>
     <Readout/>
-    if not screen.is_small and pencil.subject is some(species) { <Toolbar species={species}/> }
+    <ToolbarSlot place={:on_map}/>
     <Buttons
       can_zoom_in={viewpoint.camera.span > closest_span}
       can_zoom_out={viewpoint.camera.span < widest_span}

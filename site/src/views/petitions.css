@@ -1,5 +1,4 @@
 section { margin-top: 1rem; scroll-margin: 1rem }
 h2 { margin: 0; font: italic 1.35rem / 1.1 var(--font-heading) }
 ul { display: grid; gap: 0.75rem; margin: 0.5rem 0; padding: 0; list-style: none }
-.link { font: inherit; text-decoration: underline }
-.to-come { margin: 0; color: var(--muted-foreground); font: italic 1rem / 1.35 var(--font-heading) }
+p { margin: 0 }

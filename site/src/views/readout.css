@@ -14,9 +14,3 @@ p { margin: 0 }
 .ground { color: #b4bfaa; font-size: 0.8rem }
 .heard { font: italic 1rem / 1.45 var(--font-heading) }
 b { font-style: normal }
-
-@media (max-width: 30rem), (max-height: 32rem) {
-  .readout { top: 0.4rem; left: 0.4rem; min-width: 0; padding: 0.3rem 0.55rem }
-  .ground { font-size: 0.72rem }
-  .heard { font-size: 0.85rem; line-height: 1.3 }
-}

@@ -22,4 +22,4 @@ li {
   font-size: 0.85rem;
 }
 
-.link { justify-self: start; font: inherit; text-align: start; text-decoration: underline; white-space: normal }
+li > :first-child { justify-self: start; text-align: start }

@@ -7,10 +7,19 @@ import ../state/journal
 import ../state/pencil { Tool }
 import ../state/screen
 
-pub view Toolbar(species: Species) {
+pub type Place = on_map | above_notebook
+
+live current_place: Place = if screen.is_small { :above_notebook } else { :on_map }
+
+// Each place has its own slot in the markup, so that Tab reaches the tools where they're seen.
+pub view ToolbarSlot(place: Place) {
+  if place == @current_place and pencil.subject is some(species) { <Toolbar species={species}/> }
+}
+
+view Toolbar(species: Species) {
   <section
     class="toolbar dark"
-    class.docked={screen.is_small}
+    class.docked={@current_place == :above_notebook}
     aria-label="Sketching"
     style.--glow={colors.glow(species)}
   >

@@ -6,24 +6,3 @@ ul { display: grid; gap: 0.7rem; margin: 1.2rem 0 1.5rem; padding: 0; list-style
 li { display: grid; grid-template-columns: auto 1fr; gap: 0.8rem; margin: 0 }
 li :global(svg) { margin-top: 0.2rem; color: var(--primary-text) }
 footer { display: flex; flex-wrap: wrap; justify-content: start; gap: 0.5rem }
-
-@media (max-width: 30rem) {
-  .welcome { padding: 1.25rem }
-  h2 { font-size: 2rem }
-}
-
-/* With room to spare, it lies over the notebook, so that the first chorus can be seen beside it. */
-@media (min-width: 70rem) {
-  .welcome {
-    align-content: center;
-    width: var(--notebook-width);
-    height: 100dvh;
-    max-height: none;
-    margin: 0 0 0 auto;
-    padding: 1.6rem;
-    border: 0;
-    border-radius: 0;
-  }
-
-  h2 { font-size: 3.6rem; line-height: 1 }
-}
