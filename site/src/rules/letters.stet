@@ -1,10 +1,8 @@
 // The letters that ask the listener for duets, and whether a take has caught one.
 import ./county { County }
 import ./duet { Pair, ever_meet }
-import ./land { Spot }
 import ./notebook { Notebook }
 import ./takes { Outcome, Take }
-import ./years { Year }
 
 // Whether two broods, named in the species' order, share ground and a year.
 pub spec fn is_duet(county: County, pair: Pair) -> Bool {
@@ -14,19 +12,6 @@ pub spec fn is_duet(county: County, pair: Pair) -> Bool {
 
 // A letter is known by its pair, and arrives once she knows both of its broods' cycles.
 pub fn arrived_letters(county: County, notebook: Notebook) -> List<Pair> {
-  claim every pair in result {
-    pair.first != pair.second and any year: Year {
-      any spot: Spot {
-        county.sings(pair.first, spot, year) and county.sings(pair.second, spot, year)
-      }
-    }
-  }
-
-  claim every duet in county.duets {
-    result.has(duet.pair())
-      == (notebook.knows_cycle(duet.first) and notebook.knows_cycle(duet.second))
-  }
-
   // Every two broods that meet bring a letter once she knows both cycles, and no sooner.
   claim every pair: Pair {
     result.has(pair)
@@ -35,13 +20,9 @@ pub fn arrived_letters(county: County, notebook: Notebook) -> List<Pair> {
         and notebook.knows_cycle(pair.second))
   }
 
+  // No letter comes twice.
   claim every later in 0..result.size {
     every earlier in 0..later { result[earlier] != result[later] }
-  }
-
-  prove every duet in county.duets {
-    county.sings(duet.first, duet.spot, duet.year)
-      and county.sings(duet.second, duet.spot, duet.year)
   }
 
   county.duets

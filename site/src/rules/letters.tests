@@ -1,8 +1,10 @@
 import ./entry { Entry }
+import ./land { Spot }
 import ./notebook { LetterTake }
 import ./samples { sample_county }
 import ./species { Species }
 import ./takes { Request }
+import ./years { Year }
 
 const pair = Pair { first: :pharaoh, second: :tambourine }
 
