@@ -49,6 +49,13 @@ pub fn Request.takes(self, notebook: Notebook) -> List<Take> {
 }
 
 pub fn Request.judge(self, taken: Take, county: County) -> Outcome {
+  // Nothing answers a letter but its duet. `Petition.is_granted` says as much for a petition.
+  claim if self is :letter(pair) {
+    (result == :success)
+      == (county.sings(pair.first, taken.spot, taken.year)
+        and county.sings(pair.second, taken.spot, taken.year))
+  }
+
   match self {
     :letter(pair) => judge_duet(pair, taken, county)
     :petition(petition) => petition.judge(taken, county)
