@@ -39,7 +39,7 @@ fn digest(lines: [Text]) -> Text { codec.hex(sha256(lines.join("\n"))[..4]) }
 
 const pinned_petitions: Str = embed "pinned_petitions.txt"
 
-test "every county has the petitions that saved attempts and reserves were made for" {
+test "every county has the petitions that saved takes and reserves were made for" {
   set_time_limit(5m)
   lines = pinned_petitions.lines()
   expect lines.size == last_county

@@ -1,6 +1,6 @@
 // What she's told when her saved notes can't be read.
 import json
-import test_tabs { BrowserTab, css, open_blank_tab, wait }
+import test_tabs { css, open_blank_tab, wait }
 import ../rules/notebook { Notebook }
 import ../views/visits {
   arrive, dismiss_notice, listen_in, load_page, notices, reload_and_begin, years_saved,

@@ -58,9 +58,8 @@ fn describe(report: Report, request: Request) -> Text {
 }
 
 fn advise_on_duet(pair: Pair, year: Year) -> Text {
-  if [pair.first, pair.second].all(
-    species => woods.with_reserves.brood(species).rhythm.is_due(year)
-  ) {
+  rhythms = [pair.first, pair.second].map(species => woods.with_reserves.brood(species).rhythm)
+  if rhythms.all(rhythm => rhythm.is_due(year)) {
     "The year is right, so put the ring's center on woods that they share."
   } else {
     "Look on the dial for a year when both are due."
