@@ -67,6 +67,28 @@ test "each miss is explained, and a reserve that's early enough lets her grant a
   expect tab.texts(css(".plea")) == ["♫ Pharaoh, 2010s", "Tambourine, 2030s", "Grinder, 1930s"]
 }
 
+test "a miss is put down to the plot, the year and then the woods, until a reserve is in time" {
+  set_time_limit(2m)
+  tab = arrive()
+  wait(1s)
+  tab.click("13 years")
+  listen_in(tab, 1975)
+  open_section(tab, "Woods")
+  expect record_in(tab, "petition-pharaoh", 1962)
+    == "Take 1: wrong plot. Put the ring's center on the one that's marked."
+  walk_to(tab, "porch")
+  expect record_in(tab, "petition-pharaoh", 2001)
+    == "Take 2: the plot is right, but 2001 is the wrong year."
+  expect record_in(tab, "petition-pharaoh", 2014) == "Take 3: {too_young}"
+
+  found_reserve(tab, 1997)
+  expect outcome_on(tab, "petition-pharaoh") == "Take 3: {too_young}"
+  expect tab.texts(css(".fund")) == ["$156 left of $200"]
+  found_reserve(tab, 1996)
+  expect outcome_on(tab, "petition-pharaoh") == "Granted in 2014, on take 3."
+  expect tab.texts(css(".fund")) == ["$111 left of $200"]
+}
+
 test "takes that missed grant all three once the reserves are founded, but not a year too late" {
   set_time_limit(2m)
   tab = arrive()
