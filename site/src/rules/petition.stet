@@ -22,12 +22,13 @@ pub fn arrived_petitions(petitions: [Petition], notebook: Notebook) -> List<Peti
 }
 
 pub fn Petition.judge(self, taken: Take, county: County) -> Outcome {
+  // Every take meets one of these four, so none gets a letter's answer.
+  spec is_as_asked = taken.spot == @spot and taken.year == @year
+  spec has_brood = county.sings(@species, taken.spot, taken.year)
   claim (result == :wrong_plot) == (taken.spot != @spot)
   claim (result == :wrong_year) == (taken.spot == @spot and taken.year != @year)
-  claim (result == :success)
-    == (taken.spot == @spot
-      and taken.year == @year
-      and county.sings(@species, taken.spot, taken.year))
+  claim (result == :success) == (is_as_asked and has_brood)
+  claim (result == :woods_too_young) == (is_as_asked and not has_brood)
 
   if taken.spot != @spot { return :wrong_plot }
   if taken.year != @year { return :wrong_year }

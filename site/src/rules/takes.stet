@@ -49,7 +49,11 @@ pub fn Request.takes(self, notebook: Notebook) -> List<Take> {
 }
 
 pub fn Request.judge(self, taken: Take, county: County) -> Outcome {
-  // Nothing answers a letter but its duet. `Petition.is_granted` says as much for a petition.
+  // The page judges every take here, so all that's claimed of each kind's judge has to hold here.
+  claim if self is :petition(petition) { result == petition.judge(taken, county) }
+  claim if self is :letter(pair) { result == judge_duet(pair, taken, county) }
+
+  // Nothing answers a letter but its duet.
   claim if self is :letter(pair) {
     (result == :success)
       == (county.sings(pair.first, taken.spot, taken.year)
