@@ -9,7 +9,8 @@ import subprocess
 import sys
 import tempfile
 
-PASSED, CLAIM_REFUSED = 0, 3
+# How `stet prove` exits. A slip that doesn't compile gives 1, and shows nothing about the claims.
+PASSED, CLAIM_FAILED, NO_PROOF_FOUND = 0, 3, 7
 
 # Each has what it does, its file, the code that it replaces, and what it puts there.
 SLIPS = [
@@ -59,7 +60,7 @@ with tempfile.TemporaryDirectory() as folder:
         source = path.read_text()
         assert source.count(right) == 1, f"{file} has changed, so reword this slip: {slip}"
         slipped = prove(path, source.replace(right, wrong))
-        if slipped.returncode != CLAIM_REFUSED:
+        if slipped.returncode not in (CLAIM_FAILED, NO_PROOF_FOUND):
             problems.append(f"No claim was refused when {slip}:\n{slipped.stdout}{slipped.stderr}")
 
         mended = prove(path, source)

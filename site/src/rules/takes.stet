@@ -84,6 +84,18 @@ pub data Report { number: Int, year: Year, outcome: Outcome }
 
 // The take that she's told about, which is her first success, or else her latest miss.
 pub fn Request.report(self, county: County, notebook: Notebook) -> Report? {
+  // Whichever take it is, she's given that take's own year and result.
+  spec made = @takes(notebook)
+  claim (result is none) == made.is_empty()
+  claim if result is some(report) {
+    1 <= report.number <= made.size
+      and report.year == made[report.number - 1].year
+      and report.outcome == @judge(made[report.number - 1], county)
+  }
+
+  // The page shows a request as answered by this, so no miss may hide a success.
+  claim (result?.outcome == :success) == (@success(county, notebook) is not none)
+
   takes = @takes(notebook)
   index = takes.find_where(taken => @judge(taken, county) == :success) else takes.size - 1
   reported = try takes.get(index)
