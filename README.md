@@ -32,7 +32,7 @@ Run the first of these commands, and open http://127.0.0.1:8080. You need Node 2
     stet run --watch       # serves the page
     stet prove             # proves the claims
     stet test              # runs the tests, which need Chromium
-    stet test --scripts    # also runs the scripts in test/, two of which need Python 3
+    stet test --scripts    # also runs the scripts in test/, three of which need Python 3
     stet release           # writes the site to site/dist
 
 Sound needs https or localhost, but you can play without it, since the ring and the captions show
@@ -194,14 +194,19 @@ larger than the home never does. A year is enough exactly when your sketch and t
 **Letters.** It's proved that a county's duets are exactly the pairs of broods that sing on one plot in a
 year on the dial, and that each has one letter, exactly when both cycles are confirmed. A take answers it
 exactly when both broods sing on its plot in its year. The survey is complete exactly when every cycle is
-confirmed, every brood is charted, and every duet has such a take. Which take is reported, for a letter
-or a petition, is only tested.
+confirmed, every brood is charted, and every duet has such a take.
 
 **Petitions.** It's proved that one has arrived exactly when its brood's cycle is confirmed. It's granted
 exactly when you've made a take for it on its plot in its year, and the brood sings there then. A miss is
-put down to the plot first, then the year, and otherwise the woods. A reserve on its plot lets the brood
-sing there exactly when it's founded by the petition's deadline. The rules for choosing a county's three
-are only tested, and so is that the fund grants them together, in all 99 counties.
+put down to the plot first, then the year, and otherwise the woods, and never to anything else. A reserve
+on its plot lets the brood sing there exactly when it's founded by the petition's deadline. The rules for
+choosing a county's three are only tested, and so is that the fund grants them together, in all 99
+counties.
+
+**Takes.** It's proved that once you've made a take for a letter or a petition, one of its takes is
+reported, with that take's own year and result, and that it's a success if any of them is. Beyond that,
+which take is reported is only tested, and so are the words for it. test/misjudge_takes.py puts five
+slips into the judging, and checks that the proofs fail for each.
 
 **Reserves.** It's proved that a plot has trees in a year exactly when it would have had them anyway, or a
 reserve within two rows and two columns has spared or regrown them. Rule 7 holds whatever other reserves
